@@ -1,0 +1,79 @@
+// Ward and Wilson's (1978) test of whether repeats agree, and the one age that they combine into.
+import ./chi_square
+import ./measurement { Measurement, Remark }
+
+// A radiocarbon age and its standard deviation.
+pub data Estimate { age: F64, sigma: F64 }
+
+pub data Test { statistic: F64, limit: F64, degrees: Int }
+
+pub type Agreement =
+  | no_measurements
+  | single(Estimate)
+  | passed(Test, Estimate)
+  | failed(Test)
+  // They failed, and were averaged anyway for this reason.
+  | overridden(Test, Estimate, Remark)
+
+pub fn Agreement.estimate(self) -> Estimate? {
+  match self {
+    :single(estimate) | :passed(_, estimate) | :overridden(_, estimate, _) => estimate
+    :no_measurements | :failed(_) => none
+  }
+}
+
+pub fn assess(repeats: [Measurement], override: Remark?) -> Agreement {
+  claim (result is :no_measurements) == (repeats.size == 0)
+  claim (result is :single(_)) == (repeats.size == 1)
+  claim if repeats.size >= 2 { (result is :passed(_, _)) == test_repeats(repeats).passes() }
+
+  // Repeats that fail give an age only if there's a reason, and the result then carries it.
+  claim if repeats.size >= 2 and not test_repeats(repeats).passes() {
+    if override is some(given) {
+      result is :overridden(_, _, reason) and reason == given
+    } else {
+      result.estimate() is none
+    }
+  }
+
+  if repeats.is_empty() { return :no_measurements }
+  mean = weighted_mean(repeats)
+  if repeats.size == 1 { return :single(mean) }
+
+  outcome = test_repeats(repeats)
+  if outcome.passes() { return :passed(outcome, mean) }
+  reason = override else return :failed(outcome)
+  :overridden(outcome, Estimate { ..mean, sigma: mean.sigma * outcome.scatter() }, reason)
+}
+
+pub fn Test.passes(self) -> Bool { @statistic <= @limit }
+
+// How many times wider the repeats are spread than their uncertainties predict: the Birge ratio.
+pub fn Test.scatter(self) -> F64 { (@statistic / F64(@degrees)).sqrt() }
+
+// How many of its own uncertainties a measurement lies above this age.
+pub fn deviation(repeat: Measurement, age: F64) -> F64 {
+  (F64(repeat.age) - age) / F64(repeat.uncertainty)
+}
+
+fn test_repeats(repeats: [Measurement]) -> Test {
+  require repeats.size >= 2
+
+  mean = weighted_mean(repeats)
+  degrees = repeats.size - 1
+  Test {
+    statistic: repeats.sum(repeat => deviation(repeat, mean.age).powi(2)),
+    limit: chi_square.limit_at_5_percent(degrees),
+    degrees,
+  }
+}
+
+fn weighted_mean(repeats: [Measurement]) -> Estimate {
+  require not repeats.is_empty()
+
+  total = repeats.sum(repeat => weight(repeat))
+  age = repeats.sum(repeat => F64(repeat.age) * weight(repeat)) / total
+  Estimate { age, sigma: 1.0 / total.sqrt() }
+}
+
+fn weight(repeat: Measurement) -> F64 { 1.0 / F64(repeat.uncertainty).powi(2) }

@@ -1,0 +1,31 @@
+// One radiocarbon measurement, and reading it from what a technician types.
+import unicode
+
+// In radiocarbon years before present. Laboratories can't measure much past 50,000.
+pub type Age = Int where -100_000 <= it <= 100_000
+
+// One standard deviation. A measurement's weight is one over its square, so it can't be zero.
+pub type Uncertainty = Int where 1 <= it <= 100_000
+
+// A name or a reason.
+pub type Remark = Text where not it.is_empty()
+
+pub data Measurement {
+  code: Remark,
+  age: Age,
+  uncertainty: Uncertainty,
+  // Why it's left out, or none if it's used.
+  exclusion: Remark? = none,
+}
+
+pub fn parse_age(text: Str) -> Age? { Age.of(try text.trim().to_int()) }
+
+pub fn parse_uncertainty(text: Str) -> Uncertainty? { Uncertainty.of(try text.trim().to_int()) }
+
+// Returns none for text that would look blank. What's kept is one line of printable words, so that
+// it can't forge a line of a certificate.
+pub fn parse_remark(text: Str) -> Remark? {
+  words = unicode.split_where(text, char => char.is_space() or char.is_unsafe_to_print())
+  line = words.filter(word => not word.is_empty()).join(" ")
+  if unicode.name_key(line).is_blank() { none } else { Remark.of(line) }
+}
