@@ -22,6 +22,14 @@ pub fn Agreement.estimate(self) -> Estimate? {
   }
 }
 
+// Returns the test, if there were enough repeats for one.
+pub fn Agreement.outcome(self) -> Test? {
+  match self {
+    :passed(outcome, _) | :failed(outcome) | :overridden(outcome, _, _) => outcome
+    :no_measurements | :single(_) => none
+  }
+}
+
 pub fn assess(repeats: [Measurement], override: Remark?) -> Agreement {
   claim (result is :no_measurements) == (repeats.size == 0)
   claim (result is :single(_)) == (repeats.size == 1)

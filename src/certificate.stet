@@ -1,0 +1,144 @@
+// The certificate for a form, as lines of plain text.
+import time { Date }
+import ./agreement { Agreement }
+import ./calibration { Dates }
+import ./curve { Curve }
+import ./form { Form }
+import ./measurement { Measurement, Remark }
+import ./ranges { Level }
+import ./wording
+
+const incomplete_warning = "*** INCOMPLETE: this result runs off the end of the curve ***"
+const disagreement_warning = "*** FAILED AGREEMENT TEST: the measurements were averaged anyway ***"
+const made_up_warning = "*** MADE-UP CURVE: these are not real dates ***"
+
+pub table Refusal | message: Str {
+  no_measurements | "There are no measurements in use."
+  disagreement    | "Repeats that disagree can't be certified as they stand."
+  unnamed         | "The sample needs a name."
+}
+
+pub fn refusal(filled: Form) -> Refusal? {
+  claim (result is none)
+    == (filled.outcome.agreement.estimate() is not none and filled.sample is not none)
+
+  if filled.outcome.agreement is :failed(_) { return :disagreement }
+  if filled.outcome.agreement is :no_measurements { return :no_measurements }
+  if filled.sample is none { :unnamed } else { none }
+}
+
+spec fn lists_exclusions(page: [Text], measurements: [Measurement]) -> Bool {
+  every entry in measurements {
+    if entry.exclusion is some(reason) { page.has(exclusion_line(entry, reason)) }
+  }
+}
+
+pub fn lines(filled: Form, issued: Date) -> List<Text> {
+  claim fails == (refusal(filled) is not none)
+  claim if filled.outcome.agreement is :failed(_) { fails }
+  claim if succeeds and filled.outcome.agreement is :overridden(_, _, _) {
+    result.has(disagreement_warning)
+  }
+
+  claim if succeeds and filled.is_incomplete() { result.has(incomplete_warning) }
+  claim if succeeds and filled.curve.origin is :made_up { result.has(made_up_warning) }
+  claim if succeeds { lists_exclusions(result, filled.measurements) }
+
+  if refusal(filled) is some(reason) { fail reason }
+  name = filled.sample else panic("a sample without a name is refused")
+
+  var page: List<Text> = ["RADIOCARBON DATING CERTIFICATE", ""]
+  page.append(warnings(filled))
+  page.append(["Sample: {name}", "Issued: {issued}"])
+  page.append(section("Calendar ranges", calendar_lines(filled)))
+  page.append(section("Measurements used", used_lines(filled.measurements)))
+  page.append(["", "Measurements excluded"])
+  page.append(exclusion_lines(filled.measurements))
+  page.append(
+    section("Agreement (Ward and Wilson's test, at 5%)", agreement_lines(filled.outcome.agreement))
+  )
+  page.append(section("Curve", curve_lines(filled.curve.value)))
+  page
+}
+
+fn warnings(filled: Form) -> List<Text> {
+  var found = List<Text>()
+  if filled.is_incomplete() { found.push(incomplete_warning) }
+  if filled.outcome.agreement is :overridden(_, _, _) { found.push(disagreement_warning) }
+  if filled.curve.origin is :made_up { found.push(made_up_warning) }
+  if not found.is_empty() { found.push("") }
+  found
+}
+
+fn section(title: Str, body: [Text]) -> List<Text> { ["", Text(title)] + indented(body) }
+
+fn indented(body: [Text]) -> List<Text> { body.map(line => "  {line}") }
+
+fn calendar_lines(filled: Form) -> List<Text> {
+  found = filled.outcome.calibration else panic("a form without a result is refused")
+  var body = List<Text>()
+  if wording.overrun(found, filled.curve.value) is some(why) { body.push("INCOMPLETE. {why}") }
+  dates = found.dates else return body + ["No range can be given."]
+
+  if found.is_incomplete() {
+    body.push("The percentages count only the years on the curve.")
+  }
+
+  for level in Level.all {
+    body.push("At least {level.title} probability:")
+    body.append(indented(range_lines(dates, level, filled.curve.value)))
+  }
+
+  body.push("Ranges are rounded outward to {filled.step.years.with_noun("year", "years")}.")
+  body
+}
+
+fn range_lines(dates: Dates, level: Level, reference: Curve) -> List<Text> {
+  dates.ranges(level).map(span => {
+    "{wording.chance(span, dates.distribution).pad_start(6)}  {wording.range(span, reference)}"
+  })
+}
+
+fn used_lines(measurements: [Measurement]) -> List<Text> {
+  measurements.filter(entry => entry.exclusion is none).map(entry => measurement_text(entry))
+}
+
+fn exclusion_lines(measurements: [Measurement]) -> List<Text> {
+  claim lists_exclusions(result, measurements)
+
+  var body = List<Text>()
+  for at, entry in measurements {
+    invariant lists_exclusions(body, measurements[..at])
+
+    if entry.exclusion is some(reason) { body.push(exclusion_line(entry, reason)) }
+  }
+
+  if body.is_empty() { body.push("  None") }
+  body
+}
+
+fn exclusion_line(entry: Measurement, reason: Remark) -> Text {
+  "  {measurement_text(entry)}. Reason: {reason}"
+}
+
+fn measurement_text(entry: Measurement) -> Text {
+  "{entry.code}: {entry.age} ± {entry.uncertainty} BP"
+}
+
+fn agreement_lines(found: Agreement) -> List<Text> {
+  var body: List<Text> = ["{wording.verdict(found)}."]
+  if found.outcome() is some(outcome) { body.push(wording.statistic(outcome)) }
+  if found is :overridden(outcome, _, reason) {
+    body.push("Reason: {reason}")
+    body.push(
+      "The uncertainty was multiplied by {outcome.scatter().to_fixed(2)} to match their scatter."
+    )
+  }
+
+  if found.estimate() is some(estimate) { body.push("Age calibrated: {wording.age(estimate)}") }
+  body
+}
+
+fn curve_lines(reference: Curve) -> List<Text> {
+  [reference.title(), "Covers {reference.span_text()}"] + reference.details
+}
