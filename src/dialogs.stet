@@ -1,0 +1,57 @@
+// The dialogs that open over the form.
+import extra/term_ui as ui
+import ./app { App }
+import ./prompt { Prompt }
+import ./styles
+
+const width = ui.Length.fixed(60)
+
+pub fn show(edit state: App) {
+  match state.dialog {
+    none => {}
+    some(:prompt(open)) => {
+      title = open.title
+      ui.dialog("prompt", title, width: width, () => prompt_body(edit state))
+    }
+    some(:confirm_removal) => removal(edit state)
+  }
+}
+
+fn prompt_body(edit state: App) {
+  some(:prompt(open)) = edit state.dialog else panic("a prompt is open")
+  is_submitted = fields(edit open)
+  ui.text(open.mistake?.message else " ", style: styles.alarm)
+  ui.label("Enter next field, or accept   Esc cancel", style: styles.muted)
+
+  if is_submitted and state.submit() is some(wrong) { ui.focus(field_name(wrong)) }
+  if ui.is_pressed(:escape) { state.dialog = none }
+}
+
+// Returns true when Enter is pressed in the last field.
+fn fields(edit open: Prompt) -> Bool {
+  count = open.fields.size
+  var is_submitted = false
+  for at in 0..count {
+    edit field = open.fields[at]
+    ui.row(() => {
+      ui.label(field.label, style: styles.strong, width: :fixed(15))
+      if ui.text_input(field_name(at), edit field.value, placeholder: field.hint) {
+        if at + 1 < count { ui.focus(field_name(at + 1)) } else { is_submitted = true }
+      }
+    })
+  }
+
+  is_submitted
+}
+
+fn field_name(at: Size) -> Text { "field {at}" }
+
+fn removal(edit state: App) {
+  code = state.form.measurements[state.selected].code
+  ui.dialog("remove", "Delete {code}?", width: width, gap: 1, () => {
+    ui.text("Delete only what was entered by mistake. It won't appear on the certificate.")
+    if ui.is_pressed(:char('y'), help: "delete") { state.apply(:remove(state.selected)) }
+    if ui.is_pressed(:escape, help: "keep") or ui.is_pressed(:char('n')) { state.dialog = none }
+    ui.key_help()
+  })
+}

@@ -1,0 +1,67 @@
+// A dialog of labeled fields, and turning what's typed in it into a change to the form.
+import ./form { Change, Form }
+import ./measurement { Measurement, Remark }
+
+pub type Purpose = add | correct(at: Size)
+
+pub data Field { label: Text, value: Text = "", hint: Text = "" }
+
+pub data Mistake { field: Size, message: Text }
+
+pub data Prompt { purpose: Purpose, title: Text, fields: List<Field>, mistake: Mistake? = none }
+
+pub fn Prompt.new(purpose: Purpose, filled: Form) -> Prompt {
+  match purpose {
+    :add => Prompt {
+      purpose,
+      title: "Add a measurement",
+      fields: measurement_fields("", "", "", filled),
+    }
+    :correct(at) => {
+      entry = filled.measurements[at]
+      fields = measurement_fields(entry.code, "{entry.age}", "{entry.uncertainty}", filled)
+      Prompt { purpose, title: "Correct {entry.code}", fields }
+    }
+  }
+}
+
+fn measurement_fields(code: Str, age: Str, uncertainty: Str, filled: Form) -> List<Field> {
+  [
+    Field { label: "Lab code", value: code, hint: spare_code(filled) },
+    Field { label: "Age", value: age, hint: "radiocarbon years BP" },
+    Field { label: "Uncertainty", value: uncertainty, hint: "one standard deviation" },
+  ]
+}
+
+// Fails with the first field that's wrong.
+pub fn Prompt.change(self, filled: Form) -> Change {
+  match @purpose {
+    :add => :add(@measurement(filled, none))
+    :correct(at) => {
+      exclusion = filled.measurements[at].exclusion
+      :correct(at, Measurement { ..@measurement(filled, at), exclusion })
+    }
+  }
+}
+
+fn Prompt.measurement(self, filled: Form, replacing: Size?) -> Measurement {
+  code = measurement.parse_remark(@fields[0].value) else spare_code(filled)
+
+  // A measurement that was entered twice would make the result look more precise than it is.
+  if filled.find_code(code) is some(holder) and holder != replacing {
+    fail Mistake { field: 0, message: "{code} is already on the form." }
+  }
+
+  age = measurement.parse_age(@fields[1].value)
+    else fail Mistake { field: 1, message: "Enter whole years, from -100000 to 100000." }
+  uncertainty = measurement.parse_uncertainty(@fields[2].value)
+    else fail Mistake { field: 2, message: "Enter whole years, from 1 to 100000." }
+  Measurement { code, age, uncertainty }
+}
+
+// The code for a measurement that's given none.
+fn spare_code(filled: Form) -> Remark {
+  var number = filled.measurements.size + 1
+  while filled.find_code("M{number}") is not none { number += 1 }
+  "M{number}"
+}
