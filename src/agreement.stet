@@ -5,7 +5,13 @@ import ./measurement { Measurement, Remark }
 // A radiocarbon age and its standard deviation.
 pub data Estimate { age: F64, sigma: F64 }
 
-pub data Test { statistic: F64, limit: F64, degrees: Int }
+pub data Test {
+  statistic: F64,
+  limit: F64,
+  degrees: Int,
+  // How many of its own uncertainties each repeat lies above their mean.
+  deviations: List<F64>,
+}
 
 pub type Agreement =
   | no_measurements
@@ -59,20 +65,17 @@ pub fn Test.passes(self) -> Bool { @statistic <= @limit }
 // How many times wider the repeats are spread than their uncertainties predict: the Birge ratio.
 pub fn Test.scatter(self) -> F64 { (@statistic / F64(@degrees)).sqrt() }
 
-// How many of its own uncertainties a measurement lies above this age.
-pub fn deviation(repeat: Measurement, age: F64) -> F64 {
-  (F64(repeat.age) - age) / F64(repeat.uncertainty)
-}
-
 fn test_repeats(repeats: [Measurement]) -> Test {
   require repeats.size >= 2
 
   mean = weighted_mean(repeats)
+  deviations = repeats.map(repeat => (F64(repeat.age) - mean.age) / F64(repeat.uncertainty))
   degrees = repeats.size - 1
   Test {
-    statistic: repeats.sum(repeat => deviation(repeat, mean.age).powi(2)),
+    statistic: deviations.sum(deviation => deviation * deviation),
     limit: chi_square.limit_at_5_percent(degrees),
     degrees,
+    deviations,
   }
 }
 

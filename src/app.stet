@@ -1,6 +1,7 @@
 // The state of the interface around the form. It knows nothing about keys or drawing.
 import ./curve { Curve }
 import ./form { Change, Form }
+import ./measurement { Measurement }
 import ./prompt { Prompt, Purpose }
 
 pub type Dialog = prompt(Prompt) | confirm_removal
@@ -33,6 +34,13 @@ pub fn App.submit(edit self) -> Size? {
 
   @apply(change)
   none
+}
+
+// Leaving a measurement out needs a reason, and putting it back doesn't.
+pub fn App.toggle_exclusion(edit self) {
+  entry = @form.measurements[@selected]
+  if entry.exclusion is none { return @ask(:exclude(@selected)) }
+  @apply(:correct(@selected, Measurement { ..entry, exclusion: none }))
 }
 
 pub fn App.change_rounding(edit self) {

@@ -49,7 +49,9 @@ fn field_name(at: Size) -> Text { "field {at}" }
 fn removal(edit state: App) {
   code = state.form.measurements[state.selected].code
   ui.dialog("remove", "Delete {code}?", width: width, gap: 1, () => {
-    ui.text("Delete only what was entered by mistake. It won't appear on the certificate.")
+    ui.text(
+      "This is for a row that was entered by mistake. Exclude a real measurement instead, so that the certificate lists it."
+    )
     if ui.is_pressed(:char('y'), help: "delete") { state.apply(:remove(state.selected)) }
     if ui.is_pressed(:escape, help: "keep") or ui.is_pressed(:char('n')) { state.dialog = none }
     ui.key_help()

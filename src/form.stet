@@ -70,6 +70,13 @@ pub fn Form.find_code(self, code: Str) -> Size? {
   @measurements.find_where(entry => unicode.name_key(entry.code) == key)
 }
 
+// Returns a measurement's deviation in the agreement test, or none if it wasn't tested.
+pub fn Form.deviation(self, at: Size) -> F64? {
+  if @measurements[at].exclusion is not none { return none }
+  tested = try @outcome.agreement.outcome()
+  tested.deviations[@measurements[..at].count(entry => entry.exclusion is none)]
+}
+
 pub fn Form.is_incomplete(self) -> Bool {
   @outcome.calibration is some(found) and found.is_incomplete()
 }

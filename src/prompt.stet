@@ -2,13 +2,15 @@
 import ./form { Change, Form }
 import ./measurement { Measurement, Remark }
 
-pub type Purpose = add | correct(at: Size)
+pub type Purpose = add | correct(at: Size) | exclude(at: Size) | override
 
 pub data Field { label: Text, value: Text = "", hint: Text = "" }
 
 pub data Mistake { field: Size, message: Text }
 
 pub data Prompt { purpose: Purpose, title: Text, fields: List<Field>, mistake: Mistake? = none }
+
+const reason_field = Field { label: "Reason", hint: "goes on the certificate" }
 
 pub fn Prompt.new(purpose: Purpose, filled: Form) -> Prompt {
   match purpose {
@@ -22,6 +24,12 @@ pub fn Prompt.new(purpose: Purpose, filled: Form) -> Prompt {
       fields = measurement_fields(entry.code, "{entry.age}", "{entry.uncertainty}", filled)
       Prompt { purpose, title: "Correct {entry.code}", fields }
     }
+    :exclude(at) => Prompt {
+      purpose,
+      title: "Exclude {filled.measurements[at].code}",
+      fields: [reason_field],
+    }
+    :override => Prompt { purpose, title: "Average repeats that disagree", fields: [reason_field] }
   }
 }
 
@@ -41,7 +49,14 @@ pub fn Prompt.change(self, filled: Form) -> Change {
       exclusion = filled.measurements[at].exclusion
       :correct(at, Measurement { ..@measurement(filled, at), exclusion })
     }
+    :exclude(at) => :correct(at, Measurement { ..filled.measurements[at], exclusion: @remark() })
+    :override => :set_override(@remark())
   }
+}
+
+fn Prompt.remark(self) -> Remark {
+  measurement.parse_remark(@fields[0].value)
+    else fail Mistake { field: 0, message: "This can't be blank." }
 }
 
 fn Prompt.measurement(self, filled: Form, replacing: Size?) -> Measurement {

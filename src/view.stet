@@ -7,7 +7,6 @@ import ./calibration { Dates }
 import ./curve { Curve }
 import ./dialogs
 import ./form { Form }
-import ./measurement { Measurement }
 import ./ranges { Level }
 import ./styles
 import ./wording
@@ -16,6 +15,7 @@ const measurement_columns = [
   ui.TableColumn { title: "Code", width: :fill },
   ui.TableColumn { title: "Age BP", width: :fit, align: :right },
   ui.TableColumn { title: "±", width: :fit, align: :right },
+  ui.TableColumn { title: "Off by", width: :fixed(8), align: :right },
 ]
 
 // This runs again after every key, so the state changes only inside a handler.
@@ -69,26 +69,32 @@ table verdict_style(found: Agreement) -> Style {
 
 fn measurement_panel(edit state: App) {
   ui.panel("Measurements", width: :fill, () => {
-    entries = state.form.measurements
+    count = state.form.measurements.size
     state.selected = ui.table_list(
       "measurements",
       measurement_columns,
-      entries.size,
+      count,
       state.selected,
-      (row, column) => ui.label(
-        cell(entries[row], column),
-        align: measurement_columns[column].align,
-      ),
+      (row, column) => { measurement_cell(state.form, row, column) },
     )
+    if state.form.measurements.get(state.selected)?.exclusion is some(reason) {
+      ui.label("Excluded: {reason}", style: styles.muted)
+    }
   })
 }
 
-fn cell(entry: Measurement, column: Size) -> Text {
-  match column {
+fn measurement_cell(filled: Form, row: Size, column: Size) {
+  entry = filled.measurements[row]
+  is_excluded = entry.exclusion is not none
+  content: Text = match column {
     0 => entry.code
     1 => "{entry.age}"
-    else => "{entry.uncertainty}"
+    2 => "{entry.uncertainty}"
+    _ if is_excluded => "excluded"
+    else => if filled.deviation(row) is some(sigmas) { wording.deviation(sigmas) } else { "" }
   }
+
+  ui.label(content, style: Style { dim: is_excluded }, align: measurement_columns[column].align)
 }
 
 fn range_panel(filled: Form) {
@@ -129,15 +135,25 @@ fn range_rows(dates: Dates, reference: Curve) -> List<List<Run>> {
 
 table why_no_dates(found: Agreement) -> Str {
   :no_measurements => "Press a to add a measurement."
-  :failed(_)       => "There are no dates while the repeats disagree."
+  :failed(_)       => "There are no dates while the repeats disagree. Correct a mistake (e), exclude a measurement (x), or override the test (o)."
   else             => "No year on this curve fits."
 }
 
 fn keys(edit state: App) {
   if ui.is_pressed(:char('a'), help: "add") { state.ask(:add) }
-  if not state.form.measurements.is_empty() {
+  if state.form.measurements.get(state.selected) is some(entry) {
+    toggle = if entry.exclusion is none { "exclude" } else { "include" }
     if ui.is_pressed(:char('e'), help: "edit") { state.ask(:correct(state.selected)) }
+    if ui.is_pressed(:char('x'), help: toggle) { state.toggle_exclusion() }
     if ui.is_pressed(:char('d'), help: "delete") { state.dialog = :confirm_removal }
+  }
+
+  if state.form.outcome.agreement is :failed(_) and ui.is_pressed(:char('o'), help: "override") {
+    state.ask(:override)
+  }
+
+  if state.form.override is not none and ui.is_pressed(:char('o'), help: "undo override") {
+    state.apply(:set_override(none))
   }
 
   if ui.is_pressed(:char('r'), help: "rounding") { state.change_rounding() }

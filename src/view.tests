@@ -79,3 +79,27 @@ test "a result at the end of the curve is marked" {
   expect screen_after("a\r9000\r30\r").contains("INCOMPLETE  The age is off the curve")
   expect not screen_after(two_repeats).contains("INCOMPLETE")
 }
+
+test "an outlier stands out, and can be excluded for a reason" {
+  var desk = Desk.new()
+  expect desk.press("a\r2800\r20\r{two_repeats}").contains("+10.0σ")
+  expect desk.press("{up}{up}x \r").contains("This can't be blank.")
+
+  screen = desk.press("rootlets\r")
+  expect screen.contains("2500 ± 14.1 BP") and screen.contains("Excluded: rootlets")
+  expect screen.contains("-0.5σ") and screen.contains("+0.5σ")
+
+  // Correcting it doesn't bring it back, but x does.
+  expect desk.press("e\r\r5\r").contains("Excluded: rootlets")
+  expect desk.press("x").contains("+1.5σ")
+}
+
+test "an override needs a reason, is shown as a failure, and can be undone" {
+  var desk = Desk.new()
+  expect not desk.press("a\r1000\r10\roa\r1200\r10\ro\r").contains("cal AD")
+
+  screen = desk.press("the client asked\r")
+  expect screen.contains("FAILED: the repeats disagree, but were averaged anyway")
+  expect screen.contains("cal AD")
+  expect not desk.press("o").contains("cal AD")
+}

@@ -22,6 +22,12 @@ pub fn statistic(outcome: Test) -> Text {
   "T = {outcome.statistic.to_fixed(2)} {relation} {outcome.limit.to_fixed(2)}, df {outcome.degrees}"
 }
 
+pub fn deviation(sigmas: F64) -> Text {
+  size = sigmas.abs().to_fixed(1)
+  sign = if size == "0.0" { "" } else if sigmas < 0.0 { "-" } else { "+" }
+  "{sign}{size}σ"
+}
+
 // A range that reaches an end of the curve may really go on past it.
 pub fn range(span: Range, reference: Curve) -> Text {
   open_end = match (span.first <= reference.first_year, span.last >= reference.last_year()) {
