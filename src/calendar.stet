@@ -1,14 +1,18 @@
 // Calendar years, their BC and AD labels, and rounding them outward.
 
+// These are 100000 BC and AD 100000, far beyond radiocarbon's reach.
+pub const earliest = -99_999
+pub const latest = 100_000
+
 // An astronomical year, so that years can be subtracted: 1 is AD 1, 0 is 1 BC and -1 is 2 BC. Only
-// a Label is ever shown. The limits are 100000 BC and AD 100000, far beyond radiocarbon's reach.
-pub type Year = Int where -99_999 <= it <= 100_000
+// a Label is ever shown.
+pub type Year = Int where earliest <= it <= latest
 
 // "Before present" counts back from this year.
 pub const present = 1950
 
 // There is no year zero, so a Label can't hold one.
-type YearNumber = Int where 1 <= it <= 100_000
+type YearNumber = Int where 1 <= it <= latest
 pub type Label = bc(YearNumber) | ad(YearNumber)
 
 pub table Step | years: Int {

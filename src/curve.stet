@@ -13,7 +13,7 @@ pub data Curve {
   first_year: Year,
   // One for each year, the oldest first.
   points: List<Point>,
-} where points.size >= 2 and first_year + points.size - 1 <= 100_000
+} where points.size >= 2 and first_year + points.size - 1 <= calendar.latest
 
 pub fn Curve.last_year(self) -> Year { @first_year + @points.size - 1 }
 

@@ -8,7 +8,7 @@ pub type Weight = Int where 0 <= it <= max_weight
 
 // Any year that has no weight here has a weight of 0.
 pub data Distribution { first_year: Year, weights: List<Weight> }
-  where first_year + weights.size - 1 <= 100_000
+  where first_year + weights.size - 1 <= calendar.latest
 
 pub table Level | per_mille: Int | title: Str {
   two_sigma     | 954            | "95.4%"

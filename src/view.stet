@@ -7,6 +7,7 @@ import ./calibration { Dates }
 import ./curve { Curve }
 import ./dialogs
 import ./form { Form }
+import ./plot
 import ./ranges { Level }
 import ./styles
 import ./wording
@@ -22,9 +23,13 @@ const measurement_columns = [
 pub fn show(edit state: App) {
   heading(state.form)
   verdict(state.form)
-  ui.row(height: :fill, () => {
-    measurement_panel(edit state)
-    range_panel(state.form)
+  ui.with_size((_, rows) => {
+    ui.row(height: :fixed(max(rows * 3 / 10, 9)), () => {
+      measurement_panel(edit state)
+      range_panel(state.form)
+    })
+
+    plot_panel(state.form)
   })
 
   keys(edit state)
@@ -68,7 +73,7 @@ table verdict_style(found: Agreement) -> Style {
 }
 
 fn measurement_panel(edit state: App) {
-  ui.panel("Measurements", width: :fill, () => {
+  ui.panel("Measurements", width: :percent(45), () => {
     count = state.form.measurements.size
     state.selected = ui.table_list(
       "measurements",
@@ -137,6 +142,13 @@ table why_no_dates(found: Agreement) -> Str {
   :no_measurements => "Press a to add a measurement."
   :failed(_)       => "There are no dates while the repeats disagree. Correct a mistake (e), exclude a measurement (x), or override the test (o)."
   else             => "No year on this curve fits."
+}
+
+fn plot_panel(filled: Form) {
+  ui.panel("Probability of each year", height: :fill, () => {
+    dates = filled.outcome.calibration?.dates else return
+    ui.canvas((edit frame) => plot.draw(edit frame, dates, filled.curve.value))
+  })
 }
 
 fn keys(edit state: App) {
