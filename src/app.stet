@@ -11,6 +11,7 @@ pub data App {
   // The row of the measurements that the keys act on.
   selected: Size = 0,
   dialog: Dialog? = none,
+  is_plot_enlarged: Bool = false,
 }
 
 pub fn App.new(take reference: Frozen<Curve>) -> App { App { form: Form.new(reference) } }

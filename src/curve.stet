@@ -17,7 +17,7 @@ pub data Curve {
 
 pub fn Curve.last_year(self) -> Year { @first_year + @points.size - 1 }
 
-pub fn Curve.point(self, year: Year) -> Point? { @points.get(year - @first_year) }
+pub fn Curve.point(self, year: Int) -> Point? { @points.get(year - @first_year) }
 
 // The warning comes first, so that it's still there if a narrow screen cuts the name short.
 pub fn Curve.title(self) -> Text {

@@ -1,4 +1,5 @@
 // Draws the probability of each year, with the reported ranges and a calendar axis below it.
+// If there's room, the curve and the measured age go above, to show where each peak comes from.
 import extra/tui { Frame }
 import ./calendar { Year }
 import ./calibration { Dates }
@@ -11,19 +12,28 @@ const gutter = 9
 const label_width = 10
 const eighths = [" ", "▁", "▂", "▃", "▄", "▅", "▆", "▇", "█"]
 
+// A braille character has two columns of four dots, and these are their bits.
+const blank_braille = 0x2800
+const braille_dots = [[0x01, 0x02, 0x04, 0x40], [0x08, 0x10, 0x20, 0x80]]
+
 // How the years in view are spread over the columns.
 type Scale { window: Range, columns: Int } where columns >= 1
 
-pub fn draw(edit frame: Frame, dates: Dates, reference: Curve) {
+pub fn draw(edit frame: Frame, dates: Dates, reference: Curve, age: F64) {
   // Each level has a row, and so does the axis.
-  bar_rows = frame.rows - Level.all.size - 1
-  if bar_rows < 1 or frame.columns <= gutter {
+  chart_rows = frame.rows - Level.all.size - 1
+  if chart_rows < 1 or frame.columns <= gutter {
     return frame.put(0, 0, "No room to plot", styles.muted)
   }
 
   scale = Scale { window: window(dates), columns: frame.columns - gutter }
-  draw_bars(edit frame, dates, reference, scale, 0, bar_rows)
-  for at, level in Level.all { draw_ranges(edit frame, dates, level, scale, bar_rows + at) }
+  curve_rows = if chart_rows >= 10 { chart_rows / 2 } else { 0 }
+  if curve_rows > 0 { draw_curve(edit frame, reference, age, scale, curve_rows) }
+  draw_bars(edit frame, dates, reference, scale, curve_rows, chart_rows - curve_rows)
+  for at, level in Level.all {
+    draw_ranges(edit frame, dates, level, scale, chart_rows + at)
+  }
+
   draw_axis(edit frame, scale, frame.rows - 1)
 }
 
@@ -57,6 +67,50 @@ fn Scale.column_of(self, year: Year) -> Int? {
   }
 
   none
+}
+
+fn draw_curve(edit frame: Frame, reference: Curve, age: F64, scale: Scale, rows: Int) {
+  dot_scale = Scale { ..scale, columns: 2 * scale.columns }
+  spans = List.filled_by(dot_scale.columns, dot => age_span(reference, dot_scale.years_at(dot)))
+  var lowest = age - 1.0, highest = age + 1.0
+  for span in spans {
+    if span is some((low, high)) { (lowest, highest) = (min(lowest, low), max(highest, high)) }
+  }
+
+  var cells = List.filled(rows, List.filled(scale.columns, 0))
+  for dot, span in spans {
+    (low, high) = span else continue
+    for down in dot_row(high, lowest, highest, rows)..=dot_row(low, lowest, highest, rows) {
+      cells[down / 4][dot / 2] |= braille_dots[dot % 2][down % 4]
+    }
+  }
+
+  age_row = dot_row(age, lowest, highest, rows) / 4
+  put_label(edit frame, age_row, "{age.to_fixed(0)} BP")
+  frame.put(gutter, age_row, "┄".repeat(scale.columns), styles.caution)
+  for row, line in cells {
+    for column, bits in line {
+      glyph = Char.of(u32(blank_braille + bits)) else panic("that's a braille character")
+      if bits != 0 { frame.put(gutter + column, row, "{glyph}", styles.good) }
+    }
+  }
+}
+
+// Returns the curve's lowest and highest age in these years and the next, which joins up the line.
+fn age_span(reference: Curve, years: Range) -> (F64, F64)? {
+  var span: (F64, F64)? = none
+  for year in years.first..=years.last + 1 {
+    point = reference.point(year) else continue
+    (low, high) = span else (point.age, point.age)
+    span = (min(low, point.age), max(high, point.age))
+  }
+
+  span
+}
+
+fn dot_row(age: F64, lowest: F64, highest: F64, rows: Int) -> Int {
+  last = 4 * rows - 1
+  ((highest - age) / (highest - lowest) * F64(last)).round().to_int_clamped(0, last)
 }
 
 fn draw_bars(edit frame: Frame, dates: Dates, reference: Curve, scale: Scale, top: Int, rows: Int) {

@@ -7,7 +7,7 @@ import ./samples { form_with }
 fn picture(filled: Form, size: (Int, Int)) -> Text {
   dates = filled.outcome.calibration?.dates else return ""
   var frame = Frame.new(size)
-  draw(edit frame, dates, filled.curve.value)
+  draw(edit frame, dates, filled.curve.value, F64(filled.measurements[0].age))
   frame.text()
 }
 
@@ -41,6 +41,7 @@ test "a peak that's one year wide is drawn at its full height" {
     edit frame,
     Dates { distribution, two_sigma: spans, one_sigma: spans },
     samples.zigzag().value,
+    0.0,
   )
   expect frame.text().lines()[0].count("█") == 1
 }
@@ -56,4 +57,11 @@ test "at any size, no label is cut short or names a year zero" (
   filled.apply(:round_to(step))
   axis = picture(filled, (columns, rows % 40)).lines().last() else return
   for tick in axis.split_text("└").list()[1..] { expect calendar.parse_year(tick) is not none }
+}
+
+test "a tall plot has the curve, which crosses the age once above each peak" {
+  rows = picture(form_with([(2500, 14)]), (60, 15)).lines().map(row => Text(row))
+  age_row = rows.first_where(row => row.starts_with(" 2500 BP ┄")) else panic("the age is marked")
+  expect age_row.trim_prefix(" 2500 BP ").split_text("┄").filter(part => not part.is_empty()).size
+    == 3
 }

@@ -24,6 +24,7 @@ pub fn show(edit state: App) {
   heading(state.form)
   verdict(state.form)
   ui.with_size((_, rows) => {
+    if state.is_plot_enlarged { return plot_panel(state.form) }
     ui.row(height: :fixed(max(rows * 3 / 10, 9)), () => {
       measurement_panel(edit state)
       range_panel(state.form)
@@ -147,13 +148,16 @@ table why_no_dates(found: Agreement) -> Str {
 fn plot_panel(filled: Form) {
   ui.panel("Probability of each year", height: :fill, () => {
     dates = filled.outcome.calibration?.dates else return
-    ui.canvas((edit frame) => plot.draw(edit frame, dates, filled.curve.value))
+    estimate = filled.outcome.agreement.estimate() else panic("dates come from an age")
+    ui.canvas((edit frame) => plot.draw(edit frame, dates, filled.curve.value, estimate.age))
   })
 }
 
 fn keys(edit state: App) {
   if ui.is_pressed(:char('a'), help: "add") { state.ask(:add) }
-  if state.form.measurements.get(state.selected) is some(entry) {
+
+  // These act on the selected row, so they work only while it's in sight.
+  if not state.is_plot_enlarged and state.form.measurements.get(state.selected) is some(entry) {
     toggle = if entry.exclusion is none { "exclude" } else { "include" }
     if ui.is_pressed(:char('e'), help: "edit") { state.ask(:correct(state.selected)) }
     if ui.is_pressed(:char('x'), help: toggle) { state.toggle_exclusion() }
@@ -169,5 +173,12 @@ fn keys(edit state: App) {
   }
 
   if ui.is_pressed(:char('r'), help: "rounding") { state.change_rounding() }
+  if ui.is_pressed(
+    :char('p'),
+    help: if state.is_plot_enlarged { "back to the form" } else { "plot" },
+  ) {
+    state.is_plot_enlarged = not state.is_plot_enlarged
+  }
+
   if ui.is_pressed(:char('q'), help: "quit") { ui.quit() }
 }

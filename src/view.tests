@@ -103,3 +103,10 @@ test "an override needs a reason, is shown as a failure, and can be undone" {
   expect screen.contains("cal AD")
   expect not desk.press("o").contains("cal AD")
 }
+
+test "p gives the plot the whole screen, and keeps its warnings" {
+  screen = screen_after("a\r2990\r30\rpd")
+  expect screen.contains("2990 BP ┄") and screen.contains("INCOMPLETE")
+  expect not screen.contains("Measurements") and not screen.contains("Delete")
+  expect screen_after("a\r2990\r30\rpp").contains("Measurements")
+}
