@@ -1,23 +1,31 @@
 // The state of the interface around the form. It knows nothing about keys or drawing.
 import ./curve { Curve }
 import ./form { Change, Form }
+import ./made_up
 import ./measurement { Measurement }
 import ./prompt { Prompt, Purpose }
 
-pub type Dialog = prompt(Prompt) | confirm_removal
+pub type Dialog = prompt(Prompt) | confirm_removal | curves(highlighted: Size)
 
 pub data App {
   form: Form,
+  // The curves to choose from, which include the form's.
+  curves: List<Frozen<Curve>>,
   // The row of the measurements that the keys act on.
   selected: Size = 0,
   dialog: Dialog? = none,
   is_plot_enlarged: Bool = false,
 }
 
-pub fn App.new(take reference: Frozen<Curve>) -> App { App { form: Form.new(reference) } }
+// The form starts with the first supplied curve, if there is one.
+pub fn App.new(supplied: [Curve]) -> App {
+  curves = (supplied + made_up.practice_curves()).map(offered => Frozen.of(offered))
+  App { form: Form.new(curves[0]), curves }
+}
 
 pub fn App.apply(edit self, take change: Change) {
   if change is :add(_) { @selected = @form.measurements.size }
+  if change is :choose_curve(chosen) { @curves.push_unique(chosen) }
   @form.apply(change)
   @selected = min(@selected, max(@form.measurements.size - 1, 0))
   @dialog = none
@@ -42,6 +50,10 @@ pub fn App.toggle_exclusion(edit self) {
   entry = @form.measurements[@selected]
   if entry.exclusion is none { return @ask(:exclude(@selected)) }
   @apply(:correct(@selected, Measurement { ..entry, exclusion: none }))
+}
+
+pub fn App.list_curves(edit self) {
+  @dialog = :curves(@curves.find(@form.curve) else panic("the form's curve is on offer"))
 }
 
 pub fn App.change_rounding(edit self) {

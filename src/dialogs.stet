@@ -4,7 +4,7 @@ import ./app { App }
 import ./prompt { Prompt }
 import ./styles
 
-const width = ui.Length.fixed(60)
+const width = ui.Length.fixed(64)
 
 pub fn show(edit state: App) {
   match state.dialog {
@@ -14,6 +14,7 @@ pub fn show(edit state: App) {
       ui.dialog("prompt", title, width: width, () => prompt_body(edit state))
     }
     some(:confirm_removal) => removal(edit state)
+    some(:curves(highlighted)) => curve_list(edit state, highlighted)
   }
 }
 
@@ -54,6 +55,29 @@ fn removal(edit state: App) {
     )
     if ui.is_pressed(:char('y'), help: "delete") { state.apply(:remove(state.selected)) }
     if ui.is_pressed(:escape, help: "keep") or ui.is_pressed(:char('n')) { state.dialog = none }
+    ui.key_help()
+  })
+}
+
+fn curve_list(edit state: App, highlighted: Size) {
+  ui.dialog("curves", "Choose a curve", width: width, gap: 1, () => {
+    count = state.curves.size
+    chosen = ui.list("curve list", count, highlighted, height: :fixed(min(count, 8)), at => {
+      ui.row(gap: 1, () => {
+        ui.label(state.curves[at].title(), width: :fill)
+        ui.label(state.curves[at].span_text())
+      })
+    })
+
+    state.dialog = :curves(chosen)
+    ui.column(
+      height: :fixed(3),
+      () => ui.text(state.curves[chosen].details.join("\n"), style: styles.muted),
+    )
+
+    if ui.is_pressed(:enter, help: "use") { state.apply(:choose_curve(state.curves[chosen])) }
+    if ui.is_pressed(:char('m'), help: "make one up") { state.ask(:make_curve) }
+    if ui.is_pressed(:escape, help: "cancel") { state.dialog = none }
     ui.key_help()
   })
 }

@@ -29,6 +29,10 @@ pub const wiggly = Recipe {
   uncertainty: 12,
 }
 
+pub fn parse_height(text: Str) -> WiggleHeight? { WiggleHeight.of(try text.trim().to_int()) }
+
+pub fn parse_length(text: Str) -> WiggleLength? { WiggleLength.of(try text.trim().to_int()) }
+
 // The curves that are on offer without any file.
 pub fn practice_curves() -> List<Curve> {
   [

@@ -7,14 +7,26 @@ import screen_io { ScreenIo }
 import terminal
 import extra/term_ui as ui
 import ./app { App }
-import ./made_up
+import ./curve { Curve }
+import ./curve_file
+import ./measurement
 import ./view
 
 // Checks repeated radiocarbon measurements, and converts them into calendar ranges.
-data Options is cli.Cli {}
+data Options {
+  curves: List<cli.File>,  // reference curves to choose from, in IntCal's .14c format
+}
+
+Options is cli.Cli { curves as "CURVE" }
 
 // How long the program has to finish after a signal such as SIGTERM.
 const time_to_stop = 5s
+
+fn load_curve(file: cli.File) -> Curve {
+  base_name = file.text().cut_last('/').1 else file.text()
+  name = measurement.parse_remark(base_name) else "a file with a blank name"
+  curve_file.parse(name, io.read(file.path()))
+}
 
 // Takes over the terminal, runs the view until it ends, and then puts the terminal back.
 fn run_on_screen(edit app: App) -> ui.Ending {
@@ -30,8 +42,18 @@ fn run_on_screen(edit app: App) -> ui.Ending {
 }
 
 fn main() -> u8 {
-  _ = cli.read<Options>("radiocarbon") catch e { return cli.report(e) }
-  var app = App.new(Frozen.of(made_up.practice_curves()[0]))
+  options = cli.read<Options>("radiocarbon") catch e { return cli.report(e) }
+  var supplied = List<Curve>()
+  for file in options.curves {
+    supplied.push(load_curve(file) catch e {
+      return match e {
+        io.Error(reason) => io.report(2, "radiocarbon: {reason}")
+        curve_file.Error(reason) => io.report(2, "radiocarbon: {file}: {reason}")
+      }
+    })
+  }
+
+  var app = App.new(supplied)
   ending = run_on_screen(edit app) catch e {
     return io.report(1, "radiocarbon: can't use the terminal: {e}")
   }

@@ -1,9 +1,11 @@
 // These tests run the real main on a fake terminal. Time is simulated, so waiting takes no time.
 import sockets { FakeSignals }
-import system { FakeEnv, FakeLog, FakeStdin, FakeStdout }
+import system { FakeDisk, FakeEnv, FakeLog, FakeStdin, FakeStdout }
 import unix { FakeTerminal }
+import ./samples
 
 with Env = FakeEnv.new(),
+  Fs, Disk = FakeDisk.new(),
   Log = FakeLog.new(),
   Signals = FakeSignals.new(),
   Stdin = FakeStdin { input: [], stays_open: true },
@@ -34,4 +36,21 @@ test "the terminal is put back after SIGTERM" {
 test "it says so if there's no terminal" {
   Terminal.attached = false
   expect main() == 1 and Log.lines.any(line => line.contains("can't use the terminal"))
+}
+
+test "a curve that's named on the command line is the one in use" {
+  run_as_written()
+  Fs.files["zigzag.14c"] = copy samples.zigzag_file.bytes
+  Env.arguments = ["zigzag.14c"]
+  Stdin.after(1s, "q")
+  expect main() == 0 and Stdout.out.contains("zigzag.14c") and not Stdout.out.contains("MADE-UP")
+}
+
+test "a curve that can't be read stops the program, so that no other is used by mistake" {
+  run_as_written()
+  Fs.files["bad.14c"] = copy "20,20,5\n10,x,5\n".bytes
+  (name, message) = each(("bad.14c", "line 2: the age must be"), ("absent.14c", "no such file"))
+  Env.arguments = [name]
+  expect main() == 2 and Log.lines.any(line => line.contains(name) and line.contains(message))
+  expect Stdout.out.is_empty()
 }

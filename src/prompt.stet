@@ -1,8 +1,11 @@
 // A dialog of labeled fields, and turning what's typed in it into a change to the form.
+import ./calendar { Year }
+import ./curve { Curve }
 import ./form { Change, Form }
-import ./measurement { Measurement, Remark }
+import ./made_up { Recipe }
+import ./measurement { Measurement, Remark, Uncertainty }
 
-pub type Purpose = add | correct(at: Size) | exclude(at: Size) | override
+pub type Purpose = add | correct(at: Size) | exclude(at: Size) | override | make_curve
 
 pub data Field { label: Text, value: Text = "", hint: Text = "" }
 
@@ -30,6 +33,11 @@ pub fn Prompt.new(purpose: Purpose, filled: Form) -> Prompt {
       fields: [reason_field],
     }
     :override => Prompt { purpose, title: "Average repeats that disagree", fields: [reason_field] }
+    :make_curve => Prompt {
+      purpose,
+      title: "Make up a curve",
+      fields: recipe_fields(made_up.wiggly),
+    }
   }
 }
 
@@ -38,6 +46,17 @@ fn measurement_fields(code: Str, age: Str, uncertainty: Str, filled: Form) -> Li
     Field { label: "Lab code", value: code, hint: spare_code(filled) },
     Field { label: "Age", value: age, hint: "radiocarbon years BP" },
     Field { label: "Uncertainty", value: uncertainty, hint: "one standard deviation" },
+  ]
+}
+
+fn recipe_fields(recipe: Recipe) -> List<Field> {
+  [
+    Field { label: "Name", value: "My curve" },
+    Field { label: "Oldest year", value: calendar.year_text(recipe.first_year) },
+    Field { label: "Youngest year", value: calendar.year_text(recipe.last_year) },
+    Field { label: "Wiggle height", value: "{recipe.wiggle_height}", hint: "radiocarbon years" },
+    Field { label: "Wiggle length", value: "{recipe.wiggle_length}", hint: "calendar years" },
+    Field { label: "Uncertainty", value: "{recipe.uncertainty}", hint: "one standard deviation" },
   ]
 }
 
@@ -51,6 +70,7 @@ pub fn Prompt.change(self, filled: Form) -> Change {
     }
     :exclude(at) => :correct(at, Measurement { ..filled.measurements[at], exclusion: @remark() })
     :override => :set_override(@remark())
+    :make_curve => :choose_curve(Frozen.of(@curve()))
   }
 }
 
@@ -69,9 +89,39 @@ fn Prompt.measurement(self, filled: Form, replacing: Size?) -> Measurement {
 
   age = measurement.parse_age(@fields[1].value)
     else fail Mistake { field: 1, message: "Enter whole years, from -100000 to 100000." }
-  uncertainty = measurement.parse_uncertainty(@fields[2].value)
-    else fail Mistake { field: 2, message: "Enter whole years, from 1 to 100000." }
-  Measurement { code, age, uncertainty }
+  Measurement { code, age, uncertainty: @uncertainty(2) }
+}
+
+fn Prompt.uncertainty(self, field: Size) -> Uncertainty {
+  measurement.parse_uncertainty(@fields[field].value)
+    else fail Mistake { field, message: "Enter whole years, from 1 to 100000." }
+}
+
+fn Prompt.curve(self) -> Curve {
+  name = @remark()
+  (first_year, last_year) = (@year(1), @year(2))
+  if last_year <= first_year {
+    fail Mistake { field: 2, message: "The youngest year must come after the oldest." }
+  }
+
+  wiggle_height = made_up.parse_height(@fields[3].value)
+    else fail Mistake { field: 3, message: "Enter whole years, from 0 to 100000." }
+  wiggle_length = made_up.parse_length(@fields[4].value)
+    else fail Mistake { field: 4, message: "Enter whole years, from 1 to 100000." }
+  Recipe {
+    first_year,
+    last_year,
+    wiggle_height,
+    wiggle_length,
+    uncertainty: @uncertainty(5),
+  }.curve(name)
+}
+
+fn Prompt.year(self, field: Size) -> Year {
+  calendar.parse_year(@fields[field].value) else fail Mistake {
+    field,
+    message: "Enter a year from 100000 BC to AD 100000, with its era. There is no year zero.",
+  }
 }
 
 // The code for a measurement that's given none.

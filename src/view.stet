@@ -172,6 +172,7 @@ fn keys(edit state: App) {
     state.apply(:set_override(none))
   }
 
+  if ui.is_pressed(:char('c'), help: "curve") { state.list_curves() }
   if ui.is_pressed(:char('r'), help: "rounding") { state.change_rounding() }
   if ui.is_pressed(
     :char('p'),

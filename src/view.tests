@@ -2,6 +2,7 @@
 import ./samples
 
 const up = "\x1b[A"
+const down = "\x1b[B"
 const escape = "\x1b"
 const clear_field = "\x15"
 
@@ -11,7 +12,7 @@ const two_repeats = "a\r2490\r20\ra\r2510\r20\r"
 type Desk { state: App, session: ui.Session }
 
 fn Desk.new(size: (Int, Int) = (80, 24)) -> Desk {
-  Desk { state: App.new(samples.zigzag()), session: ui.Session.new(size) }
+  Desk { state: App.new([samples.zigzag().value]), session: ui.Session.new(size) }
 }
 
 // Types these keys, and returns the text on the screen.
@@ -109,4 +110,26 @@ test "p gives the plot the whole screen, and keeps its warnings" {
   expect screen.contains("2990 BP ┄") and screen.contains("INCOMPLETE")
   expect not screen.contains("Measurements") and not screen.contains("Delete")
   expect screen_after("a\r2990\r30\rpp").contains("Measurements")
+}
+
+test "choosing another curve recalculates the dates" {
+  var desk = Desk.new()
+  expect desk.press("{two_repeats}c").contains("1051 BC to AD 1950")
+  screen = desk.press("{down}{down}{down}\r")
+  expect screen.contains("Curve MADE-UP: Straight line") and screen.contains("590–510 cal BC")
+  expect desk.press("c{up}{escape}") == screen
+  expect desk.press("c\r") == screen and desk.state.curves.size == 4
+}
+
+test "a curve can be made up, and stays on offer" {
+  var desk = Desk.new()
+  _ = desk.press("{two_repeats}cm\r{clear_field}560 BC\r\r{clear_field}0\r\r")
+  screen = desk.press("\r")
+  expect screen.contains("Curve MADE-UP: My curve") and screen.contains("older than 560 BC")
+  expect desk.press("c").contains("560 BC to AD 1950")
+}
+
+test "a made-up curve can't start in year zero, or run backward" {
+  expect screen_after("cm\r{clear_field}AD 0\r\r\r\r\r").contains("Enter a year from")
+  expect screen_after("cm\r{clear_field}AD 1950\r\r\r\r\r").contains("must come after the oldest")
 }
