@@ -1,11 +1,20 @@
 // The state of the interface around the form. It knows nothing about keys or drawing.
+import time { Date }
+import ./certificate
 import ./curve { Curve }
 import ./form { Change, Form }
 import ./made_up
 import ./measurement { Measurement }
 import ./prompt { Prompt, Purpose }
 
-pub type Dialog = prompt(Prompt) | confirm_removal | curves(highlighted: Size)
+pub type Dialog =
+  | prompt(Prompt)
+  | confirm_removal
+  | confirm_quit
+  | curves(highlighted: Size)
+  // The form can't change while this is open, so the page is always the form's own.
+  | certificate(page: Frozen<List<Text>>, failure: Text?)
+  | message(title: Text, body: Text)
 
 pub data App {
   form: Form,
@@ -15,6 +24,8 @@ pub data App {
   selected: Size = 0,
   dialog: Dialog? = none,
   is_plot_enlarged: Bool = false,
+  // Where the certificate for the form as it stands was written.
+  certified_in: Text? = none,
 }
 
 // The form starts with the first supplied curve, if there is one.
@@ -29,19 +40,22 @@ pub fn App.apply(edit self, take change: Change) {
   @form.apply(change)
   @selected = min(@selected, max(@form.measurements.size - 1, 0))
   @dialog = none
+  @certified_in = none
 }
 
 pub fn App.ask(edit self, purpose: Purpose) { @dialog = :prompt(Prompt.new(purpose, @form)) }
 
 // Applies the open prompt and closes it, or else returns the field that has a mistake.
-pub fn App.submit(edit self) -> Size? {
+pub fn App.submit(edit self, today: Date) -> Size? {
   some(:prompt(open)) = edit @dialog else panic("a prompt is open")
   change = open.change(@form) catch mistake {
     open.mistake = mistake
     return mistake.field
   }
 
+  then_certify = open.purpose is :name_sample(true)
   @apply(change)
+  if then_certify { @preview_certificate(today) }
   none
 }
 
@@ -62,4 +76,18 @@ pub fn App.change_rounding(edit self) {
     :five => :ten
     :ten => :one
   }))
+}
+
+pub fn App.preview_certificate(edit self, today: Date) {
+  page = certificate.lines(@form, today) catch refusal {
+    if refusal is :unnamed { return @ask(:name_sample(true)) }
+    @dialog = :message("No certificate yet", refusal.message)
+    return
+  }
+
+  @dialog = :certificate(Frozen.of(page), none)
+}
+
+pub fn App.has_uncertified_work(self) -> Bool {
+  @certified_in is none and not @form.measurements.is_empty()
 }

@@ -49,7 +49,7 @@ pub fn lines(filled: Form, issued: Date) -> List<Text> {
 
   var page: List<Text> = ["RADIOCARBON DATING CERTIFICATE", ""]
   page.append(warnings(filled))
-  page.append(["Sample: {name}", "Issued: {issued}"])
+  page.append(["Sample: {name}", "Issued: {issued} (UTC)"])
   page.append(section("Calendar ranges", calendar_lines(filled)))
   page.append(section("Measurements used", used_lines(filled.measurements)))
   page.append(["", "Measurements excluded"])

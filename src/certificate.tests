@@ -13,7 +13,7 @@ test "a certificate has the ranges, the exclusions and the curve" {
     RADIOCARBON DATING CERTIFICATE
 
     Sample: Hearth 3
-    Issued: 2027-01-08
+    Issued: 2027-01-08 (UTC)
 
     Calendar ranges
       At least 95.4% probability:

@@ -1,30 +1,35 @@
 // The dialogs that open over the form.
+import time { Date }
 import extra/term_ui as ui
 import ./app { App }
+import ./archive
 import ./prompt { Prompt }
 import ./styles
 
 const width = ui.Length.fixed(64)
 
-pub fn show(edit state: App) {
+pub fn show(edit state: App, today: Date) {
   match state.dialog {
     none => {}
     some(:prompt(open)) => {
       title = open.title
-      ui.dialog("prompt", title, width: width, () => prompt_body(edit state))
+      ui.dialog("prompt", title, width: width, () => prompt_body(edit state, today))
     }
     some(:confirm_removal) => removal(edit state)
+    some(:confirm_quit) => quitting(edit state)
+    some(:certificate(page, failure)) => preview(edit state, page, failure)
+    some(:message(title, body)) => message(edit state, title, body)
     some(:curves(highlighted)) => curve_list(edit state, highlighted)
   }
 }
 
-fn prompt_body(edit state: App) {
+fn prompt_body(edit state: App, today: Date) {
   some(:prompt(open)) = edit state.dialog else panic("a prompt is open")
   is_submitted = fields(edit open)
   ui.text(open.mistake?.message else " ", style: styles.alarm)
   ui.label("Enter next field, or accept   Esc cancel", style: styles.muted)
 
-  if is_submitted and state.submit() is some(wrong) { ui.focus(field_name(wrong)) }
+  if is_submitted and state.submit(today) is some(wrong) { ui.focus(field_name(wrong)) }
   if ui.is_pressed(:escape) { state.dialog = none }
 }
 
@@ -78,6 +83,50 @@ fn curve_list(edit state: App, highlighted: Size) {
     if ui.is_pressed(:enter, help: "use") { state.apply(:choose_curve(state.curves[chosen])) }
     if ui.is_pressed(:char('m'), help: "make one up") { state.ask(:make_curve) }
     if ui.is_pressed(:escape, help: "cancel") { state.dialog = none }
+    ui.key_help()
+  })
+}
+
+fn preview(edit state: App, page: Frozen<List<Text>>, failure: Text?) {
+  ui.dialog("certificate", "Certificate", width: :fixed(80), height: :percent(100), () => {
+    ui.scroll_list("page", page.value.size, at => {
+      ui.text(
+        page.value[at],
+        style: if page.value[at].starts_with("***") { styles.alarm } else { styles.plain },
+      )
+    })
+
+    ui.separator()
+    if failure is some(why) { ui.text(why, style: styles.alarm) }
+    if ui.is_pressed(:enter, help: "write it") { write_certificate(edit state, page) }
+    if ui.is_pressed(:escape, help: "back") { state.dialog = none }
+    ui.key_help()
+  })
+}
+
+fn write_certificate(edit state: App, page: Frozen<List<Text>>) {
+  sample = state.form.sample else panic("a certificate's sample has a name")
+  state.certified_in = archive.save(sample, page.value) catch e {
+    state.dialog = :certificate(page, "Not written: {e}")
+    return
+  }
+
+  state.dialog = none
+}
+
+fn message(edit state: App, title: Str, body: Str) {
+  ui.dialog("message", title, width: width, gap: 1, () => {
+    ui.text(body)
+    if ui.is_pressed(:escape, help: "back") or ui.is_pressed(:enter) { state.dialog = none }
+    ui.key_help()
+  })
+}
+
+fn quitting(edit state: App) {
+  ui.dialog("quit", "Quit without a certificate?", width: width, gap: 1, () => {
+    ui.text("What's on the form will be lost.")
+    if ui.is_pressed(:char('y'), help: "quit") { ui.quit() }
+    if ui.is_pressed(:escape, help: "stay") or ui.is_pressed(:char('n')) { state.dialog = none }
     ui.key_help()
   })
 }

@@ -5,12 +5,16 @@ import cli
 import io
 import screen_io { ScreenIo }
 import terminal
+import time
 import extra/term_ui as ui
 import ./app { App }
 import ./curve { Curve }
 import ./curve_file
 import ./measurement
 import ./view
+
+// No file is ever replaced or removed.
+claim never uses files except [files.read, io.make_folders, io.save_new]
 
 // Checks repeated radiocarbon measurements, and converts them into calendar ranges.
 data Options {
@@ -32,7 +36,7 @@ fn load_curve(file: cli.File) -> Curve {
 fn run_on_screen(edit app: App) -> ui.Ending {
   (ending, received) = terminal.full_screen(time_to_stop, screen => with ScreenIo = screen.io() {
     ui.run(edit app, (edit draft, edit provider) => with ui.View = edit provider {
-      view.show(edit draft)
+      view.show(edit draft, time.date(Clock.now()))
     })
   })
 

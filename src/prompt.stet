@@ -5,7 +5,13 @@ import ./form { Change, Form }
 import ./made_up { Recipe }
 import ./measurement { Measurement, Remark, Uncertainty }
 
-pub type Purpose = add | correct(at: Size) | exclude(at: Size) | override | make_curve
+pub type Purpose =
+  | add
+  | correct(at: Size)
+  | exclude(at: Size)
+  | override
+  | make_curve
+  | name_sample(then_certify: Bool)
 
 pub data Field { label: Text, value: Text = "", hint: Text = "" }
 
@@ -37,6 +43,11 @@ pub fn Prompt.new(purpose: Purpose, filled: Form) -> Prompt {
       purpose,
       title: "Make up a curve",
       fields: recipe_fields(made_up.wiggly),
+    }
+    :name_sample(_) => Prompt {
+      purpose,
+      title: "Name the sample",
+      fields: [Field { label: "Sample", value: filled.sample else "" }],
     }
   }
 }
@@ -70,6 +81,7 @@ pub fn Prompt.change(self, filled: Form) -> Change {
     }
     :exclude(at) => :correct(at, Measurement { ..filled.measurements[at], exclusion: @remark() })
     :override => :set_override(@remark())
+    :name_sample(_) => :name_sample(@remark())
     :make_curve => :choose_curve(Frozen.of(@curve()))
   }
 }

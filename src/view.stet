@@ -1,4 +1,5 @@
 // What the form's screen shows, and what each key does.
+import time { Date }
 import extra/term_ui as ui
 import extra/tui { Run, Style }
 import ./agreement { Agreement }
@@ -20,7 +21,7 @@ const measurement_columns = [
 ]
 
 // This runs again after every key, so the state changes only inside a handler.
-pub fn show(edit state: App) {
+pub fn show(edit state: App, today: Date) {
   heading(state.form)
   verdict(state.form)
   ui.with_size((_, rows) => {
@@ -33,16 +34,25 @@ pub fn show(edit state: App) {
     plot_panel(state.form)
   })
 
-  keys(edit state)
+  if state.certified_in is some(path) {
+    ui.label("Certificate written to {path}", style: styles.good)
+  }
+
+  keys(edit state, today)
   ui.key_help()
-  dialogs.show(edit state)
+  dialogs.show(edit state, today)
 }
 
 fn heading(filled: Form) {
-  ui.label("Radiocarbon Result Form", style: styles.strong)
+  ui.row(gap: 1, () => {
+    ui.label("Sample", style: styles.muted, width: :fixed(6))
+    ui.label(filled.sample else "(not named yet)", style: styles.strong, width: :fill)
+    ui.label("Radiocarbon Result Form", style: styles.strong)
+  })
+
   curve_style = if filled.curve.origin is :made_up { styles.caution } else { styles.plain }
   ui.row(gap: 1, () => {
-    ui.label("Curve", style: styles.muted, width: :fixed(5))
+    ui.label("Curve", style: styles.muted, width: :fixed(6))
     ui.label(filled.curve.title(), style: curve_style, width: :fill)
     ui.label(
       "Rounded outward to {filled.step.years.with_noun("year", "years")}",
@@ -153,7 +163,7 @@ fn plot_panel(filled: Form) {
   })
 }
 
-fn keys(edit state: App) {
+fn keys(edit state: App, today: Date) {
   if ui.is_pressed(:char('a'), help: "add") { state.ask(:add) }
 
   // These act on the selected row, so they work only while it's in sight.
@@ -172,6 +182,7 @@ fn keys(edit state: App) {
     state.apply(:set_override(none))
   }
 
+  if ui.is_pressed(:char('n'), help: "name") { state.ask(:name_sample(false)) }
   if ui.is_pressed(:char('c'), help: "curve") { state.list_curves() }
   if ui.is_pressed(:char('r'), help: "rounding") { state.change_rounding() }
   if ui.is_pressed(
@@ -181,5 +192,8 @@ fn keys(edit state: App) {
     state.is_plot_enlarged = not state.is_plot_enlarged
   }
 
-  if ui.is_pressed(:char('q'), help: "quit") { ui.quit() }
+  if ui.is_pressed(:char('w'), help: "certificate") { state.preview_certificate(today) }
+  if ui.is_pressed(:char('q'), help: "quit") {
+    if state.has_uncertified_work() { state.dialog = :confirm_quit } else { ui.quit() }
+  }
 }

@@ -1,5 +1,8 @@
 // A Session runs the view with no terminal.
+import system { FakeDisk }
 import ./samples
+
+with Fs, Disk, FileInfo, FileControl = FakeDisk.new()
 
 const up = "\x1b[A"
 const down = "\x1b[B"
@@ -19,7 +22,10 @@ fn Desk.new(size: (Int, Int) = (80, 24)) -> Desk {
 fn Desk.press(edit self, typed: Str) -> Text {
   @session.send_keys(typed, uses_alt: false)
   edit state = @state
-  @session.render((edit provider) => with ui.View = edit provider { show(edit state) }).text()
+  today = Date.of(2027, 1, 8) else panic("that's a date")
+  @session
+    .render((edit provider) => with ui.View = edit provider { show(edit state, today) })
+    .text()
 }
 
 fn screen_after(typed: Str) -> Text {
@@ -116,7 +122,7 @@ test "choosing another curve recalculates the dates" {
   var desk = Desk.new()
   expect desk.press("{two_repeats}c").contains("1051 BC to AD 1950")
   screen = desk.press("{down}{down}{down}\r")
-  expect screen.contains("Curve MADE-UP: Straight line") and screen.contains("590–510 cal BC")
+  expect screen.contains("Curve  MADE-UP: Straight line") and screen.contains("590–510 cal BC")
   expect desk.press("c{up}{escape}") == screen
   expect desk.press("c\r") == screen and desk.state.curves.size == 4
 }
@@ -125,11 +131,55 @@ test "a curve can be made up, and stays on offer" {
   var desk = Desk.new()
   _ = desk.press("{two_repeats}cm\r{clear_field}560 BC\r\r{clear_field}0\r\r")
   screen = desk.press("\r")
-  expect screen.contains("Curve MADE-UP: My curve") and screen.contains("older than 560 BC")
+  expect screen.contains("Curve  MADE-UP: My curve") and screen.contains("older than 560 BC")
   expect desk.press("c").contains("560 BC to AD 1950")
 }
 
 test "a made-up curve can't start in year zero, or run backward" {
   expect screen_after("cm\r{clear_field}AD 0\r\r\r\r\r").contains("Enter a year from")
   expect screen_after("cm\r{clear_field}AD 1950\r\r\r\r\r").contains("must come after the oldest")
+}
+
+test "w asks for a name, shows the certificate, and writes it at Enter" {
+  run_as_written()
+  var desk = Desk.new()
+  expect desk.press("{two_repeats}w").contains("Name the sample")
+  expect desk.press("Hearth 3\r").contains("RADIOCARBON DATING CERTIFICATE") and Fs.files.is_empty()
+  expect desk.press("\r").contains("Certificate written to certificates/Hearth-3.txt")
+  expect Fs.files["certificates/Hearth-3.txt"].contains("29.3%  740–695 cal BC")
+
+  // After a change, that file is no longer this form's certificate.
+  expect not desk.press("r").contains("Certificate written")
+  expect desk.press("w\r").contains("Hearth-3-2.txt")
+  expect Fs.files["certificates/Hearth-3-2.txt"].contains("740–690 cal BC")
+}
+
+test "w explains why there's no certificate" {
+  expect screen_after("w").contains("There are no measurements in use.")
+  expect screen_after("nPit\ra\r1000\r10\ra\r1200\r10\rw").contains("Repeats that disagree can't")
+}
+
+test "a certificate that can't be written says so, and can be tried again" {
+  run_as_written()
+  var desk = Desk.new()
+  Fs.free_bytes = 0
+  expect desk.press("{two_repeats}wPit\r\r").contains("Not written")
+  expect desk.state.has_uncertified_work()
+  Fs.free_bytes = 1 << 20
+  expect desk.press("\r").contains("Certificate written to certificates/Pit.txt")
+}
+
+test "quitting asks first, unless there's nothing to lose" {
+  run_as_written()
+  (typed, has_quit) = each(
+    (Text("q"), true),
+    ("{two_repeats}q", false),
+    ("{two_repeats}qn", false),
+    ("{two_repeats}qy", true),
+    ("{two_repeats}wPit\r\rq", true),
+    ("{two_repeats}wPit\r\rrq", false),
+  )
+  var desk = Desk.new()
+  _ = desk.press(typed)
+  expect desk.session.has_quit() == has_quit
 }

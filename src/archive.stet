@@ -1,0 +1,34 @@
+// Files certificates in a folder, each under a name of its own.
+import io
+import unicode
+
+// This leaves room for a number within any file system's limit on a name.
+const max_stem_bytes = 100
+
+// Returns the path, to show. A certificate may already have been sent out, so a second one for the
+// same sample gets a number and doesn't replace it.
+pub fn save(sample: Str, page: [Text]) -> Text {
+  claim if succeeds { io.save_new returned _ }
+
+  io.make_folders("certificates")
+  stem = file_stem(sample)
+  var number = 1
+  loop {
+    name = if number == 1 { "{stem}.txt" } else { "{stem}-{number}.txt" }
+    io.save_new(
+      "certificates/{name}",
+      page.join("\n") + "\n",
+    ) catch io.Error { reason: :exists, .. } {
+      number += 1
+      continue
+    }
+
+    return "certificates/{name}"
+  }
+}
+
+fn file_stem(sample: Str) -> Text {
+  words = unicode.split_where(sample, char => not (unicode.is_letter(char) or char.is_digit()))
+  stem = words.filter(word => not word.is_empty()).join("-")
+  if stem.is_empty() { "sample" } else { stem.first_bytes(max_stem_bytes) }
+}
