@@ -39,25 +39,26 @@ pub fn show(edit state: App, today: Date) {
   }
 
   keys(edit state, today)
-  ui.key_help()
+
+  // A dialog lists its own keys.
+  if state.dialog is none { ui.key_help() } else { ui.label("") }
   dialogs.show(edit state, today)
 }
 
+// Each setting is shown beside the key that changes it.
 fn heading(filled: Form) {
   ui.row(gap: 1, () => {
-    ui.label("Sample", style: styles.muted, width: :fixed(6))
-    ui.label(filled.sample else "(not named yet)", style: styles.strong, width: :fill)
+    ui.label("Sample (n)", style: styles.muted, width: :fixed(10))
+    ui.label(filled.sample else "not named yet", style: styles.strong, width: :fill)
     ui.label("Radiocarbon Result Form", style: styles.strong)
   })
 
   curve_style = if filled.curve.origin is :made_up { styles.caution } else { styles.plain }
   ui.row(gap: 1, () => {
-    ui.label("Curve", style: styles.muted, width: :fixed(6))
+    ui.label("Curve (c)", style: styles.muted, width: :fixed(10))
     ui.label(filled.curve.title(), style: curve_style, width: :fill)
-    ui.label(
-      "Rounded outward to {filled.step.years.with_noun("year", "years")}",
-      style: styles.muted,
-    )
+    ui.label("Rounding (r)", style: styles.muted)
+    ui.label(filled.step.years.with_noun("year", "years"))
   })
 }
 
@@ -182,9 +183,9 @@ fn keys(edit state: App, today: Date) {
     state.apply(:set_override(none))
   }
 
-  if ui.is_pressed(:char('n'), help: "name") { state.ask(:name_sample(false)) }
-  if ui.is_pressed(:char('c'), help: "curve") { state.list_curves() }
-  if ui.is_pressed(:char('r'), help: "rounding") { state.change_rounding() }
+  if ui.is_pressed(:char('n')) { state.ask(:name_sample(false)) }
+  if ui.is_pressed(:char('c')) { state.list_curves() }
+  if ui.is_pressed(:char('r')) { state.change_rounding() }
   if ui.is_pressed(
     :char('p'),
     help: if state.is_plot_enlarged { "back to the form" } else { "plot" },
@@ -192,7 +193,7 @@ fn keys(edit state: App, today: Date) {
     state.is_plot_enlarged = not state.is_plot_enlarged
   }
 
-  if ui.is_pressed(:char('w'), help: "certificate") { state.preview_certificate(today) }
+  if ui.is_pressed(:char('w'), help: "certify") { state.preview_certificate(today) }
   if ui.is_pressed(:char('q'), help: "quit") {
     if state.has_uncertified_work() { state.dialog = :confirm_quit } else { ui.quit() }
   }

@@ -78,7 +78,7 @@ test "deleting asks first, and a spare code is never one that's in use" {
 
 test "r changes the rounding" {
   expect screen_after("{two_repeats}r").contains("740–690 cal BC")
-  expect screen_after("{two_repeats}rr").contains("Rounded outward to 1 year")
+  expect screen_after("{two_repeats}rr").contains("Rounding (r) 1 year")
 }
 
 test "a result at the end of the curve is marked" {
@@ -122,7 +122,7 @@ test "choosing another curve recalculates the dates" {
   var desk = Desk.new()
   expect desk.press("{two_repeats}c").contains("1051 BC to AD 1950")
   screen = desk.press("{down}{down}{down}\r")
-  expect screen.contains("Curve  MADE-UP: Straight line") and screen.contains("590–510 cal BC")
+  expect screen.contains("Curve (c)  MADE-UP: Straight line") and screen.contains("590–510 cal BC")
   expect desk.press("c{up}{escape}") == screen
   expect desk.press("c\r") == screen and desk.state.curves.size == 4
 }
@@ -131,7 +131,7 @@ test "a curve can be made up, and stays on offer" {
   var desk = Desk.new()
   _ = desk.press("{two_repeats}cm\r{clear_field}560 BC\r\r{clear_field}0\r\r")
   screen = desk.press("\r")
-  expect screen.contains("Curve  MADE-UP: My curve") and screen.contains("older than 560 BC")
+  expect screen.contains("Curve (c)  MADE-UP: My curve") and screen.contains("older than 560 BC")
   expect desk.press("c").contains("560 BC to AD 1950")
 }
 
@@ -182,4 +182,57 @@ test "quitting asks first, unless there's nothing to lose" {
   var desk = Desk.new()
   _ = desk.press(typed)
   expect desk.session.has_quit() == has_quit
+}
+
+test "the keys fit on one line of a standard terminal" {
+  help = screen_after("a\r1000\r10\ra\r1200\r10\rowhy\r").lines()[23]
+  expect help.starts_with("a add") and help.ends_with("q quit")
+}
+
+const actions = [
+  "a\r2490\r20\r",
+  "a\r2510\r20\r",
+  "a\r2990\r30\r",
+  "a\r5\r30\r",
+  "a\r9000\r1\r",
+  "xodd\r",
+  "owhy\r",
+  "dy",
+  "e",
+  "c",
+  "m",
+  "n",
+  "r",
+  "p",
+  "w",
+  "wPit\r",
+  "\r",
+  "\t",
+  up,
+  down,
+  escape,
+]
+
+test "whatever is typed, dates are never on screen without their warnings" (
+  choices: List<u8>,
+  columns: u8,
+  rows: u8,
+) {
+  run_as_written()
+  var desk = Desk.new((40 + columns % 80, 8 + rows % 30))
+  for choice in choices.first_items(20) {
+    screen = desk.press(actions[choice % actions.size])
+    if desk.state.dialog is not none { continue }
+
+    // These are worked out from the entries, and not taken from the form's result.
+    used = desk.state.form.measurements.filter(entry => entry.exclusion is none)
+    ages = used.map(entry => entry.age)
+    is_scattered = (ages.max() else 0) - (ages.min() else 0) > 400
+    if is_scattered { expect screen.contains("FAILED") }
+    if is_scattered and desk.state.form.override is none { expect not screen.contains(" cal ") }
+    if used.size > 0 and ages.all(age => age == 5) { expect screen.contains("INCOMPLETE") }
+    if screen.contains("or earlier") or screen.contains("or later") {
+      expect screen.contains("INCOMPLETE")
+    }
+  }
 }
