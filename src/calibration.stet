@@ -68,7 +68,7 @@ fn weigh_years(estimate: Estimate, curve: Curve) -> Distribution {
 
   first = weights.find_where(weight => weight > 0) else panic("the best year has weight")
   last = weights.find_last_where(weight => weight > 0) else panic("the best year has weight")
-  Distribution { first_year: curve.first_year + first, weights: weights[first..last + 1] }
+  Distribution.new(curve.first_year + first, weights[first..last + 1])
 }
 
 fn to_weight(share_of_best: F64) -> Weight {

@@ -114,7 +114,7 @@ fn dot_row(age: F64, lowest: F64, highest: F64, rows: Int) -> Int {
 }
 
 fn draw_bars(edit frame: Frame, dates: Dates, reference: Curve, scale: Scale, top: Int, rows: Int) {
-  peak = 100.0 * F64(ranges.max_weight) / F64(dates.distribution.total())
+  peak = 100.0 * F64(ranges.max_weight) / F64(dates.distribution.total)
   put_label(edit frame, top, "{peak.to_fixed(if peak < 0.1 { 4 } else { 2 })}%")
 
   for column in 0..scale.columns {

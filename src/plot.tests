@@ -34,7 +34,7 @@ test "years off the curve are shaded" {
 test "a peak that's one year wide is drawn at its full height" {
   var weights = List.filled(1001, ranges.Weight(ranges.max_weight / 50))
   weights[333] = ranges.max_weight
-  distribution = Distribution { first_year: 1, weights }
+  distribution = Distribution.new(1, weights)
   spans = distribution.ranges(:two_sigma, :one)
   var frame = Frame.new((40, 8))
   draw(

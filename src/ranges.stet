@@ -7,8 +7,13 @@ pub const max_weight = 1 << 32
 pub type Weight = Int where 0 <= it <= max_weight
 
 // Any year that has no weight here has a weight of 0.
-pub data Distribution { first_year: Year, weights: List<Weight> }
-  where first_year + weights.size - 1 <= calendar.latest
+pub type Distribution {
+  pub readonly first_year: Year,
+  pub readonly weights: List<Weight>,
+  // This is kept since there can be thousands of ranges, and each one's probability needs it.
+  pub readonly total: Int,
+} where first_year + weights.size - 1 <= calendar.latest
+  claim @total == @weights.sum()
 
 pub table Level | per_mille: Int | title: Str {
   two_sigma     | 954            | "95.4%"
@@ -20,17 +25,18 @@ pub data Range { first: Year, last: Year } where first <= last
 
 pub fn Range.has(self, year: Int) -> Bool { @first <= year <= @last }
 
-pub fn Distribution.last_year(self) -> Int { @first_year + @weights.size - 1 }
+pub fn Distribution.new(first_year: Year, take weights: List<Weight>) -> Distribution {
+  total = weights.sum()
+  Distribution { first_year, weights, total }
+}
 
 pub fn Distribution.weight(self, year: Int) -> Weight { @weights.get(year - @first_year) else 0 }
-
-pub fn Distribution.total(self) -> Int { @weights.sum() }
 
 // Returns the probability of a range, from 0 to 1.
 pub fn Distribution.probability(self, range: Range) -> F64 {
   var weight = 0
   for year in range.first..=range.last { weight += @weight(year) }
-  F64(weight) / F64(@total())
+  F64(weight) / F64(@total)
 }
 
 spec fn covers(ranges: [Range], year: Int) -> Bool {

@@ -2,10 +2,8 @@ fn Distribution.spans(self, level: Level, step: Step) -> List<Text> {
   @ranges(level, step).map(range => calendar.span_text(range.first, range.last))
 }
 
-const two_peaks = Distribution {
-  first_year: 1003,
-  weights: [1, 40, 20, 1, 0, 0, 0, 0, 0, 0, 0, 0, 0, 0, 0, 0, 0, 0, 0, 1, 30, 6, 1],
-}
+const two_peaks =
+  Distribution.new(1003, [1, 40, 20, 1, 0, 0, 0, 0, 0, 0, 0, 0, 0, 0, 0, 0, 0, 0, 0, 1, 30, 6, 1])
 
 test "two peaks give two ranges" {
   expect two_peaks.spans(:two_sigma, :one) == ["cal AD 1004–1005", "cal AD 1023–1024"]
@@ -19,13 +17,13 @@ test "ranges are rounded outward" {
 }
 
 test "ranges that meet after rounding become one" {
-  close = Distribution { first_year: -3, weights: [5, 0, 0, 0, 0, 0, 5] }
+  close = Distribution.new(-3, [5, 0, 0, 0, 0, 0, 5])
   expect close.spans(:two_sigma, :one) == ["4 cal BC", "cal AD 3"]
   expect close.spans(:two_sigma, :ten) == ["10 cal BC – cal AD 10"]
 }
 
 test "equally probable years are all included" {
-  flat = Distribution { first_year: 101, weights: List.filled(100, Weight(7)) }
+  flat = Distribution.new(101, List.filled(100, Weight(7)))
   expect flat.spans(:one_sigma, :one) == ["cal AD 101–200"]
 }
 
@@ -68,7 +66,7 @@ test "the ranges hold just the model's years" (
   }
 
   var years = List<Int>()
-  for range in Distribution { first_year: start, weights }.ranges(level, step) {
+  for range in Distribution.new(start, weights).ranges(level, step) {
     for year in range.first..=range.last { years.push(year) }
   }
 

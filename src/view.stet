@@ -115,39 +115,29 @@ fn measurement_cell(filled: Form, row: Size, column: Size) {
 }
 
 fn range_panel(filled: Form) {
-  rows = if filled.outcome.calibration?.dates is some(dates) {
-    range_rows(dates, filled.curve.value)
-  } else {
-    []
-  }
+  dates = filled.outcome.calibration?.dates
+    else return ui.panel("Calendar ranges", width: :fill, () => {
+      ui.text(why_no_dates(filled.outcome.agreement), style: styles.muted)
+    })
 
-  is_cut_short = ui.visible_items("ranges").1 < rows.size
+  count = dates.two_sigma.size + dates.one_sigma.size
+  is_cut_short = ui.visible_items("ranges").1 < count
   title = if is_cut_short { "Calendar ranges (Tab, ↓ for more)" } else { "Calendar ranges" }
   ui.panel(title, width: :fill, () => {
-    if rows.is_empty() {
-      return ui.text(why_no_dates(filled.outcome.agreement), style: styles.muted)
-    }
-
-    ui.scroll_list("ranges", rows.size, at => ui.styled_text(rows[at]))
+    ui.scroll_list("ranges", count, row => range_row(dates, filled.curve.value, row))
   })
 }
 
-fn range_rows(dates: Dates, reference: Curve) -> List<List<Run>> {
-  var rows = List<List<Run>>()
-  for level in Level.all {
-    for at, span in dates.ranges(level) {
-      rows.push([
-        Run {
-          text: (if at == 0 { level.title } else { "" }).pad_end(7),
-          style: styles.for_level(level),
-        },
-        Run { text: wording.range(span, reference), style: styles.strong },
-        Run { text: " ({wording.chance(span, dates.distribution)})" },
-      ])
-    }
-  }
-
-  rows
+fn range_row(dates: Dates, reference: Curve, row: Size) {
+  wide = dates.two_sigma.size
+  (level, at) = if row < wide { (Level.two_sigma, row) } else { (Level.one_sigma, row - wide) }
+  span = dates.ranges(level)[at]
+  level_title = if at == 0 { level.title } else { "" }
+  ui.styled_text([
+    Run { text: level_title.pad_end(7), style: styles.for_level(level) },
+    Run { text: wording.range(span, reference), style: styles.strong },
+    Run { text: " ({wording.chance(span, dates.distribution)})" },
+  ])
 }
 
 table why_no_dates(found: Agreement) -> Str {

@@ -1,40 +1,16 @@
-// Types into the built program, PROGRAM, on a terminal of its own, and checks what it draws.
-//
-// Keep this to starting, a key or two and quitting. Test whole screens with a ui.Session.
-import exec
-import net
-import settings
-import tasks
-import extra/tui
-
-// Plays the program's output on `screen`, which is a terminal emulator, until that shows `text`.
-fn wait_for(terminal: net.Conn, edit screen: tui.Pane, text: Str) {
-  while not screen.frame(0).text().contains(text) {
-    output = tasks.limit_waits(10s, () => terminal.next()) catch _ { none }
-    _ = screen.push(output else panic("it didn't show {text}, but {screen.frame(0).text()}"))
-  }
-}
+// Takes one sample from its measurements to a certificate on disk.
+import io
+import ./driver { Driver }
 
 fn main() {
-  program = settings.program("PROGRAM") else panic("PROGRAM isn't set")
-  options = exec.Start {
-    input: :terminal,
-    output: :terminal,
-    rows: 24,
-    columns: 80,
-    input_permit: exec.any_input(),
+  var form = Driver.new("3000,3000,10\n2600,2400,10\n2400,2600,10\n2200,2200,10\n0,0,10\n")
+  form.press("a\r2490\r20\ra\r2510\r20\ra\r2900\r20\r", "FAILED")
+  form.press("xrootlets\r", "The repeats agree")
+  form.press("wHearth 3\r\r", "Certificate written")
+  form.quit()
+
+  page = io.read_text("certificates/Hearth-3.txt")
+  for wanted in ["44.3%  585–515 cal BC", "M3: 2900 ± 20 BP. Reason: rootlets", "curve.14c"] {
+    if not page.contains(wanted) { panic("the certificate lacks {wanted}: {page}") }
   }
-
-  // To pass arguments, write "{program} ARG" in place of `program`.
-  :started(child) = exec.start(program, options) else panic("it didn't start")
-  terminal = Exec.stream(child, :input) else panic("it has no terminal")
-  var screen = tui.Pane.new(80, 24, 0)
-  wait_for(terminal, edit screen, "Press a to add")
-  terminal.add("a\r2450\r30\r".bytes)
-  wait_for(terminal, edit screen, "2450 ± 30 BP")
-  terminal.add("q".bytes)
-
-  // Read to the end, since it can't end while the terminal's buffer is full.
-  while tasks.limit_waits(10s, () => terminal.next()) is not none {}
-  if not exec.wait_for_end(child) is :exited(0) { panic("it didn't end cleanly") }
 }

@@ -1,0 +1,52 @@
+// Types into the built program, PROGRAM, on a terminal of its own, and watches what it draws.
+import exec
+import io
+import settings
+import tasks
+import extra/tui
+
+const patience = 30s
+
+pub type Driver { child: exec.Child, screen: tui.Pane }
+
+// Saves this curve as curve.14c, and starts the program on it.
+pub fn Driver.new(curve: Str) -> Driver {
+  io.save("curve.14c", curve)
+  program = settings.program("PROGRAM") else panic("PROGRAM isn't set")
+  options = exec.Start {
+    input: :terminal,
+    output: :terminal,
+    rows: 24,
+    columns: 80,
+    input_permit: exec.any_input(),
+  }
+
+  :started(child) = exec.start("{program} curve.14c", options) else panic("it didn't start")
+  var driver = Driver { child, screen: tui.Pane.new(80, 24, 0) }
+  driver.wait_for("Press a to add")
+  driver
+}
+
+// Types these keys, and waits until the screen shows `text`.
+pub fn Driver.press(edit self, keys: Str, text: Str) {
+  terminal = Exec.stream(@child, :input) else panic("it has no terminal")
+  terminal.add(keys.bytes)
+  @wait_for(text)
+}
+
+fn Driver.wait_for(edit self, text: Str) {
+  terminal = Exec.stream(@child, :input) else panic("it has no terminal")
+  while not @screen.frame(0).text().contains(text) {
+    output = tasks.limit_waits(patience, () => terminal.next()) catch _ { none }
+    _ = @screen.push(output else panic("it didn't show {text}, but {@screen.frame(0).text()}"))
+  }
+}
+
+pub fn Driver.quit(take self) {
+  terminal = Exec.stream(@child, :input) else panic("it has no terminal")
+  terminal.add("q".bytes)
+
+  // Read to the end, since it can't end while the terminal's buffer is full.
+  while tasks.limit_waits(patience, () => terminal.next()) is not none {}
+  if not exec.wait_for_end(@child) is :exited(0) { panic("it didn't end cleanly") }
+}
