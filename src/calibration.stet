@@ -29,6 +29,11 @@ pub fn Calibration.is_incomplete(self) -> Bool { @may_be_older or @may_be_younge
 pub fn calibrate(estimate: Estimate, curve: Curve, step: Step) -> Calibration {
   claim if result.dates is none { result.is_incomplete() }
 
+  claim if result.dates is some(dates) {
+    dates.ranges(:two_sigma) == dates.distribution.ranges(:two_sigma, step)
+      and dates.ranges(:one_sigma) == dates.distribution.ranges(:one_sigma, step)
+  }
+
   // In a result that isn't marked, no range so much as touches an end of the curve.
   claim if result.dates is some(dates) and not result.is_incomplete() {
     every level: Level {

@@ -40,7 +40,10 @@ pub fn lines(filled: Form, issued: Date) -> List<Text> {
     result.has(disagreement_warning)
   }
 
-  claim if succeeds and filled.is_incomplete() { result.has(incomplete_warning) }
+  claim if succeeds and filled.outcome.calibration is some(found) and found.is_incomplete() {
+    result.has(incomplete_warning)
+  }
+
   claim if succeeds and filled.curve.origin is :made_up { result.has(made_up_warning) }
   claim if succeeds { lists_exclusions(result, filled.measurements) }
 

@@ -91,6 +91,9 @@ fn included(measurements: [Measurement]) -> List<Measurement> {
 fn evaluate(repeats: [Measurement], override: Remark?, curve: Curve, step: Step) -> Outcome {
   claim identical(result.agreement, agreement.assess(repeats, override))
   claim (result.calibration is none) == (result.agreement.estimate() is none)
+  claim if result.calibration is some(found) and result.agreement.estimate() is some(age) {
+    found == calibration.calibrate(age, curve, step)
+  }
 
   verdict = agreement.assess(repeats, override)
   estimate = verdict.estimate() else return Outcome { agreement: verdict, calibration: none }
