@@ -21,3 +21,27 @@
 5. A result that runs off the end of the curve is marked incomplete wherever I see it.
 6. The certificate is for what's on the form now. It names the curve, and says if that's made up.
 7. Writing a certificate never replaces a file.
+
+## Other rules that a user would notice
+- Ages and uncertainties are whole years. An age is from -100000 to 100000, and an uncertainty from
+  1 to 100000. There's no reservoir correction, so marine ages have to be corrected beforehand.
+- A lab code can be on the form only once, whatever its case. A blank one becomes M1, M2 and so on.
+- "Off by" is how many of its own uncertainties a measurement lies from the weighted mean.
+- An override multiplies the combined uncertainty by √(T/df). It lapses when any measurement is
+  added, edited, excluded, included or deleted.
+- Deleting is for rows that were entered by mistake, and leaves no trace on the certificate.
+- The combined age is shown to one decimal place, and calibrated unrounded.
+- Rounding starts at 5 years. An end that would round to year zero becomes 1 BC or AD 1, whichever
+  is on its own side. Ranges that then touch become one.
+- A range's percentage is that of its rounded years. Equally probable years are all in or all out.
+- A range that reaches an end of the curve reads "or earlier" or "or later".
+- An age more than three standard deviations above or below the whole curve gets no ranges. It can
+  still be certified, as incomplete.
+- The form starts on the first curve that's named. If any can't be read, the program exits with 2.
+- A curve file's years are whole, within 100000 BC to AD 100000, and all rising or all falling. The
+  years between rows are filled in along straight lines. Any file counts as supplied, and the
+  certificate identifies it by its name, opening comment and SHA-256.
+- A certificate needs a sample name, and is dated in UTC. Its file is named after the sample, with
+  -2, -3 and so on if that's taken.
+- The form holds one sample, and isn't saved. `q` asks before losing uncertified work, and Ctrl-C
+  doesn't.
