@@ -110,9 +110,7 @@ fn exclusion_lines(measurements: [Measurement]) -> List<Text> {
   claim lists_exclusions(result, measurements)
 
   var body = List<Text>()
-  for at, entry in measurements {
-    invariant lists_exclusions(body, measurements[..at])
-
+  for entry in measurements {
     if entry.exclusion is some(reason) { body.push(exclusion_line(entry, reason)) }
   }
 

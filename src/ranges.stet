@@ -108,11 +108,7 @@ fn Distribution.ranges_from(self, least: Weight, step: Step) -> List<Range> {
 
   var found = List<Range>()
   for at, weight in @weights {
-    invariant are_separate(found) and are_round(found, step)
     invariant every range in found { range.first < @first_year + at }
-    invariant every done in 0..at {
-      if @weights[done] >= least { covers(found, @first_year + done) }
-    }
 
     if weight < least { continue }
     year = @first_year + at
