@@ -44,7 +44,7 @@ range reaches an end.
 - The result is always that of the current curve, rounding and measurements, and no excluded
   measurement goes into it.
 - Given each year's probability, the ranges hold at least their stated share, and contain all of the
-  most probable years. They're separate, and their ends are round. Rounding moves an end only
+  most probable years. They're separate, and their ends are round. Rounding a year moves it only
   outward, and by less than one step.
 - A year's label is never zero, and stands for that same year.
 - A result is incomplete if it has no dates, or a range that reaches an end of the curve.
