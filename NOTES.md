@@ -35,6 +35,8 @@
   is on its own side. Ranges that then touch become one.
 - A range's percentage is that of its rounded years. Equally probable years are all in or all out.
 - A range that reaches an end of the curve reads "or earlier" or "or later".
+- While a dialog or the preview is open, the last row repeats the warnings: INCOMPLETE, FAILED TEST
+  and MADE-UP CURVE.
 - An age more than three standard deviations above or below the whole curve gets no ranges. It can
   still be certified, as incomplete.
 - The form starts on the first curve that's named. If any can't be read, the program exits with 2.

@@ -43,6 +43,18 @@ pub fn show(edit state: App, today: Date) {
   // A dialog lists its own keys.
   if state.dialog is none { ui.key_help() } else { ui.label("") }
   dialogs.show(edit state, today)
+  if state.dialog is not none { warnings_over_dialog(state.form) }
+}
+
+// A dialog can cover the warnings and not the dates, and the certificate's own warnings scroll
+// away. So they're repeated on the last row, which is drawn over any dialog.
+fn warnings_over_dialog(filled: Form) {
+  var marks = List<Str>()
+  if filled.is_incomplete() { marks.push("INCOMPLETE") }
+  if filled.outcome.agreement is :failed(_) | :overridden(_, _, _) { marks.push("FAILED TEST") }
+  if filled.curve.origin is :made_up { marks.push("MADE-UP CURVE") }
+  if marks.is_empty() { return }
+  ui.overlay(:bottom_left, () => ui.label(" {marks.join(", ")} ", style: styles.banner))
 }
 
 // Each setting is shown beside the key that changes it.
@@ -54,12 +66,14 @@ fn heading(filled: Form) {
   })
 
   curve_style = if filled.curve.origin is :made_up { styles.caution } else { styles.plain }
-  ui.row(gap: 1, () => {
+  ui.with_size(height: :fixed(1), (columns, _) => ui.row(gap: 1, () => {
     ui.label("Curve (c)", style: styles.muted, width: :fixed(10))
     ui.label(filled.curve.title(), style: curve_style, width: :fill)
-    ui.label("Rounding (r)", style: styles.muted)
+
+    // On a narrow screen this word gives way to the curve's warning.
+    ui.label(if columns < 50 { "(r)" } else { "Rounding (r)" }, style: styles.muted)
     ui.label(filled.step.years.with_noun("year", "years"))
-  })
+  }))
 }
 
 // These lines are above the dates, so that a small screen can't show the dates without them.

@@ -1,11 +1,13 @@
 // A Session runs the view with no terminal.
 import system { FakeDisk }
+import ./measurement { Measurement }
 import ./samples
 
 with Fs, Disk, FileInfo, FileControl = FakeDisk.new()
 
 const up = "\x1b[A"
 const down = "\x1b[B"
+const page_down = "\x1b[6~"
 const escape = "\x1b"
 const clear_field = "\x15"
 
@@ -127,6 +129,11 @@ test "choosing another curve recalculates the dates" {
   expect desk.press("c\r") == screen and desk.state.curves.size == 4
 }
 
+test "a narrow screen still says that the curve is made up" {
+  var desk = Desk.new((40, 8))
+  expect desk.press("c{down}\rr").contains("MADE-UP")
+}
+
 test "a curve can be made up, and stays on offer" {
   var desk = Desk.new()
   _ = desk.press("{two_repeats}cm\r{clear_field}560 BC\r\r{clear_field}0\r\r")
@@ -152,6 +159,30 @@ test "w asks for a name, shows the certificate, and writes it at Enter" {
   expect not desk.press("r").contains("Certificate written")
   expect desk.press("w\r").contains("Hearth-3-2.txt")
   expect Fs.files["certificates/Hearth-3-2.txt"].contains("740–690 cal BC")
+}
+
+test "the preview is still marked when its warnings have scrolled away" {
+  var desk = Desk { state: App.new([]), session: ui.Session.new((80, 24)) }
+  screen = desk.press("a\r100\r40\rwPit\r{down.repeat(10)}")
+  expect screen.contains("67.2%  cal AD 1800–1945") and not screen.contains("***")
+  expect screen.contains("INCOMPLETE") and screen.contains("MADE-UP")
+}
+
+test "no dialog hides a warning" {
+  var desk = Desk.new(each((80, 24), (120, 12), (40, 8)))
+
+  // With eight curves their list is at its tallest. The last one is made up, and in use.
+  for number in 1..=4 { _ = desk.press("cm{number}\r\r\r\r\r\r") }
+  _ = desk.press("a\r5\r10\ra\r200\r10\rowhy\rnPit\r")
+  opening = each(Text("a"), "e", "x", "d", "n", "c", "cm", "q", "w", "w{page_down}{page_down}")
+  screen = desk.press(opening)
+  expect desk.state.dialog is not none
+  expect ["INCOMPLETE", "FAILED", "MADE-UP"].all(warning => screen.contains(warning))
+}
+
+test "a dialog has no warnings if the result has none" {
+  screen = screen_after("{two_repeats}{each(Text("a"), "wPit\r")}")
+  expect not ["INCOMPLETE", "FAILED", "MADE-UP"].any(warning => screen.contains(warning))
 }
 
 test "w explains why there's no certificate" {
@@ -195,6 +226,7 @@ const actions = [
   "a\r2990\r30\r",
   "a\r5\r30\r",
   "a\r9000\r1\r",
+  "c{down}\r",
   "xodd\r",
   "owhy\r",
   "dy",
@@ -210,8 +242,19 @@ const actions = [
   "\t",
   up,
   down,
+  page_down,
+  "wPit\r{page_down}",
   escape,
 ]
+
+// Two that are six standard deviations apart fail the test, among up to twenty repeats.
+fn are_far_apart(one: Measurement, other: Measurement) -> Bool {
+  (one.age - other.age).pow(2) > 36 * (one.uncertainty.pow(2) + other.uncertainty.pow(2))
+}
+
+test "repeats that are centuries apart agree if one is vague enough" {
+  expect screen_after("a\r2490\r20\ra\r55\r3030\r").contains("The repeats agree")
+}
 
 test "whatever is typed, dates are never on screen without their warnings" (
   choices: List<u8>,
@@ -222,12 +265,13 @@ test "whatever is typed, dates are never on screen without their warnings" (
   var desk = Desk.new((40 + columns % 80, 8 + rows % 30))
   for choice in choices.first_items(20) {
     screen = desk.press(actions[choice % actions.size])
-    if desk.state.dialog is not none { continue }
+    if desk.state.form.is_incomplete() { expect screen.contains("INCOMPLETE") }
+    if desk.state.form.curve.origin is :made_up { expect screen.contains("MADE-UP") }
 
     // These are worked out from the entries, and not taken from the form's result.
     used = desk.state.form.measurements.filter(entry => entry.exclusion is none)
     ages = used.map(entry => entry.age)
-    is_scattered = (ages.max() else 0) - (ages.min() else 0) > 400
+    is_scattered = used.any(one => used.any(other => are_far_apart(one, other)))
     if is_scattered { expect screen.contains("FAILED") }
     if is_scattered and desk.state.form.override is none { expect not screen.contains(" cal ") }
     if used.size > 0 and ages.all(age => age == 5) { expect screen.contains("INCOMPLETE") }
