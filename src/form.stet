@@ -18,7 +18,7 @@ pub type Form {
   pub readonly step: Step,
   pub readonly outcome: Frozen<Outcome>,
 }
-  // The outcome is never out of date, and nothing that's excluded goes into it.
+  // The outcome is never out of date. `included` and `evaluate` say what goes into it.
   claim identical(@outcome.value, evaluate(included(@measurements), @override, @curve.value, @step))
 
 pub type Change =
@@ -31,6 +31,8 @@ pub type Change =
   | round_to(Step)
 
 pub fn Form.new(take curve: Frozen<Curve>, step: Step = :five) -> Form {
+  claim result.measurements.is_empty() and result.sample is none and result.override is none
+
   outcome = Frozen.of(evaluate(included([]), none, curve.value, step))
   Form { curve, step, outcome }
 }
@@ -41,6 +43,24 @@ pub fn Form.apply(edit self, take change: Change) {
     old change is :set_override(some(given)) and given == reason
       or @override == old @override and @measurements == old @measurements
   }
+
+  // Each change is made as it was given, and to nothing else.
+  claim @measurements == match old change {
+    :add(entry) => old @measurements + [entry]
+    :correct(at, entry) => (old @measurements).with_item_at(at, entry)
+    :remove(at) => (old @measurements).without(at)
+    else => old @measurements
+  }
+
+  claim @override == match old change {
+    :set_override(reason) => reason
+    :add(_) | :correct(_, _) | :remove(_) => none
+    else => old @override
+  }
+
+  claim @sample == if old change is :name_sample(name) { name } else { old @sample }
+  claim @step == if old change is :round_to(step) { step } else { old @step }
+  claim identical(@curve, if old change is :choose_curve(chosen) { chosen } else { old @curve })
 
   match take change {
     :name_sample(name) => @sample = name
@@ -81,9 +101,26 @@ pub fn Form.is_incomplete(self) -> Bool {
   @outcome.calibration is some(found) and found.is_incomplete()
 }
 
+pub spec fn in_use(measurements: [Measurement]) -> [Measurement] {
+  measurements.flat_map(entry => if entry.exclusion is not none { [] } else { [entry] })
+}
+
+// The outcome is the very one that the form would have if an excluded row had never been entered.
+pub proof fn exclusion_has_no_effect(with_row: Form, without_row: Form, at: Size) {
+  require at < with_row.measurements.size and with_row.measurements[at].exclusion is not none
+  require without_row.measurements == with_row.measurements.without(at)
+  require with_row.override == without_row.override and with_row.step == without_row.step
+  require identical(with_row.curve, without_row.curve)
+
+  claim identical(with_row.outcome.value, without_row.outcome.value)
+}
+
 fn included(measurements: [Measurement]) -> List<Measurement> {
   claim every entry in result { entry.exclusion is none }
   claim result.size == measurements.count(entry => entry.exclusion is none)
+
+  // None is dropped, counted twice or moved.
+  claim result == in_use(measurements)
 
   measurements.filter(entry => entry.exclusion is none)
 }
