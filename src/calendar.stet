@@ -69,12 +69,30 @@ pub fn parse_year(text: Str) -> Year? {
 
 // It's the label that has to be a round number. 1 BC and AD 1 stand in for the missing year zero.
 pub spec fn is_round(year: Int, step: Step) -> Bool {
-  year == 0 or year == 1 or (if year > 0 { year } else { 1 - year }) % step.years == 0
+  year == 0 or year == 1 or number_of(year) % step.years == 0
+}
+
+// The number in a year's label.
+pub spec fn number_of(year: Int) -> Int {
+  if year > 0 { year } else { 1 - year }
+}
+
+// Whether rounding `year` outward takes in `other`: it's in the same era, and no further off than
+// the nearest round label on each side.
+pub spec fn rounds_over(year: Int, step: Step, other: Int) -> Bool {
+  number = number_of(year)
+  below = number - number % step.years
+  above = if below == number { number } else { below + step.years }
+  (year > 0) == (other > 0) and below <= number_of(other) <= above
 }
 
 // Rounds the older end of a range.
 pub fn round_earlier(year: Year, step: Step) -> Year {
   claim year - step.years < result <= year
+  claim every other: Year {
+    if other <= year { (result <= other) == rounds_over(year, step, other) }
+  }
+
   claim is_round(result, step)
 
   match label(year) {
@@ -86,6 +104,10 @@ pub fn round_earlier(year: Year, step: Step) -> Year {
 // Rounds the younger end of a range.
 pub fn round_later(year: Year, step: Step) -> Year {
   claim year <= result < year + step.years
+  claim every other: Year {
+    if other >= year { (other <= result) == rounds_over(year, step, other) }
+  }
+
   claim is_round(result, step)
 
   match label(year) {

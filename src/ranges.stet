@@ -49,6 +49,11 @@ spec fn covered_weight(distribution: Distribution, ranges: [Range]) -> Int {
   })
 }
 
+// In thousandths. These are the levels that a certificate states.
+spec fn stated_share(level: Level) -> Int {
+  if level is :two_sigma { 954 } else { 683 }
+}
+
 spec fn exact_weight_from(weights: [Weight], least: Int) -> Int {
   weights.filter(weight => weight >= least).sum()
 }
@@ -64,12 +69,24 @@ spec fn are_round(ranges: [Range], step: Step) -> Bool {
   }
 }
 
+// Whether a year is one that reaches this weight, or is taken in by rounding one of those outward.
+spec fn is_near_likely_year(distribution: Distribution, least: Int, step: Step, year: Int) -> Bool {
+  any at, weight in distribution.weights {
+    weight >= least and calendar.rounds_over(distribution.first_year + at, step, year)
+  }
+}
+
 // Returns the region of highest density, the oldest range first.
 pub fn Distribution.ranges(self, level: Level, step: Step) -> List<Range> {
-  claim covered_weight(self, result) * 1000 >= level.per_mille * @weights.sum()
+  claim covered_weight(self, result) * 1000 >= stated_share(level) * @weights.sum()
   claim are_separate(result) and are_round(result, step)
   claim every at, weight in @weights {
     if weight >= cutoff(@weights, level) { covers(result, @first_year + at) }
+  }
+
+  // They hold those years, rounded outward, and no others.
+  claim every year: Year {
+    covers(result, year) == is_near_likely_year(self, cutoff(@weights, level), step, year)
   }
 
   @ranges_from(cutoff(@weights, level), step)
@@ -78,9 +95,9 @@ pub fn Distribution.ranges(self, level: Level, step: Step) -> List<Range> {
 // Returns the highest weight such that the years that reach it hold the level between them. Years
 // that are equally probable are therefore all in or all out.
 fn cutoff(weights: [Weight], level: Level) -> Weight {
-  claim exact_weight_from(weights, result) * 1000 >= level.per_mille * weights.sum()
+  claim exact_weight_from(weights, result) * 1000 >= stated_share(level) * weights.sum()
   claim result == max_weight
-    or exact_weight_from(weights, result + 1) * 1000 < level.per_mille * weights.sum()
+    or exact_weight_from(weights, result + 1) * 1000 < stated_share(level) * weights.sum()
 
   needed = level.per_mille * weights.sum()
   var enough = 0, too_high = max_weight + 1
@@ -104,6 +121,10 @@ fn Distribution.ranges_from(self, least: Weight, step: Step) -> List<Range> {
   claim are_separate(result) and are_round(result, step)
   claim every at, weight in @weights {
     if weight >= least { covers(result, @first_year + at) }
+  }
+
+  claim every year: Year {
+    covers(result, year) == is_near_likely_year(self, least, step, year)
   }
 
   var found = List<Range>()
