@@ -21,6 +21,13 @@ pub table Step | years: Int {
   ten          | 10
 }
 
+// The number in a year's label.
+pub spec fn number_of(year: Int) -> Int {
+  claim result >= 1
+
+  if year > 0 { year } else { 1 - year }
+}
+
 pub fn label(year: Year) -> Label {
   claim result.year() == year
 
@@ -41,14 +48,28 @@ pub fn Label.year(self) -> Year {
 }
 
 pub fn year_text(year: Year) -> Text {
+  claim result == if year > 0 { "AD {number_of(year)}" } else { "{number_of(year)} BC" }
+
   match label(year) {
     :bc(number) => "{number} BC"
     :ad(number) => "AD {number}"
   }
 }
 
+pub spec fn span_words(first: Int, last: Int) -> [u8] {
+  (from, to) = (number_of(first), number_of(last))
+  if first <= 0 < last { return "{from} cal BC – cal AD {to}" }
+  if first == last {
+    return if first > 0 { "cal AD {from}" } else { "{from} cal BC" }
+  }
+
+  if first > 0 { "cal AD {from}–{to}" } else { "{from}–{to} cal BC" }
+}
+
 // Writes calibrated years the way that radiocarbon reports do, as in "40 cal BC – cal AD 85".
 pub fn span_text(first: Year, last: Year) -> Text {
+  claim if first <= last { result == span_words(first, last) }
+
   match (label(first), label(last)) {
     (:bc(number), _) if first == last => "{number} cal BC"
     (:ad(number), _) if first == last => "cal AD {number}"
@@ -70,11 +91,6 @@ pub fn parse_year(text: Str) -> Year? {
 // It's the label that has to be a round number. 1 BC and AD 1 stand in for the missing year zero.
 pub spec fn is_round(year: Int, step: Step) -> Bool {
   year == 0 or year == 1 or number_of(year) % step.years == 0
-}
-
-// The number in a year's label.
-pub spec fn number_of(year: Int) -> Int {
-  if year > 0 { year } else { 1 - year }
 }
 
 // Whether rounding `year` outward takes in `other`: it's in the same era, and no further off than
