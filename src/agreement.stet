@@ -40,6 +40,7 @@ pub fn assess(repeats: [Measurement], override: Remark?) -> Agreement {
   claim (result is :no_measurements) == (repeats.size == 0)
   claim (result is :single(_)) == (repeats.size == 1)
   claim if repeats.size >= 2 { (result is :passed(_, _)) == test_repeats(repeats).passes() }
+  claim if result is :passed(outcome, _) { outcome.statistic <= outcome.limit }
 
   // Repeats that fail give an age only if there's a reason, and the result then carries it.
   claim if repeats.size >= 2 and not test_repeats(repeats).passes() {

@@ -1,11 +1,13 @@
 // The certificate for a form, as lines of plain text.
+part certificate_contents
+
 import time { Date }
 import ./agreement { Agreement }
 import ./calibration { Dates }
 import ./curve { Curve }
 import ./form { Form }
 import ./measurement { Measurement, Remark }
-import ./ranges { Level }
+import ./ranges { Distribution, Level, Range }
 import ./wording
 
 const incomplete_warning = "*** INCOMPLETE: this result runs off the end of the curve ***"
@@ -27,12 +29,6 @@ pub fn refusal(filled: Form) -> Refusal? {
   if filled.sample is none { :unnamed } else { none }
 }
 
-spec fn lists_exclusions(page: [Text], measurements: [Measurement]) -> Bool {
-  every entry in measurements {
-    if entry.exclusion is some(reason) { page.has(exclusion_line(entry, reason)) }
-  }
-}
-
 pub fn lines(filled: Form, issued: Date) -> List<Text> {
   claim fails == (refusal(filled) is not none)
   claim if filled.outcome.agreement is :failed(_) { fails }
@@ -46,6 +42,13 @@ pub fn lines(filled: Form, issued: Date) -> List<Text> {
 
   claim if succeeds and filled.curve.origin is :made_up { result.has(made_up_warning) }
   claim if succeeds { lists_exclusions(result, filled.measurements) }
+  claim if succeeds { result.any(line => line.ends_with(filled.curve.name)) }
+  claim if succeeds and filled.outcome.agreement is :overridden(_, _, reason) {
+    result.has("  Reason: {reason}")
+  }
+
+  // It has every range and every measurement, in order, and nothing that isn't the form's.
+  claim if succeeds { result == page_for(filled, issued) }
 
   if refusal(filled) is some(reason) { fail reason }
   name = filled.sample else panic("a sample without a name is refused")
@@ -65,6 +68,8 @@ pub fn lines(filled: Form, issued: Date) -> List<Text> {
 }
 
 fn warnings(filled: Form) -> List<Text> {
+  claim result == warning_rows(filled)
+
   var found = List<Text>()
   if filled.is_incomplete() { found.push(incomplete_warning) }
   if filled.outcome.agreement is :overridden(_, _, _) { found.push(disagreement_warning) }
@@ -75,9 +80,15 @@ fn warnings(filled: Form) -> List<Text> {
 
 fn section(title: Str, body: [Text]) -> List<Text> { ["", Text(title)] + indented(body) }
 
-fn indented(body: [Text]) -> List<Text> { body.map(line => "  {line}") }
+fn indented(body: [Text]) -> List<Text> {
+  claim result == indented_rows(body)
+
+  body.map(line => "  {line}")
+}
 
 fn calendar_lines(filled: Form) -> List<Text> {
+  claim result == calendar_rows(filled)
+
   found = filled.outcome.calibration else panic("a form without a result is refused")
   var body = List<Text>()
   if wording.overrun(found, filled.curve.value) is some(why) { body.push("INCOMPLETE. {why}") }
@@ -97,17 +108,22 @@ fn calendar_lines(filled: Form) -> List<Text> {
 }
 
 fn range_lines(dates: Dates, level: Level, reference: Curve) -> List<Text> {
+  claim result == range_rows(dates.ranges(level), dates.distribution, reference)
+
   dates.ranges(level).map(span => {
     "{wording.chance(span, dates.distribution).pad_start(6)}  {wording.range(span, reference)}"
   })
 }
 
 fn used_lines(measurements: [Measurement]) -> List<Text> {
+  claim result == used_rows(measurements)
+
   measurements.filter(entry => entry.exclusion is none).map(entry => measurement_text(entry))
 }
 
 fn exclusion_lines(measurements: [Measurement]) -> List<Text> {
   claim lists_exclusions(result, measurements)
+  claim result == excluded_rows(measurements)
 
   var body = List<Text>()
   for entry in measurements {
@@ -127,6 +143,8 @@ fn measurement_text(entry: Measurement) -> Text {
 }
 
 fn agreement_lines(found: Agreement) -> List<Text> {
+  claim if found.estimate() is not none { result == agreement_rows(found) }
+
   var body: List<Text> = ["{wording.verdict(found)}."]
   if found.outcome() is some(outcome) { body.push(wording.statistic(outcome)) }
   if found is :overridden(outcome, _, reason) {
@@ -141,5 +159,7 @@ fn agreement_lines(found: Agreement) -> List<Text> {
 }
 
 fn curve_lines(reference: Curve) -> List<Text> {
+  claim result == curve_rows(reference)
+
   [reference.title(), "Covers {reference.span_text()}"] + reference.details
 }

@@ -28,8 +28,19 @@ pub fn deviation(sigmas: F64) -> Text {
   "{sign}{size}σ"
 }
 
+pub spec fn range_words(span: Range, reference: Curve) -> [u8] {
+  years = calendar.span_words(span.first, span.last)
+  reaches_oldest = span.first <= reference.first_year
+  reaches_youngest = span.last - reference.first_year >= reference.points.size - 1
+  if reaches_oldest and reaches_youngest { return years + " or beyond" }
+  if reaches_oldest { return years + " or earlier" }
+  if reaches_youngest { years + " or later" } else { years }
+}
+
 // A range that reaches an end of the curve may really go on past it.
 pub fn range(span: Range, reference: Curve) -> Text {
+  claim result == range_words(span, reference)
+
   open_end = match (span.first <= reference.first_year, span.last >= reference.last_year()) {
     (true, true) => " or beyond"
     (true, false) => " or earlier"
