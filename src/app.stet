@@ -1,5 +1,6 @@
 // The state of the interface around the form. It knows nothing about keys or drawing.
 import time { Date }
+import ./archive
 import ./certificate
 import ./curve { Curve }
 import ./form { Change, Form }
@@ -12,21 +13,30 @@ pub type Dialog =
   | confirm_removal
   | confirm_quit
   | curves(highlighted: Size)
-  // The form can't change while this is open, so the page is always the form's own.
-  | certificate(page: Frozen<List<Text>>, failure: Text?)
+  // This shows the draft, and why it couldn't be written.
+  | certificate(failure: Text?)
   | message(title: Text, body: Text)
 
-pub data App {
-  form: Form,
+// A certificate that has been previewed.
+pub data Draft { page: Frozen<List<Text>>, issued: Date }
+
+// A certificate that has been written, and the form that it was written for.
+pub data Certified { path: Text, form: ProofOnly<Form> }
+
+pub type App {
+  pub readonly form: Form,
   // The curves to choose from, which include the form's.
-  curves: List<Frozen<Curve>>,
+  pub readonly curves: List<Frozen<Curve>>,
   // The row of the measurements that the keys act on.
-  selected: Size = 0,
-  dialog: Dialog? = none,
-  is_plot_enlarged: Bool = false,
-  // Where the certificate for the form as it stands was written.
-  certified_in: Text? = none,
+  pub selected: Size = 0,
+  pub dialog: Dialog? = none,
+  pub is_plot_enlarged: Bool = false,
+  pub readonly draft: Draft? = none,
+  pub readonly certified: Certified? = none,
 }
+  // Both are always for the form as it stands.
+  claim if @draft is some(draft) { certificate.is_for(draft.page.value, @form, draft.issued) }
+  claim if @certified is some(written) { identical(written.form, @form) }
 
 // The form starts with the first supplied curve, if there is one.
 pub fn App.new(supplied: [Curve]) -> App {
@@ -35,12 +45,15 @@ pub fn App.new(supplied: [Curve]) -> App {
 }
 
 pub fn App.apply(edit self, take change: Change) {
+  claim @certified is none
+
   if change is :add(_) { @selected = @form.measurements.size }
   if change is :choose_curve(chosen) { @curves.push_unique(chosen) }
   @form.apply(change)
   @selected = min(@selected, max(@form.measurements.size - 1, 0))
   @dialog = none
-  @certified_in = none
+  @draft = none
+  @certified = none
 }
 
 pub fn App.ask(edit self, purpose: Purpose) { @dialog = :prompt(Prompt.new(purpose, @form)) }
@@ -85,9 +98,33 @@ pub fn App.preview_certificate(edit self, today: Date) {
     return
   }
 
-  @dialog = :certificate(Frozen.of(page), none)
+  @draft = Draft { page: Frozen.of(page), issued: today }
+  @dialog = :certificate(none)
+}
+
+pub fn App.write_certificate(edit self) {
+  claim before archive.save(_, page) {
+    old @draft is some(draft) and certificate.is_for(page, old @form, draft.issued)
+  }
+
+  // The form counts as certified only once its file has been written.
+  claim if old @certified is none and @certified is some(written) {
+    any archive.save(_, _) returned path { path == written.path }
+  }
+
+  claim identical(@form, old @form)
+
+  page = @draft?.page else panic("a certificate is previewed first")
+  sample = @form.sample else panic("a certificate's sample has a name")
+  path = archive.save(sample, page.value) catch e {
+    @dialog = :certificate("Not written: {e}")
+    return
+  }
+
+  @certified = Certified { path, form: proof_only(@form) }
+  @dialog = none
 }
 
 pub fn App.has_uncertified_work(self) -> Bool {
-  @certified_in is none and not @form.measurements.is_empty()
+  @certified is none and not @form.measurements.is_empty()
 }

@@ -9,6 +9,7 @@ const max_stem_bytes = 100
 // same sample gets a number and doesn't replace it.
 pub fn save(sample: Str, page: [Text]) -> Text {
   claim if succeeds { io.save_new returned _ }
+  claim before io.save_new(_, contents) { contents == page.join("\n") + "\n" }
 
   io.make_folders("certificates")
   stem = file_stem(sample)

@@ -1,3 +1,4 @@
+import sim
 import system { FakeDisk }
 import tasks
 
@@ -16,6 +17,20 @@ test "certificates that are saved at the same time are all kept" {
   pages: List<Text> = ["a", "b", "c"]
   saved = tasks.map(pages, 3, page => save("Pit", [page]))
   for at, path in saved { expect Fs.files[path] == "{pages[at]}\n" }
+}
+
+test "whatever the disk does, no certificate is replaced, and one that's reported is there" {
+  Fs.files["certificates/Pit.txt"] = copy "sent out\n".bytes
+  var reported = List<(Text, Text)>()
+  simulate(() => {
+    for page in ["second", "third"] {
+      reported.push((save("Pit", [Text(page)]) catch _ { continue }, "{page}\n"))
+    }
+  })
+
+  Disk.restart(Sim.below(9))
+  expect Fs.files["certificates/Pit.txt"] == "sent out\n"
+  for (path, contents) in reported { expect Fs.files[path] == contents }
 }
 
 test "a sample's name can't choose another folder" {

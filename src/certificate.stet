@@ -48,7 +48,7 @@ pub fn lines(filled: Form, issued: Date) -> List<Text> {
   }
 
   // It has every range and every measurement, in order, and nothing that isn't the form's.
-  claim if succeeds { result == page_for(filled, issued) }
+  claim if succeeds { is_for(result, filled, issued) }
 
   if refusal(filled) is some(reason) { fail reason }
   name = filled.sample else panic("a sample without a name is refused")

@@ -8,6 +8,14 @@ spec fn lists_exclusions(page: [Text], measurements: [Measurement]) -> Bool {
   }
 }
 
+// Whether the form can be certified, and this page is its certificate.
+pub spec fn is_for(page: [Text], filled: Form, issued: Date) -> Bool {
+  opaque
+  filled.sample is not none
+    and filled.outcome.agreement.estimate() is not none
+    and page == page_for(filled, issued)
+}
+
 spec fn page_for(filled: Form, issued: Date) -> [[u8]] {
   ["RADIOCARBON DATING CERTIFICATE", ""]
     + warning_rows(filled)

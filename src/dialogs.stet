@@ -2,7 +2,6 @@
 import time { Date }
 import extra/term_ui as ui
 import ./app { App }
-import ./archive
 import ./prompt { Prompt }
 import ./styles
 
@@ -17,7 +16,7 @@ pub fn show(edit state: App, today: Date) {
     }
     some(:confirm_removal) => removal(edit state)
     some(:confirm_quit) => quitting(edit state)
-    some(:certificate(page, failure)) => preview(edit state, page, failure)
+    some(:certificate(failure)) => preview(edit state, failure)
     some(:message(title, body)) => message(edit state, title, body)
     some(:curves(highlighted)) => curve_list(edit state, highlighted)
   }
@@ -87,7 +86,8 @@ fn curve_list(edit state: App, highlighted: Size) {
   })
 }
 
-fn preview(edit state: App, page: Frozen<List<Text>>, failure: Text?) {
+fn preview(edit state: App, failure: Text?) {
+  page = state.draft?.page else panic("a preview has a draft")
   ui.dialog("certificate", "Certificate", width: :fixed(80), height: :percent(100), () => {
     ui.scroll_list("page", page.value.size, at => {
       ui.text(
@@ -98,20 +98,10 @@ fn preview(edit state: App, page: Frozen<List<Text>>, failure: Text?) {
 
     ui.separator()
     if failure is some(why) { ui.text(why, style: styles.alarm) }
-    if ui.is_pressed(:enter, help: "write it") { write_certificate(edit state, page) }
+    if ui.is_pressed(:enter, help: "write it") { state.write_certificate() }
     if ui.is_pressed(:escape, help: "back") { state.dialog = none }
     ui.key_help()
   })
-}
-
-fn write_certificate(edit state: App, page: Frozen<List<Text>>) {
-  sample = state.form.sample else panic("a certificate's sample has a name")
-  state.certified_in = archive.save(sample, page.value) catch e {
-    state.dialog = :certificate(page, "Not written: {e}")
-    return
-  }
-
-  state.dialog = none
 }
 
 fn message(edit state: App, title: Str, body: Str) {

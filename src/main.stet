@@ -8,6 +8,7 @@ import terminal
 import time
 import extra/term_ui as ui
 import ./app { App }
+import ./archive
 import ./curve { Curve }
 import ./curve_file
 import ./measurement
@@ -15,6 +16,10 @@ import ./view
 
 // No file is ever replaced or removed.
 claim never uses files except [files.read, io.make_folders, io.save_new]
+
+// Nothing is written but the form's certificate.
+claim never uses files except [files.read, archive.save]
+claim never uses archive.save except [App.write_certificate]
 
 // Checks repeated radiocarbon measurements, and converts them into calendar ranges.
 data Options {

@@ -34,7 +34,7 @@ pub fn show(edit state: App, today: Date) {
     plot_panel(state.form)
   })
 
-  if state.certified_in is some(path) {
+  if state.certified?.path is some(path) {
     ui.label("Certificate written to {path}", style: styles.good)
   }
 

@@ -161,6 +161,20 @@ test "w asks for a name, shows the certificate, and writes it at Enter" {
   expect Fs.files["certificates/Hearth-3-2.txt"].contains("740–690 cal BC")
 }
 
+test "after any change, on any curve, the form is no longer certified" {
+  run_as_written()
+  var desk = Desk.new()
+  curve_keys = each(Text(""), "c{down}\r")
+  expect desk.press("{curve_keys}{two_repeats}wPit\r\r").contains("Certificate written")
+
+  // Looking changes nothing.
+  expect desk.press("ppw{escape}e{escape}c{escape}").contains("Certificate written")
+
+  change = each(Text("a\r2500\r20\r"), "e\r\r5\r", "xodd\r", "dy", "n2\r", "r", "c{down}\r")
+  expect not desk.press(change).contains("Certificate written")
+  expect desk.press("q").contains("Quit without a certificate?")
+}
+
 test "the preview is still marked when its warnings have scrolled away" {
   var desk = Desk { state: App.new([]), session: ui.Session.new((80, 24)) }
   screen = desk.press("a\r100\r40\rwPit\r{down.repeat(10)}")
