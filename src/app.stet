@@ -45,6 +45,7 @@ pub fn App.new(supplied: [Curve]) -> App {
 }
 
 pub fn App.apply(edit self, take change: Change) {
+  claim form.is_applied(old @form, old change, @form)
   claim @certified is none
 
   if change is :add(_) { @selected = @form.measurements.size }
@@ -60,6 +61,11 @@ pub fn App.ask(edit self, purpose: Purpose) { @dialog = :prompt(Prompt.new(purpo
 
 // Applies the open prompt and closes it, or else returns the field that has a mistake.
 pub fn App.submit(edit self, today: Date) -> Size? {
+  claim if result is not none { identical(@form, old @form) }
+  claim if old @dialog is some(:prompt(asked)) and asked.change(old @form) returns typed {
+    result is none and form.is_applied(old @form, typed, @form)
+  }
+
   some(:prompt(open)) = edit @dialog else panic("a prompt is open")
   change = open.change(@form) catch mistake {
     open.mistake = mistake

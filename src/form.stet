@@ -37,6 +37,29 @@ pub fn Form.new(take curve: Frozen<Curve>, step: Step = :five) -> Form {
   Form { curve, step, outcome }
 }
 
+// The change was made as it was given, and to nothing else.
+pub spec fn is_applied(earlier: Form, change: Change, later: Form) -> Bool {
+  rows = earlier.measurements
+  has_right_rows = match change {
+    :add(entry) => later.measurements == rows + [entry]
+    :correct(at, entry) => at < rows.size and later.measurements == rows.with_item_at(at, entry)
+    :remove(at) => at < rows.size and later.measurements == rows.without(at)
+    else => later.measurements == rows
+  }
+
+  has_right_override = match change {
+    :set_override(reason) => later.override == reason
+    :add(_) | :correct(_, _) | :remove(_) => later.override is none
+    else => later.override == earlier.override
+  }
+
+  has_right_rows
+    and has_right_override
+    and later.sample == (if change is :name_sample(name) { name } else { earlier.sample })
+    and later.step == (if change is :round_to(step) { step } else { earlier.step })
+    and identical(later.curve, if change is :choose_curve(chosen) { chosen } else { earlier.curve })
+}
+
 pub fn Form.apply(edit self, take change: Change) {
   // A reason that was given for some measurements never carries over to others.
   claim if @override is some(reason) {
@@ -44,23 +67,7 @@ pub fn Form.apply(edit self, take change: Change) {
       or @override == old @override and @measurements == old @measurements
   }
 
-  // Each change is made as it was given, and to nothing else.
-  claim @measurements == match old change {
-    :add(entry) => old @measurements + [entry]
-    :correct(at, entry) => (old @measurements).with_item_at(at, entry)
-    :remove(at) => (old @measurements).without(at)
-    else => old @measurements
-  }
-
-  claim @override == match old change {
-    :set_override(reason) => reason
-    :add(_) | :correct(_, _) | :remove(_) => none
-    else => old @override
-  }
-
-  claim @sample == if old change is :name_sample(name) { name } else { old @sample }
-  claim @step == if old change is :round_to(step) { step } else { old @step }
-  claim identical(@curve, if old change is :choose_curve(chosen) { chosen } else { old @curve })
+  claim is_applied(old self, old change, self)
 
   match take change {
     :name_sample(name) => @sample = name

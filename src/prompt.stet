@@ -71,8 +71,36 @@ fn recipe_fields(recipe: Recipe) -> List<Field> {
   ]
 }
 
+// Whether this is the measurement in the fields. If the code is blank, the form supplies one.
+spec fn is_typed(entry: Measurement, fields: [Field]) -> Bool {
+  fields.size >= 3
+    and (if measurement.parse_remark(fields[0].value) is some(code) { entry.code == code })
+    and fields[1].value.trim().to_int() == entry.age
+    and fields[2].value.trim().to_int() == entry.uncertainty
+}
+
 // Fails with the first field that's wrong.
 pub fn Prompt.change(self, filled: Form) -> Change {
+  // The change is the one that was asked for, with the values that were typed.
+  claim if succeeds {
+    remark = measurement.parse_remark(@fields[0].value)
+    match @purpose {
+      :add => result is :add(entry) and is_typed(entry, @fields) and entry.exclusion is none
+      :correct(at) => result is :correct(row, entry)
+        and row == at
+        and is_typed(entry, @fields)
+        and entry.exclusion == filled.measurements[at].exclusion
+      :exclude(at) => result is :correct(row, entry)
+        and row == at
+        and remark is not none
+        and entry == Measurement { ..filled.measurements[at], exclusion: remark }
+      :override => result is :set_override(some(reason)) and reason == remark
+      :name_sample(_) => result is :name_sample(name) and name == remark
+      :make_curve =>
+        result is :choose_curve(made) and made.name == remark and made.origin is :made_up
+    }
+  }
+
   match @purpose {
     :add => :add(@measurement(filled, none))
     :correct(at) => {

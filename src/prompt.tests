@@ -1,0 +1,43 @@
+import ./samples { form_with }
+
+fn Prompt.with_values(take self, values: [Str]) -> Prompt {
+  for at, value in values { @fields[at].value = value }
+  self
+}
+
+test "a correction starts from the row, and changes each of its fields" {
+  filled = form_with([(2490, 20), (2510, 25)])
+  asked = Prompt.new(:correct(1), filled)
+  expect asked.change(filled) == :correct(1, filled.measurements[1])
+  expect asked.with_values(["OxA-7", "2520", "30"]).change(filled)
+    == :correct(1, Measurement { code: "OxA-7", age: 2520, uncertainty: 30 })
+}
+
+test "a corrected code can change its case, but can't be another row's" {
+  filled = form_with([(2490, 20), (2510, 25)])
+  asked = Prompt.new(:correct(1), filled)
+  expect asked.with_values(["LAB-2"]).change(filled) is :correct(1, entry) and entry.code == "LAB-2"
+  expect asked.with_values(["lab-1"]).change(filled) fails Mistake { field: 0, .. }
+}
+
+test "each field of a recipe reaches the curve" {
+  filled = form_with([])
+  asked = Prompt.new(:make_curve, filled).with_values(["Mine", "50 BC", "AD 70", "8", "30", "4"])
+  recipe = Recipe {
+    first_year: -49,
+    last_year: 70,
+    wiggle_height: 8,
+    wiggle_length: 30,
+    uncertainty: 4,
+  }
+
+  expect asked.change(filled) is :choose_curve(made) and made.value == recipe.curve("Mine")
+}
+
+test "a mistake in a recipe is put down to its own field" {
+  filled = form_with([])
+  (at, value) = each((0, " "), (1, "50"), (2, "0 BC"), (3, "-1"), (4, "0"), (5, "0"))
+  var asked = Prompt.new(:make_curve, filled)
+  asked.fields[at].value = value
+  expect asked.change(filled) fails Mistake { field, .. } and field == at
+}
