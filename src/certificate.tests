@@ -1,3 +1,4 @@
+import ./curve_file
 import ./made_up
 import ./samples { exclude, form_with }
 
@@ -78,6 +79,15 @@ test "an age that's off the curve is certified with no range" {
   text = text_of(form_with([(9000, 30)]))
   expect text.contains("*** INCOMPLETE") and text.contains("No range can be given.")
   expect not text.contains("cal BC")
+}
+
+// Rounding errors in the curve once split this plateau into seven ranges.
+test "the years of a plateau are all in or all out" {
+  plateau = curve_file.parse("plateau", "1000,2900,12\n600,2500,12\n300,2500,12\n0,2200,12")
+  var filled = form_with([(2561, 68)])
+  filled.apply(:round_to(:one))
+  filled.apply(:choose_curve(Frozen.of(plateau)))
+  expect text_of(filled).contains("68.3% probability:\n     82.8%  cal AD 1228–1650\n  Ranges")
 }
 
 test "a made-up curve is announced, with its recipe" {

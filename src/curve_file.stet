@@ -93,13 +93,17 @@ fn interpolate(rows: [Row]) -> List<Point> {
   for at in 1..rows.size {
     (from, to) = (rows[at - 1].point, rows[at].point)
     years = rows[at].year - rows[at - 1].year
-    for passed in 1..=years {
+
+    // Written this way, a flat stretch is exactly flat, so that its years are equally probable.
+    for passed in 1..years {
       share = F64(passed) / F64(years)
       points.push(Point {
-        age: from.age * (1.0 - share) + to.age * share,
-        sigma: from.sigma * (1.0 - share) + to.sigma * share,
+        age: from.age + (to.age - from.age) * share,
+        sigma: from.sigma + (to.sigma - from.sigma) * share,
       })
     }
+
+    points.push(to)
   }
 
   points

@@ -15,6 +15,11 @@ test "a file's rows become one point for each year" {
   expect loaded.details[0] == "Its heading: Test data, laid out like IntCal's"
 }
 
+test "a flat stretch is exactly flat, from its first row to its last" (age: u16, years: u8) {
+  loaded = parse("a", "{10 + Int(years)},70000.1,3\n{1 + Int(years)},{age}.3,12.7\n0,{age}.3,12.7")
+  expect loaded.points[9..].all(point => point == loaded.points[9])
+}
+
 test "the checksum is of the file's bytes" {
   expect parse("a", "1,1,1\n0,0,1\n").details
     == ["SHA-256 4fbd3d581dbf19aacb048361eee69d3474d2dfc6f23fa2a2034f3d2a09bb0a16"]
