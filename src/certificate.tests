@@ -1,5 +1,9 @@
+import random
+import ./calendar { Step }
 import ./curve_file
+import ./drawn
 import ./made_up
+import ./model { Job }
 import ./samples { exclude, form_with }
 
 fn text_of(filled: Form) -> Text {
@@ -103,4 +107,61 @@ test "no range around the turn of the era names a year zero" {
   filled.apply(:round_to(each(:one, :five, :ten)))
   text = text_of(filled)
   expect not [" 0 cal", "–0 cal", " 0–", "AD 0", "–0\n"].any(zero => text.contains(zero))
+}
+
+fn drawn_job(seed: u64) -> Job {
+  var rng = random.new(seed)
+  var job = Job { sample: "Hearth 3", curve_name: "drawn.14c", knots: drawn.knots(edit rng) }
+  age = drawn.true_age(edit rng, job.knots)
+  for number in 1..=rng.between(1, model.max_entries) {
+    var entry = drawn.entry(edit rng, "Lab-{number}", age)
+    if rng.chance(0.25) { entry.excluded_for = "reason {number}" }
+    job.entries.push(entry)
+  }
+
+  if rng.chance(0.7) { job.override = "the client asked" }
+  job
+}
+
+fn form_for(job: Job, step: Step) -> Form {
+  var filled = Form.new(Frozen.of(curve_file.parse(job.curve_name, job.curve_file())), step)
+  filled.apply(:name_sample(job.sample))
+  for entry in job.entries {
+    filled.apply(:add(Measurement {
+      code: entry.code,
+      age: entry.age,
+      uncertainty: entry.sigma,
+      exclusion: entry.excluded_for.map(reason => Remark(reason)),
+    }))
+  }
+
+  filled.apply(:set_override(job.override.map(reason => Remark(reason))))
+  filled
+}
+
+test "from a curve's file and measurements to a certificate, it agrees with the model" (seed: u64) {
+  (step, years) = each((Step.one, 1), (Step.five, 5), (Step.ten, 10))
+  job = Job { ..drawn_job(seed), step: years }
+  filled = form_for(job, step)
+  if job.has_result() {
+    job.expect_certificate(text_of(filled))
+  } else {
+    expect text_of(filled) fails refused
+      and refused == if job.disagrees() { Refusal.disagreement } else { Refusal.no_measurements }
+  }
+}
+
+// Otherwise the test above could pass without having tried them.
+test "the drawn jobs have every kind of result" {
+  var texts = List<Text>()
+  for seed in 0..100 {
+    texts.push(text_of(form_for(drawn_job(u64(seed)), :five)) catch _ { "refused" })
+  }
+
+  kinds = [
+    "refused", "*** FAILED", "Reason: reason", "No range", "or earlier", "or later", "BC – cal AD",
+  ]
+  for kind in kinds { expect texts.any(text => text.contains(kind)) }
+  expect texts.count(text => text.contains("95.4%") and not text.contains("INCOMPLETE")) >= 25
+  expect texts.count(text => text.count("%  ") > 6) >= 10
 }

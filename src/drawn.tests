@@ -1,0 +1,33 @@
+// Curves and measurements for the model, drawn so that each kind of result is common.
+import random { Rng }
+import ./model { Entry, Knot }
+
+// It starts a few centuries BC, and has slopes, reversals and plateaus.
+pub fn knots(edit rng: Rng) -> List<Knot> {
+  // The fraction keeps an age from being exactly three standard deviations off, which is too close
+  // for two floating-point calculations to agree on.
+  var knot = Knot { cal_bp: rng.between(1960, 2400), age: 2400.0, sigma: 10.37 }
+  var found: List<Knot> = [knot]
+  fall = rng.between(10, 80)
+  for count in 1..=rng.between(1, 30) {
+    knot.cal_bp -= rng.between(1, 60)
+    if rng.chance(0.85) { knot.age = F64(2400 - count * fall + rng.between(-150, 150)) }
+    if rng.chance(0.3) { knot.sigma = F64(rng.between(0, 30)) + 0.37 }
+    found.push(knot)
+  }
+
+  found
+}
+
+// It's mostly on the curve, and now and then past an end.
+pub fn true_age(edit rng: Rng, curve: [Knot]) -> Int {
+  on_curve = curve[rng.below(curve.size)].age.to_int() else panic("an age is finite")
+  on_curve + if rng.chance(0.1) { rng.between(-600, 600) } else { rng.between(-40, 40) }
+}
+
+// Now and then it's an outlier.
+pub fn entry(edit rng: Rng, code: Str, age: Int) -> Entry {
+  sigma = rng.between(1, 60)
+  error = if rng.chance(0.15) { 6 * sigma } else { sigma }
+  Entry { code, age: age + rng.between(-error, error), sigma }
+}
