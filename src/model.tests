@@ -1,5 +1,5 @@
 // A slow, plain version of the whole calculation, written from README.md's method and NOTES.md. It
-// calls none of the program's code, and reads a certificate only as text.
+// calls none of the program's code, and reads a certificate or a screen only as text.
 
 pub data Entry { code: Text, age: Int, sigma: Int, excluded_for: Text? = none }
 
@@ -172,21 +172,51 @@ pub fn Job.expect_certificate(self, text: Str) {
   @expect_dates(page)
 }
 
-fn Job.expect_dates(self, page: [Str]) {
-  sigmas = @differences().map(gap => gap.mean / gap.variance.sqrt())
-  is_off_curve = sigmas.all(above => above > 3.0) or sigmas.all(above => above < -3.0)
-  var is_incomplete = sigmas[0] >= -3.0 or sigmas[sigmas.size - 1] <= 3.0
+// How many standard deviations the age lies above each year of the curve.
+fn Job.misfits(self) -> List<F64> { @differences().map(gap => gap.mean / gap.variance.sqrt()) }
 
+fn Job.reported(self, level: F64) -> List<Period> {
+  if not @has_result() { return [] }
+  misfits = @misfits()
+  is_off_curve = misfits.all(above => above > 3.0) or misfits.all(above => above < -3.0)
+  if is_off_curve { [] } else { @periods(level) }
+}
+
+fn Job.is_incomplete(self) -> Bool {
+  if not @has_result() { return false }
+  misfits = @misfits()
+  misfits[0] >= -3.0
+    or misfits[misfits.size - 1] <= 3.0
+    or @reported(0.954).any(period => period.first <= @first_year() or period.last >= @last_year())
+}
+
+fn Job.expect_dates(self, page: [Str]) {
+  expect page.any(line => line.starts_with("*** INCOMPLETE")) == @is_incomplete()
   for (level, title) in [(0.954, "  At least 95.4%"), (0.683, "  At least 68.3%")] {
-    periods = if is_off_curve { [] } else { @periods(level) }
+    periods = @reported(level)
     printed = lines_under(page, title)
     expect printed.map(line => Text((line.cut('%').1 else "").trim()))
       == periods.map(period => @words(period))
-    for at, period in periods {
-      expect is_shown_as(period.percent, printed[at].cut('%').0)
-      if period.first <= @first_year() or period.last >= @last_year() { is_incomplete = true }
+    for at, period in periods { expect is_shown_as(period.percent, printed[at].cut('%').0) }
+  }
+}
+
+// The screen has to have room for all the ranges.
+pub fn Job.expect_screen(self, screen: Str) {
+  expect screen.contains("FAILED") == @disagrees()
+  expect screen.contains("INCOMPLETE") == @is_incomplete()
+  expect screen.contains(@curve_name)
+
+  rows = screen.split_text("│").filter(cell => cell.contains("%)"))
+  var at = 0
+  for (level, title) in [(0.954, "95.4%"), (0.683, "68.3%")] {
+    for place, period in @reported(level) {
+      start = (if place == 0 { title } else { "" }).pad_end(7) + "{@words(period)} ("
+      expect rows.get(at)?.strip_prefix(start) is some(rest)
+        and is_shown_as(period.percent, rest.cut('%').0)
+      at += 1
     }
   }
 
-  expect page.any(line => line.starts_with("*** INCOMPLETE")) == is_incomplete
+  expect rows.size == at
 }

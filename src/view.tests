@@ -1,34 +1,11 @@
-// A Session runs the view with no terminal.
 import system { FakeDisk }
+import ./keyboard { Desk, clear_field, down, escape, page_down, up }
 import ./measurement { Measurement }
-import ./samples
 
 with Fs, Disk, FileInfo, FileControl = FakeDisk.new()
 
-const up = "\x1b[A"
-const down = "\x1b[B"
-const page_down = "\x1b[6~"
-const escape = "\x1b"
-const clear_field = "\x15"
-
 // Two measurements that agree, and fit the zigzag curve in three places.
 const two_repeats = "a\r2490\r20\ra\r2510\r20\r"
-
-type Desk { state: App, session: ui.Session }
-
-fn Desk.new(size: (Int, Int) = (80, 24)) -> Desk {
-  Desk { state: App.new([samples.zigzag().value]), session: ui.Session.new(size) }
-}
-
-// Types these keys, and returns the text on the screen.
-fn Desk.press(edit self, typed: Str) -> Text {
-  @session.send_keys(typed, uses_alt: false)
-  edit state = @state
-  today = Date.of(2027, 1, 8) else panic("that's a date")
-  @session
-    .render((edit provider) => with ui.View = edit provider { show(edit state, today) })
-    .text()
-}
 
 fn screen_after(typed: Str) -> Text {
   var desk = Desk.new()
@@ -176,7 +153,7 @@ test "after any change, on any curve, the form is no longer certified" {
 }
 
 test "the preview is still marked when its warnings have scrolled away" {
-  var desk = Desk { state: App.new([]), session: ui.Session.new((80, 24)) }
+  var desk = Desk.new(supplied: [])
   screen = desk.press("a\r100\r40\rwPit\r{down.repeat(10)}")
   expect screen.contains("67.2%  cal AD 1800–1945") and not screen.contains("***")
   expect screen.contains("INCOMPLETE") and screen.contains("MADE-UP")

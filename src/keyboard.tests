@@ -1,0 +1,30 @@
+// Runs the view with no terminal, for tests to type into.
+import time { Date }
+import extra/term_ui as ui
+import ./app { App }
+import ./curve { Curve }
+import ./samples
+import ./view
+
+pub const up = "\x1b[A"
+pub const down = "\x1b[B"
+pub const home = "\x1b[H"
+pub const page_down = "\x1b[6~"
+pub const escape = "\x1b"
+pub const clear_field = "\x15"
+
+pub data Desk { state: App, session: ui.Session }
+
+pub fn Desk.new(size: (Int, Int) = (80, 24), supplied: [Curve]? = none) -> Desk {
+  Desk { state: App.new(supplied else [samples.zigzag().value]), session: ui.Session.new(size) }
+}
+
+// Types these keys, and returns the text on the screen.
+pub fn Desk.press(edit self, typed: Str) -> Text {
+  @session.send_keys(typed, uses_alt: false)
+  edit state = @state
+  today = Date.of(2027, 1, 8) else panic("that's a date")
+  @session
+    .render((edit provider) => with ui.View = edit provider { view.show(edit state, today) })
+    .text()
+}
