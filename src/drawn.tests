@@ -11,8 +11,9 @@ pub fn knots(edit rng: Rng) -> List<Knot> {
   fall = rng.between(10, 80)
   for count in 1..=rng.between(1, 30) {
     knot.cal_bp -= rng.between(1, 60)
-    if rng.chance(0.85) { knot.age = F64(2400 - count * fall + rng.between(-150, 150)) }
+    if rng.chance(0.85) { knot.age = F64(2400 - count * fall + rng.between(-220, 220)) }
     if rng.chance(0.3) { knot.sigma = F64(rng.between(0, 30)) + 0.37 }
+    if rng.chance(0.02) { knot.sigma += F64(rng.between(0, 400)) }
     found.push(knot)
   }
 

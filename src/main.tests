@@ -46,6 +46,20 @@ test "a curve that's named on the command line is the one in use" {
   expect main() == 0 and Stdout.out.contains("zigzag.14c") and not Stdout.out.contains("MADE-UP")
 }
 
+test "a certificate has the first curve that's named, and the day that it's issued" {
+  run_as_written()
+  Fs.files["zigzag.14c"] = copy samples.zigzag_file.bytes
+  Fs.files["line.14c"] = copy "3000,3000,10\n0,0,10\n".bytes
+  Env.arguments = ["zigzag.14c", "line.14c"]
+
+  // The simulated clock starts on 1 March 2027 at about 09:00, so the form stays open overnight.
+  Stdin.after(1s, "a\r2500\r20\r")
+  Stdin.after(16h, "wPit\r\rq")
+  expect main() == 0
+  page = Fs.files["certificates/Pit.txt"]
+  expect page.contains("Issued: 2027-03-02 (UTC)") and page.contains("Curve\n  zigzag.14c\n")
+}
+
 test "a curve that can't be read stops the program, so that no other is used by mistake" {
   run_as_written()
   Fs.files["bad.14c"] = copy "20,20,5\n10,x,5\n".bytes

@@ -207,6 +207,13 @@ pub fn Job.expect_screen(self, screen: Str) {
   expect screen.contains("INCOMPLETE") == @is_incomplete()
   expect screen.contains(@curve_name)
 
+  cells = screen.split_text("│").map(cell => cell.words().list().join(" "))
+  for entry in @entries {
+    start = "{entry.code} {entry.age} {entry.sigma}"
+    expect cells.first_where(cell => "{cell} ".starts_with("{start} ")) is some(row)
+      and row.ends_with("excluded") == (entry.excluded_for is not none)
+  }
+
   rows = screen.split_text("│").filter(cell => cell.contains("%)"))
   var at = 0
   for (level, title) in [(0.954, "95.4%"), (0.683, "68.3%")] {

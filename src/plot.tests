@@ -46,6 +46,18 @@ test "a peak that's one year wide is drawn at its full height" {
   expect frame.text().lines()[0].count("█") == 1
 }
 
+test "with a column for each year, a range's bar covers just its own years" {
+  distribution = Distribution.new(101, [ranges.max_weight, ranges.max_weight, 0, ranges.max_weight])
+  spans = distribution.ranges(:two_sigma, :one)
+
+  // The window is these four years, and five more on each side.
+  var frame = Frame.new((gutter + 14, 4))
+  dates = Dates { distribution, two_sigma: spans, one_sigma: spans }
+  draw(edit frame, dates, samples.zigzag().value, 0.0)
+  expect frame.text().lines()[0].ends_with("%      ██ █")
+  expect frame.text().lines()[1] == "   95.4%      ━━ ━"
+}
+
 test "at any size, no label is cut short or names a year zero" (
   age: u16,
   sigma: Uncertainty,
