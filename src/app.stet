@@ -98,6 +98,9 @@ pub fn App.change_rounding(edit self) {
 }
 
 pub fn App.preview_certificate(edit self, today: Date) {
+  claim identical(@form, old @form)
+  claim if certificate.refusal(@form) is none { @draft?.issued == today }
+
   page = certificate.lines(@form, today) catch refusal {
     if refusal is :unnamed { return @ask(:name_sample(true)) }
     @dialog = :message("No certificate yet", refusal.message)
@@ -118,6 +121,8 @@ pub fn App.write_certificate(edit self) {
     any archive.save(_, _) returned path { path == written.path }
   }
 
+  claim archive.save called
+  claim if archive.save returned _ { @certified is not none }
   claim identical(@form, old @form)
 
   page = @draft?.page else panic("a certificate is previewed first")

@@ -142,6 +142,7 @@ fn Technician.certify(edit self, edit desk: Desk) {
   path = added.first() else return
   text = Fs.files[path].utf8_lossy()
   @job.expect_certificate(text)
+  expect text.contains("Issued: 2027-01-08")
   expect text.contains("*** MADE-UP") == @job.curve_name.starts_with("MADE-UP")
   expect desk.roomy_screen().contains("Certificate written to {path}")
   @is_certified = true
