@@ -39,23 +39,46 @@ INCOMPLETE if the age is within three standard deviations of an end of the curve
 range reaches an end.
 
 ## What's proved
-- Repeats that fail the test get no average, dates or certificate unless a reason is given. That
-  reason never carries over to other measurements.
-- The result is always that of the current curve, rounding and measurements, and no excluded
-  measurement goes into it.
-- Given each year's probability, the ranges hold at least their stated share, and contain all of the
-  most probable years. They're separate, and their ends are round. Rounding a year moves it only
-  outward, and by less than one step.
-- A year's label is never zero, and stands for that same year.
-- A result is incomplete if it has no dates, or a range that reaches an end of the curve.
-- A certificate's text lists each excluded measurement. It has a warning if the result is
-  incomplete, the test was overridden or the curve is made up.
-- The only ways that the program changes the disk are making folders and creating new files.
+The proofs are about calls that return, so they don't rule out a panic.
+
+- **Agreement.** Given the test's statistic and limit, repeats that fail get no average, dates or
+  certificate unless a reason is given. That reason never carries over to other measurements.
+- **The result** is always that of the current curve, rounding and measurements. Each measurement in
+  use is passed to the calculation once, and an excluded one leaves the result as if it had never
+  been entered.
+- **Ranges.** Given each year's probability, the ranges hold at least 68.3% or 95.4% between them.
+  They hold the most probable years that it takes to reach that, with any ties, and the years out to
+  the next round label, and no others. They're separate, and their ends are round.
+- **Labels.** The text for a year or a range names those same years, and never a year zero. A range
+  that reaches an end of the curve says that it may go on.
+- **A result is incomplete** if it has no dates, or a range that reaches an end of the curve.
+- **A certificate's text** has the sample, every range of the result and no others, each measurement
+  used, each one excluded with its reason, any override's reason, and the curve's name and details.
+  It has a warning exactly when the result is incomplete, the test was overridden or the curve is
+  made up. Its percentages, statistic and combined age are only tested, as are its sentences on
+  which years the curve covers and which end a result runs off.
+- **Entries.** A prompt that's accepted puts its fields' lab code, age, uncertainty, reason or
+  sample name on the form, in the row that it was opened for, and changes no other entry. One
+  that's refused changes nothing. Which entries are refused, and tidying a name's or a reason's
+  spaces, are only tested.
+- **Writing.** What's written is the certificate for the form as it stands. The form counts as
+  certified only after that write has succeeded, and until its next change. The only ways that the
+  program changes the disk are making folders and creating new certificates.
 
 ## What's only tested
-- The floating-point arithmetic: the test's statistic and limit, the mean, each year's probability,
-  and the rule of three standard deviations. It's compared with published values and worked
-  examples, but hasn't been compared with OxCal or CALIB on a published curve.
-- That the ranges are no wider than they need to be, which is compared with a plain model.
-- Reading curves and typed entries, the wording of labels and certificates, the screen, the plot and
-  saving. The scripts in test/ drive the built program, once on the longest curve that it allows.
+- **The floating-point arithmetic:** the test's statistic and limit, the mean, each year's
+  probability, and the rule of three standard deviations. Drawn curves and measurements are taken
+  through to a certificate, and compared with a plain model that shares no code with the program.
+  There are published values and worked examples too, but it hasn't been compared with OxCal or
+  CALIB on a published curve.
+- **The keys and the screen.** The same model follows drawn work at the keyboard, and checks the
+  rows, ranges and warnings on screen, each file that's written, and whether `q` asks. Another test
+  types drawn keys on screens from 40 by 8 up, and checks that no dialog or scrolling hides a
+  warning.
+- **Reading curves, making them up, the plot, and a certificate's file name.** Saving is also tried
+  on a failing disk, and several times at once.
+- The scripts in test/ drive the built program, once on the longest curve that it allows.
+
+## What's checked as it runs
+Ages, uncertainties and years are checked against their limits as they're read. An index or a sum
+that isn't proved safe has a guard. If one fails, the key that caused it has no effect on the form.
