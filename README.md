@@ -58,8 +58,8 @@ The proofs are about calls that return, so they don't rule out a panic.
   made up. Its percentages, statistic and combined age are only tested, as are its sentences on
   which years the curve covers and which end a result runs off.
 - **Entries.** A prompt that's accepted puts its fields' lab code, age, uncertainty, reason or
-  sample name on the form, in the row that it was opened for, and changes no other entry. One
-  that's refused changes nothing. Which entries are refused, and tidying a name's or a reason's
+  sample name on the form, in the row that it was opened for, and changes no other row. One that's
+  refused leaves the form alone. Which entries are refused, and tidying a name's or a reason's
   spaces, are only tested.
 - **Writing.** What's written is the certificate for the form as it stands. The form counts as
   certified only after that write has succeeded, and until its next change. The only ways that the
@@ -81,4 +81,5 @@ The proofs are about calls that return, so they don't rule out a panic.
 
 ## What's checked as it runs
 Ages, uncertainties and years are checked against their limits as they're read. An index or a sum
-that isn't proved safe has a guard. If one fails, the key that caused it has no effect on the form.
+that isn't proved safe has a guard. If one fails once the form is open, the key that caused it is
+undone.

@@ -57,10 +57,18 @@ pub fn App.apply(edit self, take change: Change) {
   @certified = none
 }
 
-pub fn App.ask(edit self, purpose: Purpose) { @dialog = :prompt(Prompt.new(purpose, @form)) }
+pub fn App.ask(edit self, purpose: Purpose) {
+  claim @dialog is some(:prompt(opened)) and opened.purpose == purpose
+
+  @dialog = :prompt(Prompt.new(purpose, @form))
+}
 
 // Applies the open prompt and closes it, or else returns the field that has a mistake.
 pub fn App.submit(edit self, today: Date) -> Size? {
+  claim if result is none {
+    old @dialog is some(:prompt(asked)) and asked.change(old @form) returns _
+  }
+
   claim if result is not none { identical(@form, old @form) }
   claim if old @dialog is some(:prompt(asked)) and asked.change(old @form) returns typed {
     result is none and form.is_applied(old @form, typed, @form)
