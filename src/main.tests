@@ -68,3 +68,11 @@ test "a curve that can't be read stops the program, so that no other is used by 
   expect main() == 2 and Log.lines.any(line => line.contains(name) and line.contains(message))
   expect Stdout.out.is_empty()
 }
+
+test "Esc leaves the preview, even if the next key arrives with it" {
+  run_as_written()
+  Stdin.after(1s, "a\r2500\r20\rwPit\r")
+  Stdin.after(2s, "\x1ba\r")
+  Stdin.after(3s, "\x03")
+  expect main() == 130 and Fs.files.is_empty()
+}
