@@ -2,6 +2,7 @@
 import sockets { FakeSignals }
 import system { FakeDisk, FakeEnv, FakeLog, FakeStdin, FakeStdout }
 import unix { FakeTerminal }
+import ./keyboard { down, escape, up }
 import ./samples
 
 with Env = FakeEnv.new(),
@@ -75,4 +76,30 @@ test "Esc leaves the preview, even if the next key arrives with it" {
   Stdin.after(2s, "\x1ba\r")
   Stdin.after(3s, "\x03")
   expect main() == 130 and Fs.files.is_empty()
+}
+
+const keys = ["a", "e", "x", "d", "y", "n", "c", "r", "w", "5", "\r", "\t", up, down]
+
+// Presses these keys on a form with two rows, certifies it, and returns all that was written.
+fn files_after(pressed: [Str], pause: Duration) -> Map<Text, List<u8>> {
+  Fs.files.clear()
+  Fs.files["line.14c"] = copy "2700,2700,10\n2300,2300,10\n".bytes
+  Env.arguments = ["line.14c"]
+  Stdin.after(1s, "a\r2490\r20\ra\r2510\r20\rnPit\r")
+  for at, key in pressed { Stdin.after(2s + pause * at, key) }
+  Stdin.after(1m, escape)
+  Stdin.after(2m, "w\rq")
+  expect main() == 0
+  Fs.files
+}
+
+test "keys do the same however quickly they arrive" (choices: List<(u8, Bool)>) {
+  run_as_written()
+  var pressed = List<Str>()
+  for (choice, is_canceled) in choices.first_items(12) {
+    pressed.push(keys[choice % keys.size])
+    if is_canceled { pressed.push(escape) }
+  }
+
+  expect files_after(pressed, 1ms) == files_after(pressed, 1s)
 }
