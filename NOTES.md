@@ -47,3 +47,4 @@
   -2, -3 and so on if that's taken.
 - The form holds one sample, and isn't saved. `q` asks before losing uncertified work, and Ctrl-C
   doesn't.
+- Alt with a key counts as Esc and then that key, so it cancels an open prompt.

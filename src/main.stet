@@ -31,6 +31,9 @@ Options is cli.Cli { curves as "CURVE" }
 // How long the program has to finish after a signal such as SIGTERM.
 const time_to_stop = 5s
 
+// A terminal sends Alt as Esc, so otherwise an Esc that's quickly followed by a key would be lost.
+const single_keys = ui.Options { uses_alt: false }
+
 fn load_curve(file: cli.File) -> Curve {
   base_name = file.text().cut_last('/').1 else file.text()
   name = measurement.parse_remark(base_name) else "a file with a blank name"
@@ -40,7 +43,7 @@ fn load_curve(file: cli.File) -> Curve {
 // Takes over the terminal, runs the view until it ends, and then puts the terminal back.
 fn run_on_screen(edit app: App) -> ui.Ending {
   (ending, received) = terminal.full_screen(time_to_stop, screen => with ScreenIo = screen.io() {
-    ui.run(edit app, (edit draft, edit provider) => with ui.View = edit provider {
+    ui.run(edit app, single_keys, (edit draft, edit provider) => with ui.View = edit provider {
       view.show(edit draft, time.date(Clock.now()))
     })
   })
