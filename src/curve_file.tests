@@ -59,3 +59,8 @@ test "damage to a file is refused, or leaves finite points" (at: u8, byte: u8) {
   loaded = parse("a", contents) catch _ { return }
   expect loaded.points.all(point => point.age.is_finite() and point.sigma.is_finite())
 }
+
+test "a blank cell between tabs doesn't move the uncertainty into the age's place" {
+  text = "3000\t3000\t10\t12.0\t1.5\n2600\t\t10\t14.1\t1.5\n2400\t2400\t10\t3.0\t1.5\n"
+  expect parse("a", text) fails Error.line(2, _)
+}
