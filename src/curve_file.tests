@@ -64,3 +64,31 @@ test "a blank cell between tabs doesn't move the uncertainty into the age's plac
   text = "3000\t3000\t10\t12.0\t1.5\n2600\t\t10\t14.1\t1.5\n2400\t2400\t10\t3.0\t1.5\n"
   expect parse("a", text) fails Error.line(2, _)
 }
+
+type Slip = blank_cell | lost_cell | split_cell | joined_cells | cut_off
+
+test "a slip in one row's cells is refused, or changes no year that's read" {
+  separator = each(",", ", ", "\t", "   ")
+  var rows = ["4 2040 20 12 25", "2 2000 10 11 12", "0 2005 12 10 15"].map(row => {
+    row.words().map(cell => Text(cell))
+  })
+
+  whole = parse("a", rows.map(row => row.join(separator)).join("\n"))
+
+  (at, column) = (each(0..3), each(0..4))
+  cell = copy rows[at][column]
+  match each(Slip.all) {
+    :blank_cell => rows[at][column] = ""
+    :lost_cell => _ = rows[at].remove(column)
+    :split_cell => rows[at][column] = "{cell[..1]}{separator}0{cell[1..]}"
+    :joined_cells => rows[at][column] = cell + rows[at].remove(column + 1)
+    :cut_off => {
+      rows.truncate(at + 1)
+      rows[at].truncate(column + 1)
+      rows[at][column].truncate(1)
+    }
+  }
+
+  loaded = parse("a", rows.map(row => row.join(separator)).join("\n")) catch _ { return }
+  for offset, point in loaded.points { expect whole.point(loaded.first_year + offset) == point }
+}
