@@ -43,6 +43,7 @@
 - A curve file's years are whole, within 100000 BC to AD 100000, and all rising or all falling. The
   years between rows are filled in along straight lines. Any file counts as supplied, and the
   certificate identifies it by its name, opening comment and SHA-256.
+- Every row of a curve file has the same number of columns. Those after the third are ignored.
 - A certificate needs a sample name, and is dated in UTC. Its file is named after the sample, with
   -2, -3 and so on if that's taken.
 - The form holds one sample, and isn't saved. `q` asks before losing uncertified work, and Ctrl-C

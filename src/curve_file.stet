@@ -12,6 +12,7 @@ pub table Problem | message: LogLine {
   bad_year        | "the year must be a whole number of cal BP, within 100000 BC to AD 100000"
   bad_age         | "the age must be a number from -100000 to 100000"
   bad_uncertainty | "the uncertainty must be a number from 0 to 100000"
+  uneven_columns  | "every row must have as many columns as the first"
   out_of_order    | "the years must all rise or all fall, with none repeated"
 }
 
@@ -26,7 +27,7 @@ pub Error is Shown {
   }
 }
 
-type Row { year: Year, point: Point }
+type Row { year: Year, point: Point, columns: Size }
 
 pub fn parse(name: Str, contents: [u8]) -> Curve {
   text = contents.utf8_lossy()
@@ -53,6 +54,12 @@ fn parse_rows(lines: [Str]) -> List<Row> {
   for index, line in lines {
     if line.is_empty() or line.starts_with("#") { continue }
     row = parse_row(line) catch problem { fail Error.line(index + 1, problem) }
+
+    // A cell that's missing or split in two would put another number in its place.
+    if rows.first() is some(first) and row.columns != first.columns {
+      fail Error.line(index + 1, :uneven_columns)
+    }
+
     if not can_follow(rows, row.year) { fail Error.line(index + 1, :out_of_order) }
     rows.push(row)
   }
@@ -73,7 +80,7 @@ fn parse_row(line: Str) -> Row {
   year = parse_cal_bp(year_cell) else fail Problem.bad_year
   age = parse_between(age_cell, -100_000.0, 100_000.0) else fail Problem.bad_age
   sigma = parse_between(sigma_cell, 0.0, 100_000.0) else fail Problem.bad_uncertainty
-  Row { year, point: Point { age, sigma } }
+  Row { year, point: Point { age, sigma }, columns: cells.size }
 }
 
 fn parse_cal_bp(cell: Str) -> Year? {
