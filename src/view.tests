@@ -271,3 +271,9 @@ test "whatever is typed, dates are never on screen without their warnings" (
     }
   }
 }
+
+test "ranges that are scrolled to their end still have their level, and say that there are more" {
+  many_ranges = "cm\r\r\r{clear_field}300\r{clear_field}100\r\ra\r2625\r21\r"
+  screen = screen_after("{many_ranges}\t{page_down.repeat(5)}")
+  expect screen.contains("68.3%  470–465 cal BC") and screen.contains("for more")
+}
