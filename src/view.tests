@@ -1,5 +1,7 @@
 import system { FakeDisk }
+import ./calendar
 import ./keyboard { Desk, clear_field, down, escape, page_down, up }
+import ./made_up { Recipe }
 import ./measurement { Measurement }
 
 with Fs, Disk, FileInfo, FileControl = FakeDisk.new()
@@ -276,4 +278,33 @@ test "ranges that are scrolled to their end still have their level, and say that
   many_ranges = "cm\r\r\r{clear_field}300\r{clear_field}100\r\ra\r2625\r21\r"
   screen = screen_after("{many_ranges}\t{page_down.repeat(5)}")
   expect screen.contains("68.3%  470–465 cal BC") and screen.contains("for more")
+}
+
+test "wherever the ranges are scrolled, each has its level, and the title says if any are hidden" (
+  height: u8,
+  length: u8,
+  rows: u8,
+) {
+  recipe = Recipe {
+    first_year: -1100,
+    last_year: 0,
+    wiggle_height: height,
+    wiggle_length: 30 + length / 2,
+    uncertainty: 12,
+  }
+
+  var desk = Desk.new((80, 24 + rows % 20), [recipe.curve("Drawn")])
+  var screen = desk.press("{two_repeats}\t")
+  dates = copy desk.state.form.outcome.calibration?.dates else panic("the age is on the curve")
+  count = dates.two_sigma.size + dates.one_sigma.size
+  for _ in 0..count by 3 {
+    shown = screen.split_text("│").filter(cell => cell.contains(" cal "))
+    for row in shown {
+      expect Level.all.first_where(level => row.starts_with(level.title)) is some(level)
+        and dates.ranges(level).any(span => row.contains(calendar.span_text(span.first, span.last)))
+    }
+
+    expect screen.contains("for more") == (shown.size < count)
+    screen = desk.press(down.repeat(3))
+  }
 }
