@@ -217,8 +217,8 @@ pub fn Job.expect_screen(self, screen: Str) {
   rows = screen.split_text("│").filter(cell => cell.contains("%)"))
   var at = 0
   for (level, title) in [(0.954, "95.4%"), (0.683, "68.3%")] {
-    for place, period in @reported(level) {
-      start = (if place == 0 { title } else { "" }).pad_end(7) + "{@words(period)} ("
+    for period in @reported(level) {
+      start = "{title}  {@words(period)} ("
       expect rows.get(at)?.strip_prefix(start) is some(rest)
         and is_shown_as(period.percent, rest.cut('%').0)
       at += 1

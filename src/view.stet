@@ -135,20 +135,20 @@ fn range_panel(filled: Form) {
     })
 
   count = dates.two_sigma.size + dates.one_sigma.size
-  is_cut_short = ui.visible_items("ranges").1 < count
-  title = if is_cut_short { "Calendar ranges (Tab, ↓ for more)" } else { "Calendar ranges" }
+  is_cut_short = ui.visible_items("ranges") != (0, count)
+  title = if is_cut_short { "Calendar ranges (Tab, ↑↓ for more)" } else { "Calendar ranges" }
   ui.panel(title, width: :fill, () => {
     ui.scroll_list("ranges", count, row => range_row(dates, filled.curve.value, row))
   })
 }
 
+// Every row names its level, since the rows above it may have scrolled away.
 fn range_row(dates: Dates, reference: Curve, row: Size) {
   wide = dates.two_sigma.size
   (level, at) = if row < wide { (Level.two_sigma, row) } else { (Level.one_sigma, row - wide) }
   span = dates.ranges(level)[at]
-  level_title = if at == 0 { level.title } else { "" }
   ui.styled_text([
-    Run { text: level_title.pad_end(7), style: styles.for_level(level) },
+    Run { text: level.title.pad_end(7), style: styles.for_level(level) },
     Run { text: wording.range(span, reference), style: styles.strong },
     Run { text: " ({wording.chance(span, dates.distribution)})" },
   ])
