@@ -308,3 +308,12 @@ test "wherever the ranges are scrolled, each has its level, and the title says i
     screen = desk.press(down.repeat(3))
   }
 }
+
+test "a lab code can't be entered twice by pasting it with a zero-width space" {
+  expect screen_after("aOxA-1\r2450\r20\raOxA-1\u{200b}\r2450\r20\r")
+    .contains("is already on the form.")
+}
+
+test "a soft hyphen isn't a reason to average repeats that disagree" {
+  expect screen_after("a\r1000\r10\ra\r1200\r10\ro\u{ad}\r").contains("This can't be blank.")
+}
