@@ -26,6 +26,7 @@
 - Ages and uncertainties are whole years. An age is from -100000 to 100000, and an uncertainty from
   1 to 100000. There's no reservoir correction, so marine ages have to be corrected beforehand.
 - A lab code can be on the form only once, whatever its case. A blank one becomes M1, M2 and so on.
+- Invisible characters don't make a lab code different, or stop a name or a reason being blank.
 - "Off by" is how many of its own uncertainties a measurement lies from the weighted mean.
 - An override multiplies the combined uncertainty by √(T/df). It lapses when any measurement is
   added, edited, excluded, included or deleted.

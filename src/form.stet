@@ -1,5 +1,4 @@
 // What the technician has entered, and the result that follows from it.
-import unicode
 import ./agreement { Agreement }
 import ./calendar { Step }
 import ./calibration { Calibration }
@@ -91,10 +90,10 @@ pub fn Form.apply(edit self, take change: Change) {
   @outcome = Frozen.of(evaluate(included(@measurements), @override, @curve.value, @step))
 }
 
-// Returns the position of the measurement that has this code, however it's capitalized.
+// Returns the position of the measurement whose code looks like this one, in any case.
 pub fn Form.find_code(self, code: Str) -> Size? {
-  key = unicode.name_key(code)
-  @measurements.find_where(entry => unicode.name_key(entry.code) == key)
+  key = measurement.visible_key(code)
+  @measurements.find_where(entry => measurement.visible_key(entry.code) == key)
 }
 
 // Returns a measurement's deviation in the agreement test, or none if it wasn't tested.

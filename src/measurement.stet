@@ -27,5 +27,12 @@ pub fn parse_uncertainty(text: Str) -> Uncertainty? { Uncertainty.of(try text.tr
 pub fn parse_remark(text: Str) -> Remark? {
   words = unicode.split_where(text, char => char.is_space() or char.is_unsafe_to_print())
   line = words.filter(word => not word.is_empty()).join(" ")
-  if unicode.name_key(line).is_blank() { none } else { Remark.of(line) }
+  if visible_key(line).is_empty() { none } else { Remark.of(line) }
+}
+
+// Remarks have the same key if they differ only in case, spacing or characters that can't be seen.
+// A remark itself keeps those characters, since some scripts are spelled with them.
+pub fn visible_key(remark: Str) -> Text {
+  visible = unicode.split_where(remark, unicode.is_default_ignorable).join("")
+  unicode.name_key(unicode.words(visible).join(" "))
 }
