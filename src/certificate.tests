@@ -3,6 +3,7 @@ import ./calendar { Step }
 import ./curve_file
 import ./drawn
 import ./made_up
+import ./measurement { Age, Uncertainty }
 import ./model { Job }
 import ./samples { exclude, form_with }
 
@@ -164,4 +165,20 @@ test "the drawn jobs have every kind of result" {
   for kind in kinds { expect texts.any(text => text.contains(kind)) }
   expect texts.count(text => text.contains("95.4%") and not text.contains("INCOMPLETE")) >= 25
   expect texts.count(text => text.count("%  ") > 6) >= 10
+}
+
+fn text_on(curve_text: Str, age: Age, uncertainty: Uncertainty) -> Text {
+  var filled = form_with([(age, uncertainty)])
+  filled.apply(:round_to(:one))
+  filled.apply(:choose_curve(Frozen.of(curve_file.parse("line", curve_text))))
+  text_of(filled)
+}
+
+test "an age that's exactly three standard deviations from an end is incomplete" {
+  expect text_on("1000,1000,0\n0,0,0", 946, 18).contains("*** INCOMPLETE")
+}
+
+test "on a straight curve, a range reaches as far on each side" {
+  text = text_on("33770,33792,20\n31770,31748,20", 32_770, 106)
+  expect text.contains("30927–30715 cal BC")
 }
