@@ -5,7 +5,11 @@ import ./curve { Curve, Point }
 import ./ranges { Distribution, Level, Range, Weight }
 
 // An age could belong to a point of the curve if it's within this many standard deviations.
-const reach = 3.0
+// The little extra keeps a rounding error from leaving out an age that's exactly three away.
+const reach = 3.0 + 1e-7
+
+// One part is far too small to matter, and far larger than a rounding error.
+const parts_per_year = F64(1 << 26)
 
 pub data Dates { distribution: Distribution, two_sigma: List<Range>, one_sigma: List<Range> }
 
@@ -87,9 +91,12 @@ fn log_likelihood(estimate: Estimate, point: Point) -> F64 {
 
 // How many standard deviations the age lies above this point of the curve.
 fn misfit(estimate: Estimate, point: Point) -> F64 {
-  (estimate.age - point.age) / spread(estimate, point)
+  snapped(estimate.age - point.age) / spread(estimate, point)
 }
 
 fn spread(estimate: Estimate, point: Point) -> F64 {
-  (estimate.sigma * estimate.sigma + point.sigma * point.sigma).sqrt()
+  (estimate.sigma * estimate.sigma + snapped(point.sigma).powi(2)).sqrt()
 }
+
+// Drops the rounding errors of averaging and of filling in a curve, so that equal fits stay equal.
+fn snapped(years: F64) -> F64 { (years * parts_per_year).round() / parts_per_year }

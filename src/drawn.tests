@@ -5,7 +5,7 @@ import ./model { Entry, Knot }
 // It starts a few centuries BC, and has slopes, reversals and plateaus.
 pub fn knots(edit rng: Rng) -> List<Knot> {
   // The fraction keeps an age from being exactly three standard deviations off, which is too close
-  // for two floating-point calculations to agree on.
+  // for the model's plain arithmetic to judge. form.tests tries that boundary.
   var knot = Knot { cal_bp: rng.between(1960, 2400), age: 2400.0, sigma: 10.37 }
   var found: List<Knot> = [knot]
   fall = rng.between(10, 80)
