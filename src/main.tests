@@ -61,6 +61,13 @@ test "a certificate has the first curve that's named, and the day that it's issu
   expect page.contains("Issued: 2027-03-02 (UTC)") and page.contains("Curve\n  zigzag.14c\n")
 }
 
+test "a preview that's left open overnight is issued on the day that it's written" {
+  run_as_written()
+  Stdin.after(1s, "a\r2500\r20\rwPit\r")
+  Stdin.after(16h, "\rq")
+  expect main() == 0 and Fs.files["certificates/Pit.txt"].contains("Issued: 2027-03-02 (UTC)")
+}
+
 test "a curve that can't be read stops the program, so that no other is used by mistake" {
   run_as_written()
   Fs.files["bad.14c"] = copy "20,20,5\n10,x,5\n".bytes
