@@ -119,9 +119,9 @@ pub fn App.preview_certificate(edit self, today: Date) {
   @dialog = :certificate(none)
 }
 
-pub fn App.write_certificate(edit self) {
+pub fn App.write_certificate(edit self, today: Date) {
   claim before archive.save(_, page) {
-    old @draft is some(draft) and certificate.is_for(page, old @form, draft.issued)
+    old @draft is not none and certificate.is_for(page, old @form, today)
   }
 
   // The form counts as certified only once its file has been written.

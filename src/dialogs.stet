@@ -16,7 +16,7 @@ pub fn show(edit state: App, today: Date) {
     }
     some(:confirm_removal) => removal(edit state)
     some(:confirm_quit) => quitting(edit state)
-    some(:certificate(failure)) => preview(edit state, failure)
+    some(:certificate(failure)) => preview(edit state, failure, today)
     some(:message(title, body)) => message(edit state, title, body)
     some(:curves(highlighted)) => curve_list(edit state, highlighted)
   }
@@ -86,7 +86,7 @@ fn curve_list(edit state: App, highlighted: Size) {
   })
 }
 
-fn preview(edit state: App, failure: Text?) {
+fn preview(edit state: App, failure: Text?, today: Date) {
   page = state.draft?.page else panic("a preview has a draft")
   ui.dialog("certificate", "Certificate", width: :fixed(80), height: :percent(100), () => {
     ui.scroll_list("page", page.value.size, at => {
@@ -98,7 +98,7 @@ fn preview(edit state: App, failure: Text?) {
 
     ui.separator()
     if failure is some(why) { ui.text(why, style: styles.alarm) }
-    if ui.is_pressed(:enter, help: "write it") { state.write_certificate() }
+    if ui.is_pressed(:enter, help: "write it") { state.write_certificate(today) }
     if ui.is_pressed(:escape, help: "back") { state.dialog = none }
     ui.key_help()
   })
