@@ -45,8 +45,8 @@
   years between rows are filled in along straight lines. Any file counts as supplied, and the
   certificate identifies it by its name, opening comment and SHA-256.
 - Every row of a curve file has the same number of columns. Those after the third are ignored.
-- A certificate needs a sample name, and is dated in UTC. Its file is named after the sample, with
-  -2, -3 and so on if that's taken.
+- A certificate needs a sample name, and is dated in UTC when it's written. Its file is named after
+  the sample, with -2, -3 and so on if that's taken.
 - The form holds one sample, and isn't saved. `q` asks before losing uncertified work, and Ctrl-C
   doesn't.
 - Alt with a key counts as Esc and then that key, so it cancels an open prompt.

@@ -120,9 +120,7 @@ pub fn App.preview_certificate(edit self, today: Date) {
 }
 
 pub fn App.write_certificate(edit self, today: Date) {
-  claim before archive.save(_, page) {
-    old @draft is not none and certificate.is_for(page, old @form, today)
-  }
+  claim before archive.save(_, page) { certificate.is_for(page, old @form, today) }
 
   // The form counts as certified only once its file has been written.
   claim if old @certified is none and @certified is some(written) {
@@ -133,7 +131,9 @@ pub fn App.write_certificate(edit self, today: Date) {
   claim if archive.save returned _ { @certified is not none }
   claim identical(@form, old @form)
 
-  page = @draft?.page else panic("a certificate is previewed first")
+  // The preview may have been left open overnight.
+  if @draft?.issued != today { @preview_certificate(today) }
+  page = @draft?.page else panic("only a form with a certificate is written")
   sample = @form.sample else panic("a certificate's sample has a name")
   path = archive.save(sample, page.value) catch e {
     @dialog = :certificate("Not written: {e}")
