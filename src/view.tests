@@ -317,3 +317,12 @@ test "a lab code can't be entered twice by pasting it with a zero-width space" {
 test "a soft hyphen isn't a reason to average repeats that disagree" {
   expect screen_after("a\r1000\r10\ra\r1200\r10\ro\u{ad}\r").contains("This can't be blank.")
 }
+
+test "repeats that only just fail show a statistic above its limit" {
+  expect screen_after("a\r1000\r300\ra\r1980\r400\r").contains("T = 3.842 > 3.841")
+}
+
+test "an age just below zero is shown without a sign" {
+  screen = screen_after("a\r0\r10\ra\r-1\r100\rp")
+  expect screen.contains(" 0 ± 10 BP") and screen.contains(" 0 BP ┄")
+}
