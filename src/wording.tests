@@ -1,3 +1,4 @@
+import ./chi_square
 import ./curve_file
 
 // AD 950 to AD 1950.
@@ -27,4 +28,17 @@ test "an incomplete result names the end that it runs off" {
     (true, true, "The age is off the curve, beyond either end of the curve."),
   )
   expect overrun(Calibration { dates: none, may_be_older, may_be_younger }, straight()) == words
+}
+
+test "a statistic's line is true as it's printed, however close the test was" (degrees: u8) {
+  limit = chi_square.limit_at_5_percent(1 + Int(degrees))
+  value = limit + each(-1.0, 0.0, 1.0) * 0.1.powi(each(0..13))
+  outcome = Test { statistic: value, limit, degrees: 1 + Int(degrees), deviations: [] }
+  line = statistic(outcome)
+  expect line.cut(',').0.words().list() is ["T", "=", left, relation, right]
+    and (left.to_float(), right.to_float()) is (some(shown), some(shown_limit))
+    and (shown - value).abs() <= 0.005
+    and (shown_limit - limit).abs() <= 0.005
+    and relation == (if shown > shown_limit { ">" } else { "≤" })
+    and (shown > shown_limit) == (value > limit)
 }
