@@ -86,7 +86,7 @@ fn draw_curve(edit frame: Frame, reference: Curve, age: F64, scale: Scale, rows:
   }
 
   age_row = dot_row(age, lowest, highest, rows) / 4
-  put_label(edit frame, age_row, "{age.to_fixed(0)} BP")
+  put_label(edit frame, age_row, "{age.round_to(0).to_fixed(0)} BP")
   frame.put(gutter, age_row, "┄".repeat(scale.columns), styles.caution)
   for row, line in cells {
     for column, bits in line {

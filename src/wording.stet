@@ -19,7 +19,16 @@ pub table verdict(found: Agreement) -> Str {
 
 pub fn statistic(outcome: Test) -> Text {
   relation = if outcome.passes() { "≤" } else { ">" }
-  "T = {outcome.statistic.to_fixed(2)} {relation} {outcome.limit.to_fixed(2)}, df {outcome.degrees}"
+
+  // A narrow failure gets as many places as it takes to show.
+  for places in 2..=17 {
+    (value, limit) = (outcome.statistic.to_fixed(places), outcome.limit.to_fixed(places))
+    if outcome.passes() or value != limit {
+      return "T = {value} {relation} {limit}, df {outcome.degrees}"
+    }
+  }
+
+  panic("different floats above 1 differ within 17 places")
 }
 
 pub fn deviation(sigmas: F64) -> Text {
@@ -75,4 +84,5 @@ pub fn overrun(found: Calibration, reference: Curve) -> Text? {
   }
 }
 
-fn one_place(years: F64) -> Text { years.to_fixed(1).trim_suffix(".0") }
+// Rounding first keeps a small negative age from being written as -0.
+fn one_place(years: F64) -> Text { years.round_to(1).to_fixed(1).trim_suffix(".0") }
