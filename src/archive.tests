@@ -38,3 +38,5 @@ test "a sample's name can't choose another folder" {
   expect file_stem("Çatalhöyük #4") == "Çatalhöyük-4"
   expect file_stem("..") == "sample" and file_stem("é".repeat(200)).size == 100
 }
+
+test "a file's name keeps the vowels of a name in Hindi" { expect file_stem("काठ १") == "काठ-१" }

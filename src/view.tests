@@ -326,3 +326,9 @@ test "an age just below zero is shown without a sign" {
   screen = screen_after("a\r0\r10\ra\r-1\r100\rp")
   expect screen.contains(" 0 ± 10 BP") and screen.contains(" 0 BP ┄")
 }
+
+test "a second certificate's number is shown, though the sample's name is long" {
+  run_as_written()
+  name = "Tell Abu Hureyra trench E level 325 charred rye grain"
+  expect screen_after("{two_repeats}w{name}\r\rrw\r").contains("rye-grain-2.txt")
+}
