@@ -332,3 +332,15 @@ test "a second certificate's number is shown, though the sample's name is long" 
   name = "Tell Abu Hureyra trench E level 325 charred rye grain"
   expect screen_after("{two_repeats}w{name}\r\rrw\r").contains("rye-grain-2.txt")
 }
+
+test "a file is named with the sample's words, and its whole path is shown" (choices: List<u8>) {
+  run_as_written()
+  vocabulary = ["Hearth", "12", "Göbekli", "C\u{327}atal", "काठ", "ถ่าน", "٣", "遺跡", "Ⅳ"]
+  words = ["Pit"] + choices.first_items(7).map(choice => vocabulary[choice % vocabulary.size])
+  path = "certificates/{words.join("-")}.txt"
+
+  var desk = Desk.new(each((80, 24), (50, 24)))
+  screen = desk.press("a\r9000\r20\rw{words.join(" ")}\r\r")
+  expect Fs.files.has(path)
+  expect screen.replace("\n", "").contains(path)
+}
