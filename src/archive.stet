@@ -29,7 +29,10 @@ pub fn save(sample: Str, page: [Text]) -> Text {
 }
 
 fn file_stem(sample: Str) -> Text {
-  words = unicode.split_where(sample, char => not (unicode.is_letter(char) or char.is_digit()))
+  words = unicode.split_where(sample, char => not is_in_word(char))
   stem = words.filter(word => not word.is_empty()).join("-")
   if stem.is_empty() { "sample" } else { stem.first_bytes(max_stem_bytes) }
 }
+
+// A letter, a mark or a number. Many scripts write their vowels as marks.
+fn is_in_word(char: Char) -> Bool { unicode.category(char).label[0] is 'L' | 'M' | 'N' }

@@ -35,7 +35,7 @@ pub fn show(edit state: App, today: Date) {
   })
 
   if state.certified?.path is some(path) {
-    ui.label("Certificate written to {path}", style: styles.good)
+    ui.text("Certificate written to {path}", style: styles.good)
   }
 
   keys(edit state, today)
