@@ -37,9 +37,15 @@ pub type App {
   // Both are always for the form as it stands.
   claim if @draft is some(draft) { certificate.is_for(draft.page.value, @form, draft.issued) }
   claim if @certified is some(written) { identical(written.form, @form) }
+  // Only a write that succeeds makes a form certified.
+  claim every method {
+    @certified is none or identical(@certified, old @certified) or archive.save returned _
+  }
 
 // The form starts with the first supplied curve, if there is one.
 pub fn App.new(supplied: [Curve]) -> App {
+  claim result.certified is none
+
   curves = (supplied + made_up.practice_curves()).map(offered => Frozen.of(offered))
   App { form: Form.new(curves[0]), curves }
 }
@@ -88,6 +94,17 @@ pub fn App.submit(edit self, today: Date) -> Size? {
 
 // Leaving a measurement out needs a reason, and putting it back doesn't.
 pub fn App.toggle_exclusion(edit self) {
+  claim if (old @form).measurements.get(old @selected) is some(row) {
+    if row.exclusion is none {
+      identical(@form, old @form)
+        and @dialog is some(:prompt(asked))
+        and asked.purpose == :exclude(old @selected)
+    } else {
+      restored = Measurement { ..row, exclusion: none }
+      form.is_applied(old @form, :correct(old @selected, restored), @form)
+    }
+  }
+
   entry = @form.measurements[@selected]
   if entry.exclusion is none { return @ask(:exclude(@selected)) }
   @apply(:correct(@selected, Measurement { ..entry, exclusion: none }))
