@@ -4,11 +4,24 @@
 - **Which curves are "supplied"?** The published curves (IntCal20 and its kin) weren't among the
   given files, and an imitation under their names would give false dates. So a supplied curve is a
   `.14c` file that the laboratory names on the command line. The curves that come with the program
-  are made up, and say so. Should a published curve ship with it?
+  are made up, and say so. Should a published curve ship with it? As it is, even a toy file gets no
+  MADE-UP warning.
+- **Should a result that's merely near an end of the curve be marked?** Here it isn't, if the age is
+  more than three standard deviations inside that end's. But a curve can turn back just past its
+  end. Make up the usual curve, starting at 1239 BC, and 3200 ± 20 gets 1225–1180 cal BC (97.2%),
+  unmarked. On the whole curve that range has 38.7%. A margin of some years at each end would catch
+  it, and would mark some sound results too.
+- **Should a deleted or corrected measurement be on the certificate?** Here it leaves no trace, even
+  if it had been excluded or had failed the test. It could be listed, with a reason.
+- **Should repeats also be tested in pairs?** Here there's one test of them all, so a vague one can
+  hide a failure. 2500 ± 20 and 2565 ± 20 fail, but pass once 2500 ± 1000 is added.
 - **May repeats that disagree be averaged at all?** The spec says "never silently". Here they can
   be, but only if the technician gives a reason, and the certificate then says that they failed.
 - **The spec names no test, probabilities or rounding step.** These are the field's usual ones:
   Ward and Wilson's test at 5%, ranges of 68.3% and 95.4%, and a step of 1, 5 or 10 years.
+- **Is a number enough to tell certificates apart?** The second one for "Pit" is Pit-2.txt, which
+  looks like the first for "Pit 2". The file's name could have the time of issue instead.
+- **Should Ctrl-C ask before losing work, as `q` does?** Here it quits at once.
 
 ## Rules that must always hold
 1. Measurements that fail the agreement test are never averaged without my say-so, and never
@@ -31,6 +44,7 @@
 - An override multiplies the combined uncertainty by √(T/df). It lapses when any measurement is
   added, edited, excluded, included or deleted.
 - Deleting is for rows that were entered by mistake, and leaves no trace on the certificate.
+- T and its limit are shown to two decimal places, or more if a failure would look like a tie.
 - The combined age is shown to one decimal place, and calibrated unrounded.
 - Rounding starts at 5 years. An end that would round to year zero becomes 1 BC or AD 1, whichever
   is on its own side. Ranges that then touch become one.
@@ -47,6 +61,5 @@
 - Every row of a curve file has the same number of columns. Those after the third are ignored.
 - A certificate needs a sample name, and is dated in UTC when it's written. Its file is named after
   the sample, with -2, -3 and so on if that's taken.
-- The form holds one sample, and isn't saved. `q` asks before losing uncertified work, and Ctrl-C
-  doesn't.
+- The form holds one sample, and isn't saved. `q` asks before losing uncertified measurements.
 - Alt with a key counts as Esc and then that key, so it cancels an open prompt.

@@ -36,7 +36,8 @@ Repeats are tested by Ward and Wilson's chi-square at 5%, and combined as a weig
 of the curve gets a normal likelihood from the age's and the curve's uncertainties together. The
 68.3% and 95.4% ranges are the most probable years that add up to that much. A result is marked
 INCOMPLETE if the age is within three standard deviations of an end of the curve or past it, or if a
-range reaches an end.
+range reaches an end. That can't foresee a curve that turns back just past its end, so use one that
+goes on well beyond the sample.
 
 ## What's proved
 The proofs are about calls that return, so they don't rule out a panic.
@@ -59,11 +60,12 @@ The proofs are about calls that return, so they don't rule out a panic.
   which years the curve covers and which end a result runs off.
 - **Entries.** A prompt that's accepted puts its fields' lab code, age, uncertainty, reason or
   sample name on the form, in the row that it was opened for, and changes no other row. One that's
-  refused leaves the form alone. Which entries are refused, and tidying a name's or a reason's
-  spaces, are only tested.
-- **Writing.** What's written is the certificate for the form as it stands. The form counts as
-  certified only after that write has succeeded, and until its next change. The only ways that the
-  program changes the disk are making folders and creating new certificates.
+  refused leaves the form alone. Including a row again changes no other. Which entries are refused,
+  such as a repeated lab code or a reason that looks blank, is only tested, as is tidying spaces.
+- **Writing.** What's written is the certificate for the form as it stands, with the date that's
+  given when it's written. Reading that from the clock is only tested. The form counts as certified
+  only after that write has succeeded, and until its next change. The only ways that the program
+  changes the disk are making folders and creating new certificates.
 
 ## What's only tested
 - **The floating-point arithmetic:** the test's statistic and limit, the mean, each year's
@@ -74,7 +76,7 @@ The proofs are about calls that return, so they don't rule out a panic.
 - **The keys and the screen.** The same model follows drawn work at the keyboard, and checks the
   rows, ranges and warnings on screen, each file that's written, and whether `q` asks. Another test
   types drawn keys on screens from 40 by 8 up, and checks that no dialog or scrolling hides a
-  warning.
+  warning. Others scroll through the ranges, and check that keys do the same at any speed.
 - **Reading curves, making them up, the plot, and a certificate's file name.** Saving is also tried
   on a failing disk, and several times at once.
 - The scripts in test/ drive the built program, once on the longest curve that it allows.
