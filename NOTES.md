@@ -1,27 +1,13 @@
 # Notes
 
 ## Open questions
-- **Which curves are "supplied"?** The published curves (IntCal20 and its kin) weren't among the
-  given files, and an imitation under their names would give false dates. So a supplied curve is a
-  `.14c` file that the laboratory names on the command line. The curves that come with the program
-  are made up, and say so. Should a published curve ship with it? As it is, even a toy file gets no
-  MADE-UP warning.
-- **Should a result that's merely near an end of the curve be marked?** Here it isn't, if the age is
-  more than three standard deviations inside that end's. But a curve can turn back just past its
-  end. Make up the usual curve, starting at 1239 BC, and 3200 ± 20 gets 1225–1180 cal BC (97.2%),
-  unmarked. On the whole curve that range has 38.7%. A margin of some years at each end would catch
-  it, and would mark some sound results too.
-- **Should a deleted or corrected measurement be on the certificate?** Here it leaves no trace, even
-  if it had been excluded or had failed the test. It could be listed, with a reason.
-- **Should repeats also be tested in pairs?** Here there's one test of them all, so a vague one can
-  hide a failure. 2500 ± 20 and 2565 ± 20 fail, but pass once 2500 ± 1000 is added.
-- **May repeats that disagree be averaged at all?** The spec says "never silently". Here they can
-  be, but only if the technician gives a reason, and the certificate then says that they failed.
-- **The spec names no test, probabilities or rounding step.** These are the field's usual ones:
-  Ward and Wilson's test at 5%, ranges of 68.3% and 95.4%, and a step of 1, 5 or 10 years.
-- **Is a number enough to tell certificates apart?** The second one for "Pit" is Pit-2.txt, which
-  looks like the first for "Pit 2". The file's name could have the time of issue instead.
-- **Should Ctrl-C ask before losing work, as `q` does?** Here it quits at once.
+- **Should a blank lab code be refused once a run has several samples?** A code can be in the run
+  only once, so the second sample's first blank code becomes M2, where alone it would be M1. That
+  code is on its certificate, and is the one way in which another sample can show there (rule 8).
+- **Should "no", "0" or "FALSE" under `excluded` be refused?** Here anything that isn't blank is a
+  reason, so such a row is excluded, and its certificate says "Reason: no".
+- **Should a sheet's curve be matched in any case?** Here "wiggles" isn't Wiggles, and is refused,
+  since two files' names can differ only in case.
 
 ## Rules that must always hold
 1. Measurements that fail the agreement test are never averaged without my say-so, and never
@@ -34,12 +20,19 @@
 5. A result that runs off the end of the curve is marked incomplete wherever I see it.
 6. The certificate is for what's on the form now. It names the curve, and says if that's made up.
 7. Writing a certificate never replaces a file.
+8. Each sample's result and certificate are just what they'd be if I had typed it alone. Rounding
+   aside, work on one sample never changes another.
+9. No measurement in a sheet is lost, counted twice or given to the wrong sample.
+10. Certifying together never writes for a sample that failed the test, is incomplete or is already
+    certified.
 
 ## Other rules that a user would notice
 - Ages and uncertainties are whole years. An age is from -100000 to 100000, and an uncertainty from
   1 to 100000. There's no reservoir correction, so marine ages have to be corrected beforehand.
-- A lab code can be on the form only once, whatever its case. A blank one becomes M1, M2 and so on.
-- Invisible characters don't make a lab code different, or stop a name or a reason being blank.
+- A lab code or a sample name can be in the run only once, whatever its case or spacing. A typed
+  code that's blank becomes M1, M2 and so on, passing over those in the run.
+- Invisible characters don't make a code or a name different, or stop a name or a reason being blank.
+- Repeats are tested all together, and not in pairs.
 - "Off by" is how many of its own uncertainties a measurement lies from the weighted mean.
 - An override multiplies the combined uncertainty by √(T/df). It lapses when any measurement is
   added, edited, excluded, included or deleted.
@@ -54,12 +47,22 @@
   and MADE-UP CURVE.
 - An age more than three standard deviations above or below the whole curve gets no ranges. It can
   still be certified, as incomplete.
-- The form starts on the first curve that's named. If any can't be read, the program exits with 2.
+- The starting curve is the first that's named. If any can't be read, the program exits with 2.
 - A curve file's years are whole, within 100000 BC to AD 100000, and all rising or all falling. The
   years between rows are filled in along straight lines. Any file counts as supplied, and the
   certificate identifies it by its name, opening comment and SHA-256.
 - Every row of a curve file has the same number of columns. Those after the third are ignored.
 - A certificate needs a sample name, and is dated in UTC when it's written. Its file is named after
-  the sample, with -2, -3 and so on if that's taken.
-- The form holds one sample, and isn't saved. `q` asks before losing uncertified measurements.
+  the sample, with .2, .3 and so on if that's taken, even by a sample such as "Pit/2" for "Pit 2".
+- Each sample has its own measurements, exclusions, override and curve. Rounding is shared.
+- A sample stays certified until it or the rounding changes. Accepting the name, curve or figures
+  that it already has isn't a change, unless that makes an override lapse.
+- Those that `w` says it leaves include samples with no measurements. Those that `q` counts don't,
+  though an excluded measurement counts.
+- Certificates that are written together all have the day on which Enter was pressed. The first
+  write that fails stops the rest, and those already written stay certified.
+- A run isn't saved, so a sheet that's opened again has nothing certified. Ctrl-C quits at once.
+- A sheet's faulty line is counted in the file, with any blank lines and line breaks in cells, and is
+  the one on which the row starts. Having no measurements is put down to the header's line.
+- A sheet's row is blank if all its cells look blank, however many it has, even above the header.
 - Alt with a key counts as Esc and then that key, so it cancels an open prompt.
