@@ -6,7 +6,8 @@ import unicode
 const max_stem_bytes = 100
 
 // Returns the path, to show. A certificate may already have been sent out, so a second one for the
-// same sample gets a number and doesn't replace it.
+// same sample gets a number and doesn't replace it. A stem has no dot, so the number can't be taken
+// for part of a sample's name.
 pub fn save(sample: Str, page: [Text]) -> Text {
   claim if succeeds { io.save_new returned _ }
   claim before io.save_new(_, contents) { contents == page.join("\n") + "\n" }
@@ -15,7 +16,7 @@ pub fn save(sample: Str, page: [Text]) -> Text {
   stem = file_stem(sample)
   var number = 1
   loop {
-    name = if number == 1 { "{stem}.txt" } else { "{stem}-{number}.txt" }
+    name = if number == 1 { "{stem}.txt" } else { "{stem}.{number}.txt" }
     io.save_new(
       "certificates/{name}",
       page.join("\n") + "\n",

@@ -7,9 +7,15 @@ with Fs, Disk, FileInfo, FileControl = FakeDisk.new()
 test "a second certificate for a sample doesn't replace the first" {
   run_as_written()
   expect save("Hearth 3", ["first"]) == "certificates/Hearth-3.txt"
-  expect save("Hearth 3", ["second"]) == "certificates/Hearth-3-2.txt"
+  expect save("Hearth 3", ["second"]) == "certificates/Hearth-3.2.txt"
   expect Fs.files["certificates/Hearth-3.txt"] == "first\n"
-  expect Fs.files["certificates/Hearth-3-2.txt"] == "second\n"
+  expect Fs.files["certificates/Hearth-3.2.txt"] == "second\n"
+}
+
+test "a second certificate isn't named like another sample's first" {
+  run_as_written()
+  expect ["Pit", "Pit", "Pit 2", "Pit.2", "Pit"].map(sample => save(sample, ["page"]))
+    == ["Pit", "Pit.2", "Pit-2", "Pit-2.2", "Pit.3"].map(name => "certificates/{name}.txt")
 }
 
 test "certificates that are saved at the same time are all kept" {

@@ -136,8 +136,8 @@ test "w asks for a name, shows the certificate, and writes it at Enter" {
 
   // After a change, that file is no longer this form's certificate.
   expect not desk.press("r").contains("Certificate written")
-  expect desk.press("w\r").contains("Hearth-3-2.txt")
-  expect Fs.files["certificates/Hearth-3-2.txt"].contains("740–690 cal BC")
+  expect desk.press("w\r").contains("Hearth-3.2.txt")
+  expect Fs.files["certificates/Hearth-3.2.txt"].contains("740–690 cal BC")
 }
 
 test "after any change, on any curve, the form is no longer certified" {
@@ -330,7 +330,7 @@ test "an age just below zero is shown without a sign" {
 test "a second certificate's number is shown, though the sample's name is long" {
   run_as_written()
   name = "Tell Abu Hureyra trench E level 325 charred rye grain"
-  expect screen_after("{two_repeats}w{name}\r\rrw\r").contains("rye-grain-2.txt")
+  expect screen_after("{two_repeats}w{name}\r\rrw\r").contains("rye-grain.2.txt")
 }
 
 test "a file is named with the sample's words, and its whole path is shown" (choices: List<u8>) {
