@@ -7,6 +7,7 @@ import ./form { Change, Form }
 import ./made_up
 import ./measurement { Measurement }
 import ./prompt { Prompt, Purpose }
+import ./sample { Sample }
 
 pub type Dialog =
   | prompt(Prompt)
@@ -20,11 +21,8 @@ pub type Dialog =
 // A certificate that has been previewed.
 pub data Draft { page: Frozen<List<Text>>, issued: Date }
 
-// A certificate that has been written, and the form that it was written for.
-pub data Certified { path: Text, form: ProofOnly<Form> }
-
 pub type App {
-  pub readonly form: Form,
+  pub readonly sample: Sample,
   // The curves to choose from, which include the form's.
   pub readonly curves: List<Frozen<Curve>>,
   // The row of the measurements that the keys act on.
@@ -32,56 +30,53 @@ pub type App {
   pub dialog: Dialog? = none,
   pub is_plot_enlarged: Bool = false,
   pub readonly draft: Draft? = none,
-  pub readonly certified: Certified? = none,
 }
-  // Both are always for the form as it stands.
-  claim if @draft is some(draft) { certificate.is_for(draft.page.value, @form, draft.issued) }
-  claim if @certified is some(written) { identical(written.form, @form) }
-  // Only a write that succeeds makes a form certified.
-  claim every method {
-    @certified is none or identical(@certified, old @certified) or archive.save returned _
+  // The draft is always for the form as it stands.
+  claim if @draft is some(draft) {
+    certificate.is_for(draft.page.value, @sample.form, draft.issued)
   }
 
 // The form starts with the first supplied curve, if there is one.
 pub fn App.new(supplied: [Curve]) -> App {
-  claim result.certified is none
+  claim result.sample.certified is none
 
   curves = (supplied + made_up.practice_curves()).map(offered => Frozen.of(offered))
-  App { form: Form.new(curves[0]), curves }
+  App { sample: Sample.new(Form.new(curves[0])), curves }
 }
 
-pub fn App.apply(edit self, take change: Change) {
-  claim form.is_applied(old @form, old change, @form)
-  claim @certified is none
+pub fn App.form(self) -> read Form { @sample.form }
 
-  if change is :add(_) { @selected = @form.measurements.size }
+pub fn App.apply(edit self, take change: Change) {
+  claim form.is_applied(old @form(), old change, @form())
+  claim @sample.certified is none
+
+  if change is :add(_) { @selected = @form().measurements.size }
   if change is :choose_curve(chosen) { @curves.push_unique(chosen) }
-  @form.apply(change)
-  @selected = min(@selected, max(@form.measurements.size - 1, 0))
+  @sample.apply(change)
+  @selected = min(@selected, max(@form().measurements.size - 1, 0))
   @dialog = none
   @draft = none
-  @certified = none
 }
 
 pub fn App.ask(edit self, purpose: Purpose) {
   claim @dialog is some(:prompt(opened)) and opened.purpose == purpose
 
-  @dialog = :prompt(Prompt.new(purpose, @form))
+  @dialog = :prompt(Prompt.new(purpose, @form()))
 }
 
 // Applies the open prompt and closes it, or else returns the field that has a mistake.
 pub fn App.submit(edit self, today: Date) -> Size? {
   claim if result is none {
-    old @dialog is some(:prompt(asked)) and asked.change(old @form) returns _
+    old @dialog is some(:prompt(asked)) and asked.change(old @form()) returns _
   }
 
-  claim if result is not none { identical(@form, old @form) }
-  claim if old @dialog is some(:prompt(asked)) and asked.change(old @form) returns typed {
-    result is none and form.is_applied(old @form, typed, @form)
+  claim if result is not none { identical(@form(), old @form()) }
+  claim if old @dialog is some(:prompt(asked)) and asked.change(old @form()) returns typed {
+    result is none and form.is_applied(old @form(), typed, @form())
   }
 
   some(:prompt(open)) = edit @dialog else panic("a prompt is open")
-  change = open.change(@form) catch mistake {
+  change = open.change(@sample.form) catch mistake {
     open.mistake = mistake
     return mistake.field
   }
@@ -94,28 +89,28 @@ pub fn App.submit(edit self, today: Date) -> Size? {
 
 // Leaving a measurement out needs a reason, and putting it back doesn't.
 pub fn App.toggle_exclusion(edit self) {
-  claim if (old @form).measurements.get(old @selected) is some(row) {
+  claim if (old @form()).measurements.get(old @selected) is some(row) {
     if row.exclusion is none {
-      identical(@form, old @form)
+      identical(@form(), old @form())
         and @dialog is some(:prompt(asked))
         and asked.purpose == :exclude(old @selected)
     } else {
       restored = Measurement { ..row, exclusion: none }
-      form.is_applied(old @form, :correct(old @selected, restored), @form)
+      form.is_applied(old @form(), :correct(old @selected, restored), @form())
     }
   }
 
-  entry = @form.measurements[@selected]
+  entry = @form().measurements[@selected]
   if entry.exclusion is none { return @ask(:exclude(@selected)) }
   @apply(:correct(@selected, Measurement { ..entry, exclusion: none }))
 }
 
 pub fn App.list_curves(edit self) {
-  @dialog = :curves(@curves.find(@form.curve) else panic("the form's curve is on offer"))
+  @dialog = :curves(@curves.find(@form().curve) else panic("the form's curve is on offer"))
 }
 
 pub fn App.change_rounding(edit self) {
-  @apply(:round_to(match @form.step {
+  @apply(:round_to(match @form().step {
     :one => :five
     :five => :ten
     :ten => :one
@@ -123,10 +118,10 @@ pub fn App.change_rounding(edit self) {
 }
 
 pub fn App.preview_certificate(edit self, today: Date) {
-  claim identical(@form, old @form)
-  claim if certificate.refusal(@form) is none { @draft?.issued == today }
+  claim identical(@form(), old @form())
+  claim if certificate.refusal(@form()) is none { @draft?.issued == today }
 
-  page = certificate.lines(@form, today) catch refusal {
+  page = certificate.lines(@form(), today) catch refusal {
     if refusal is :unnamed { return @ask(:name_sample(true)) }
     @dialog = :message("No certificate yet", refusal.message)
     return
@@ -137,30 +132,23 @@ pub fn App.preview_certificate(edit self, today: Date) {
 }
 
 pub fn App.write_certificate(edit self, today: Date) {
-  claim before archive.save(_, page) { certificate.is_for(page, old @form, today) }
+  claim before archive.save(_, page) { certificate.is_for(page, old @form(), today) }
 
   // The form counts as certified only once its file has been written.
-  claim if old @certified is none and @certified is some(written) {
+  claim if old @sample.certified is none and @sample.certified is some(written) {
     any archive.save(_, _) returned path { path == written.path }
   }
 
   claim archive.save called
-  claim if archive.save returned _ { @certified is not none }
-  claim identical(@form, old @form)
+  claim if archive.save returned _ { @sample.certified is not none }
+  claim identical(@form(), old @form())
 
   // The preview may have been left open overnight.
   if @draft?.issued != today { @preview_certificate(today) }
-  page = @draft?.page else panic("only a form with a certificate is written")
-  sample = @form.sample else panic("a certificate's sample has a name")
-  path = archive.save(sample, page.value) catch e {
+  @sample.certify(today) catch e {
     @dialog = :certificate("Not written: {e}")
     return
   }
 
-  @certified = Certified { path, form: proof_only(@form) }
   @dialog = none
-}
-
-pub fn App.has_uncertified_work(self) -> Bool {
-  @certified is none and not @form.measurements.is_empty()
 }

@@ -52,7 +52,7 @@ fn fields(edit open: Prompt) -> Bool {
 fn field_name(at: Size) -> Text { "field {at}" }
 
 fn removal(edit state: App) {
-  code = state.form.measurements[state.selected].code
+  code = state.form().measurements[state.selected].code
   ui.dialog("remove", "Delete {code}?", width: width, gap: 1, () => {
     ui.text(
       "This is for a row that was entered by mistake. Exclude a real measurement instead, so that the certificate lists it."

@@ -12,14 +12,15 @@ import ./archive
 import ./curve { Curve }
 import ./curve_file
 import ./measurement
+import ./sample { Sample }
 import ./view
 
 // No file is ever replaced or removed.
 claim never uses files except [files.read, io.make_folders, io.save_new]
 
-// Nothing is written but the form's certificate.
+// Nothing is written but a sample's certificate.
 claim never uses files except [files.read, archive.save]
-claim never uses archive.save except [App.write_certificate]
+claim never uses archive.save except [Sample.certify]
 
 // Checks repeated radiocarbon measurements, and converts them into calendar ranges.
 data Options {

@@ -22,19 +22,19 @@ const measurement_columns = [
 
 // This runs again after every key, so the state changes only inside a handler.
 pub fn show(edit state: App, today: Date) {
-  heading(state.form)
-  verdict(state.form)
+  heading(state.form())
+  verdict(state.form())
   ui.with_size((_, rows) => {
-    if state.is_plot_enlarged { return plot_panel(state.form) }
+    if state.is_plot_enlarged { return plot_panel(state.form()) }
     ui.row(height: :fixed(max(rows * 3 / 10, 9)), () => {
       measurement_panel(edit state)
-      range_panel(state.form)
+      range_panel(state.form())
     })
 
-    plot_panel(state.form)
+    plot_panel(state.form())
   })
 
-  if state.certified?.path is some(path) {
+  if state.sample.certified?.path is some(path) {
     ui.text("Certificate written to {path}", style: styles.good)
   }
 
@@ -43,7 +43,7 @@ pub fn show(edit state: App, today: Date) {
   // A dialog lists its own keys.
   if state.dialog is none { ui.key_help() } else { ui.label("") }
   dialogs.show(edit state, today)
-  if state.dialog is not none { warnings_over_dialog(state.form) }
+  if state.dialog is not none { warnings_over_dialog(state.form()) }
 }
 
 // A dialog can cover the warnings and not the dates, and the certificate's own warnings scroll
@@ -100,15 +100,15 @@ table verdict_style(found: Agreement) -> Style {
 
 fn measurement_panel(edit state: App) {
   ui.panel("Measurements", width: :percent(45), () => {
-    count = state.form.measurements.size
+    count = state.form().measurements.size
     state.selected = ui.table_list(
       "measurements",
       measurement_columns,
       count,
       state.selected,
-      (row, column) => { measurement_cell(state.form, row, column) },
+      (row, column) => { measurement_cell(state.form(), row, column) },
     )
-    if state.form.measurements.get(state.selected)?.exclusion is some(reason) {
+    if state.form().measurements.get(state.selected)?.exclusion is some(reason) {
       ui.label("Excluded: {reason}", style: styles.muted)
     }
   })
@@ -172,18 +172,18 @@ fn keys(edit state: App, today: Date) {
   if ui.is_pressed(:char('a'), help: "add") { state.ask(:add) }
 
   // These act on the selected row, so they work only while it's in sight.
-  if not state.is_plot_enlarged and state.form.measurements.get(state.selected) is some(entry) {
+  if not state.is_plot_enlarged and state.form().measurements.get(state.selected) is some(entry) {
     toggle = if entry.exclusion is none { "exclude" } else { "include" }
     if ui.is_pressed(:char('e'), help: "edit") { state.ask(:correct(state.selected)) }
     if ui.is_pressed(:char('x'), help: toggle) { state.toggle_exclusion() }
     if ui.is_pressed(:char('d'), help: "delete") { state.dialog = :confirm_removal }
   }
 
-  if state.form.outcome.agreement is :failed(_) and ui.is_pressed(:char('o'), help: "override") {
+  if state.form().outcome.agreement is :failed(_) and ui.is_pressed(:char('o'), help: "override") {
     state.ask(:override)
   }
 
-  if state.form.override is not none and ui.is_pressed(:char('o'), help: "undo override") {
+  if state.form().override is not none and ui.is_pressed(:char('o'), help: "undo override") {
     state.apply(:set_override(none))
   }
 
@@ -199,6 +199,6 @@ fn keys(edit state: App, today: Date) {
 
   if ui.is_pressed(:char('w'), help: "certify") { state.preview_certificate(today) }
   if ui.is_pressed(:char('q'), help: "quit") {
-    if state.has_uncertified_work() { state.dialog = :confirm_quit } else { ui.quit() }
+    if state.sample.has_uncertified_work() { state.dialog = :confirm_quit } else { ui.quit() }
   }
 }

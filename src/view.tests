@@ -34,7 +34,7 @@ test "a mistake is explained, and the cursor goes to it" {
   expect desk.press("\x7f50\r\r").contains("2450 ± 20 BP")
   expect desk.press("a\r2450\r0\r").contains("Enter whole years, from 1 to")
   expect not desk.press(escape).contains("Add a measurement")
-  expect desk.state.form.measurements.size == 1
+  expect desk.state.form().measurements.size == 1
 }
 
 test "a lab code can't be entered twice" {
@@ -53,7 +53,7 @@ test "deleting asks first, and a spare code is never one that's in use" {
   expect desk.press(escape).contains("The repeats agree")
   expect desk.press("dy").contains("2510 ± 20 BP")
   _ = desk.press(two_repeats)
-  expect desk.state.form.measurements.map(entry => entry.code) == ["M2", "M3", "M4"]
+  expect desk.state.form().measurements.map(entry => entry.code) == ["M2", "M3", "M4"]
   expect desk.press("dydydyed").contains("Press a to add a measurement.")
 }
 
@@ -188,7 +188,7 @@ test "a certificate that can't be written says so, and can be tried again" {
   var desk = Desk.new()
   Fs.free_bytes = 0
   expect desk.press("{two_repeats}wPit\r\r").contains("Not written")
-  expect desk.state.has_uncertified_work()
+  expect desk.state.sample.has_uncertified_work()
   Fs.free_bytes = 1 << 20
   expect desk.press("\r").contains("Certificate written to certificates/Pit.txt")
 }
@@ -258,15 +258,15 @@ test "whatever is typed, dates are never on screen without their warnings" (
   var desk = Desk.new((40 + columns % 80, 8 + rows % 30))
   for choice in choices.first_items(20) {
     screen = desk.press(actions[choice % actions.size])
-    if desk.state.form.is_incomplete() { expect screen.contains("INCOMPLETE") }
-    if desk.state.form.curve.origin is :made_up { expect screen.contains("MADE-UP") }
+    if desk.state.form().is_incomplete() { expect screen.contains("INCOMPLETE") }
+    if desk.state.form().curve.origin is :made_up { expect screen.contains("MADE-UP") }
 
     // These are worked out from the entries, and not taken from the form's result.
-    used = desk.state.form.measurements.filter(entry => entry.exclusion is none)
+    used = desk.state.form().measurements.filter(entry => entry.exclusion is none)
     ages = used.map(entry => entry.age)
     is_scattered = used.any(one => used.any(other => are_far_apart(one, other)))
     if is_scattered { expect screen.contains("FAILED") }
-    if is_scattered and desk.state.form.override is none { expect not screen.contains(" cal ") }
+    if is_scattered and desk.state.form().override is none { expect not screen.contains(" cal ") }
     if used.size > 0 and ages.all(age => age == 5) { expect screen.contains("INCOMPLETE") }
     if screen.contains("or earlier") or screen.contains("or later") {
       expect screen.contains("INCOMPLETE")
@@ -295,7 +295,7 @@ test "wherever the ranges are scrolled, each has its level, and the title says i
 
   var desk = Desk.new((80, 24 + rows % 20), [recipe.curve("Drawn")])
   var screen = desk.press("{two_repeats}\t")
-  dates = copy desk.state.form.outcome.calibration?.dates else panic("the age is on the curve")
+  dates = copy desk.state.form().outcome.calibration?.dates else panic("the age is on the curve")
   count = dates.two_sigma.size + dates.one_sigma.size
   for _ in 0..count by 3 {
     shown = screen.split_text("│").filter(cell => cell.contains(" cal "))

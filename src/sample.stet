@@ -1,0 +1,56 @@
+// One sample: its form, and whether that has been certified.
+import time { Date }
+import ./archive
+import ./certificate
+import ./form { Change, Form }
+
+// A certificate that has been written, and the form that it was written for.
+pub data Certified { path: Text, form: ProofOnly<Form> }
+
+pub type Sample { pub readonly form: Form, pub readonly certified: Certified? = none }
+  // The certificate is always for the form as it stands.
+  claim if @certified is some(written) { identical(written.form, @form) }
+  // Only a write that succeeds makes a sample certified.
+  claim every method {
+    @certified is none or identical(@certified, old @certified) or archive.save returned _
+  }
+
+pub fn Sample.new(take filled: Form) -> Sample {
+  claim identical(result.form, old filled) and result.certified is none
+
+  Sample { form: filled }
+}
+
+pub fn Sample.apply(edit self, take change: Change) {
+  claim form.is_applied(old @form, old change, @form)
+  claim @certified is none
+
+  @form.apply(change)
+  @certified = none
+}
+
+// Writes the certificate, or fails with the disk's reason.
+pub fn Sample.certify(edit self, today: Date) {
+  claim before archive.save(_, page) { certificate.is_for(page, old @form, today) }
+  claim archive.save.calls.size == 1
+
+  // The sample counts as certified only once its file has been written.
+  claim succeeds == (archive.save returned _)
+  claim if succeeds {
+    @certified is some(written) and any archive.save(_, _) returned path { path == written.path }
+  }
+
+  claim if fails { identical(self, old self) }
+  claim identical(@form, old @form)
+
+  page = certificate.lines(@form, today) catch _ {
+    panic("only a form with a certificate is written")
+  }
+
+  name = @form.sample else panic("a certificate's sample has a name")
+  @certified = Certified { path: archive.save(name, page), form: proof_only(@form) }
+}
+
+pub fn Sample.has_uncertified_work(self) -> Bool {
+  @certified is none and not @form.measurements.is_empty()
+}
