@@ -48,7 +48,7 @@ pub fn App.form(self) -> read Form { @sample.form }
 
 pub fn App.apply(edit self, take change: Change) {
   claim form.is_applied(old @form(), old change, @form())
-  claim @sample.certified is none
+  claim @sample.certified is none or form.are_alike(@form(), old @form())
 
   if change is :add(_) { @selected = @form().measurements.size }
   if change is :choose_curve(chosen) { @curves.push_unique(chosen) }

@@ -164,10 +164,9 @@ test "whatever a technician does, the screen and the files agree with the model"
       _ = desk.press("aLab\r2000\r20{escape}nOther{escape}c{down}{escape}d{escape}w{escape}")
     }
 
-    if technician.change(action) is some(keys) {
-      _ = desk.press(keys)
-      technician.is_certified = false
-    }
+    earlier = technician.job
+    if technician.change(action) is some(keys) { _ = desk.press(keys) }
+    if technician.job != earlier { technician.is_certified = false }
 
     screen = desk.roomy_screen()
     technician.job.expect_screen(screen)

@@ -90,6 +90,22 @@ pub fn Form.apply(edit self, take change: Change) {
   @outcome = Frozen.of(evaluate(included(@measurements), @override, @curve.value, @step))
 }
 
+pub fn Form.has_same_entries(self, other: Form) -> Bool {
+  claim result == are_alike(self, other)
+
+  (@sample, @override, @step) == (other.sample, other.override, other.step)
+    and @measurements == other.measurements
+    and @curve == other.curve
+}
+
+pub spec fn are_alike(one: Form, other: Form) -> Bool {
+  one.sample == other.sample
+    and one.measurements == other.measurements
+    and one.override == other.override
+    and one.step == other.step
+    and one.curve == other.curve
+}
+
 // Returns the position of the measurement whose code looks like this one, in any case.
 pub fn Form.find_code(self, code: Str) -> Size? {
   key = measurement.visible_key(code)

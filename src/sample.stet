@@ -9,7 +9,9 @@ pub data Certified { path: Text, form: ProofOnly<Form> }
 
 pub type Sample { pub readonly form: Form, pub readonly certified: Certified? = none }
   // The certificate is always for the form as it stands.
-  claim if @certified is some(written) { identical(written.form, @form) }
+  claim if @certified is some(written) {
+    identical(written.form, @form) or form.are_alike(written.form, @form)
+  }
   // Only a write that succeeds makes a sample certified.
   claim every method {
     @certified is none or identical(@certified, old @certified) or archive.save returned _
@@ -21,12 +23,14 @@ pub fn Sample.new(take filled: Form) -> Sample {
   Sample { form: filled }
 }
 
+// A change that leaves the entries as they were doesn't call for a second certificate.
 pub fn Sample.apply(edit self, take change: Change) {
   claim form.is_applied(old @form, old change, @form)
-  claim @certified is none
+  claim identical(@certified, if form.are_alike(@form, old @form) { old @certified } else { none })
 
+  earlier = @form
   @form.apply(change)
-  @certified = none
+  if not @form.has_same_entries(earlier) { @certified = none }
 }
 
 // Writes the certificate, or fails with the disk's reason.

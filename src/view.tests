@@ -154,6 +154,19 @@ test "after any change, on any curve, the form is no longer certified" {
   expect desk.press("q").contains("Quit without a certificate?")
 }
 
+test "accepting the same name, curve or figures leaves the form certified" {
+  run_as_written()
+  accepted = each("n\r", "c\r", "e\r\r\r")
+  expect screen_after("{two_repeats}wPit\r\r{accepted}").contains("Certificate written")
+}
+
+test "accepting the same figures is a change if an override lapses" {
+  run_as_written()
+  var desk = Desk.new()
+  expect desk.press("a\r1000\r10\ra\r1200\r10\rowhy\rwPit\r\r").contains("Certificate written")
+  expect not desk.press("e\r\r\r").contains("Certificate written")
+}
+
 test "the preview is still marked when its warnings have scrolled away" {
   var desk = Desk.new(supplied: [])
   screen = desk.press("a\r100\r40\rwPit\r{down.repeat(10)}")
