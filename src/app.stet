@@ -7,6 +7,7 @@ import ./form { Change, Form }
 import ./made_up
 import ./measurement { Measurement }
 import ./prompt { Prompt, Purpose }
+import ./run { Run }
 import ./sample { Sample }
 
 pub type Dialog =
@@ -22,8 +23,10 @@ pub type Dialog =
 pub data Draft { page: Frozen<List<Text>>, issued: Date }
 
 pub type App {
-  pub readonly sample: Sample,
-  // The curves to choose from, which include the form's.
+  pub readonly run: Run,
+  // The sample that the form shows.
+  pub readonly current: Size = 0,
+  // The curves to choose from, which include every sample's.
   pub readonly curves: List<Frozen<Curve>>,
   // The row of the measurements that the keys act on.
   pub selected: Size = 0,
@@ -31,28 +34,31 @@ pub type App {
   pub is_plot_enlarged: Bool = false,
   pub readonly draft: Draft? = none,
 }
+  claim @current < @run.samples.size
   // The draft is always for the form as it stands.
   claim if @draft is some(draft) {
-    certificate.is_for(draft.page.value, @sample.form, draft.issued)
+    certificate.is_for(draft.page.value, @run.samples[@current].form, draft.issued)
   }
 
 // The form starts with the first supplied curve, if there is one.
 pub fn App.new(supplied: [Curve]) -> App {
-  claim result.sample.certified is none
+  claim every member in result.run.samples { member.certified is none }
 
   curves = (supplied + made_up.practice_curves()).map(offered => Frozen.of(offered))
-  App { sample: Sample.new(Form.new(curves[0])), curves }
+  App { run: Run.new([Form.new(curves[0])]), curves }
 }
 
-pub fn App.form(self) -> read Form { @sample.form }
+pub fn App.sample(self) -> read Sample { @run.samples[@current] }
+
+pub fn App.form(self) -> read Form { @sample().form }
 
 pub fn App.apply(edit self, take change: Change) {
   claim form.is_applied(old @form(), old change, @form())
-  claim @sample.certified is none or form.are_alike(@form(), old @form())
+  claim run.is_applied(old @run, @current, old change, @run) and @current == old @current
 
   if change is :add(_) { @selected = @form().measurements.size }
   if change is :choose_curve(chosen) { @curves.push_unique(chosen) }
-  @sample.apply(change)
+  @run.apply(@current, change)
   @selected = min(@selected, max(@form().measurements.size - 1, 0))
   @dialog = none
   @draft = none
@@ -76,7 +82,7 @@ pub fn App.submit(edit self, today: Date) -> Size? {
   }
 
   some(:prompt(open)) = edit @dialog else panic("a prompt is open")
-  change = open.change(@sample.form) catch mistake {
+  change = open.change(@run.samples[@current].form) catch mistake {
     open.mistake = mistake
     return mistake.field
   }
@@ -135,17 +141,17 @@ pub fn App.write_certificate(edit self, today: Date) {
   claim before archive.save(_, page) { certificate.is_for(page, old @form(), today) }
 
   // The form counts as certified only once its file has been written.
-  claim if old @sample.certified is none and @sample.certified is some(written) {
+  claim if old @sample().certified is none and @sample().certified is some(written) {
     any archive.save(_, _) returned path { path == written.path }
   }
 
   claim archive.save called
-  claim if archive.save returned _ { @sample.certified is not none }
-  claim identical(@form(), old @form())
+  claim if archive.save returned _ { @sample().certified is not none }
+  claim identical(@form(), old @form()) and run.keeps_others(old @run, @current, @run)
 
   // The preview may have been left open overnight.
   if @draft?.issued != today { @preview_certificate(today) }
-  @sample.certify(today) catch e {
+  @run.certify(@current, today) catch e {
     @dialog = :certificate("Not written: {e}")
     return
   }

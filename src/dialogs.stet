@@ -114,7 +114,8 @@ fn message(edit state: App, title: Str, body: Str) {
 
 fn quitting(edit state: App) {
   ui.dialog("quit", "Quit without a certificate?", width: width, gap: 1, () => {
-    ui.text("What's on the form will be lost.")
+    counted = state.run.count_with_uncertified_work().with_noun("sample has", "samples have")
+    ui.text("{counted} uncertified measurements. Your work isn't saved.")
     if ui.is_pressed(:char('y'), help: "quit") { ui.quit() }
     if ui.is_pressed(:escape, help: "stay") or ui.is_pressed(:char('n')) { state.dialog = none }
     ui.key_help()

@@ -24,9 +24,13 @@ pub fn Sample.new(take filled: Form) -> Sample {
 }
 
 // A change that leaves the entries as they were doesn't call for a second certificate.
+pub spec fn is_applied(earlier: Sample, change: Change, later: Sample) -> Bool {
+  kept = if form.are_alike(later.form, earlier.form) { earlier.certified } else { none }
+  form.is_applied(earlier.form, change, later.form) and identical(later.certified, kept)
+}
+
 pub fn Sample.apply(edit self, take change: Change) {
-  claim form.is_applied(old @form, old change, @form)
-  claim identical(@certified, if form.are_alike(@form, old @form) { old @certified } else { none })
+  claim is_applied(old self, old change, self)
 
   earlier = @form
   @form.apply(change)

@@ -34,7 +34,7 @@ pub fn show(edit state: App, today: Date) {
     plot_panel(state.form())
   })
 
-  if state.sample.certified?.path is some(path) {
+  if state.sample().certified?.path is some(path) {
     ui.text("Certificate written to {path}", style: styles.good)
   }
 
@@ -199,6 +199,10 @@ fn keys(edit state: App, today: Date) {
 
   if ui.is_pressed(:char('w'), help: "certify") { state.preview_certificate(today) }
   if ui.is_pressed(:char('q'), help: "quit") {
-    if state.sample.has_uncertified_work() { state.dialog = :confirm_quit } else { ui.quit() }
+    if state.run.count_with_uncertified_work() > 0 {
+      state.dialog = :confirm_quit
+    } else {
+      ui.quit()
+    }
   }
 }

@@ -201,7 +201,7 @@ test "a certificate that can't be written says so, and can be tried again" {
   var desk = Desk.new()
   Fs.free_bytes = 0
   expect desk.press("{two_repeats}wPit\r\r").contains("Not written")
-  expect desk.state.sample.has_uncertified_work()
+  expect desk.state.sample().has_uncertified_work()
   Fs.free_bytes = 1 << 20
   expect desk.press("\r").contains("Certificate written to certificates/Pit.txt")
 }

@@ -1,0 +1,69 @@
+// The samples of one run. They share their rounding, and nothing else.
+import time { Date }
+import ./calendar { Step }
+import ./curve { Curve }
+import ./form { Change, Form }
+import ./measurement { Remark }
+import ./sample { Sample }
+
+pub type Run { pub readonly samples: List<Sample>, pub readonly step: Step }
+  claim every member in @samples { member.form.step == @step }
+
+pub fn Run.new(forms: [Form]) -> Run {
+  require not forms.is_empty() and forms.all(filled => filled.step == forms[0].step)
+
+  claim result.samples.size == forms.size
+  claim every at, member in result.samples {
+    identical(member.form, forms[at]) and member.certified is none
+  }
+
+  Run { samples: forms.map(filled => Sample.new(filled)), step: forms[0].step }
+}
+
+pub spec fn keeps_others(earlier: Run, at: Size, later: Run) -> Bool {
+  later.samples.size == earlier.samples.size and every other, member in earlier.samples {
+    other == at or identical(later.samples[other], member)
+  }
+}
+
+// A change of rounding was made to every sample, and any other change to just this one.
+pub spec fn is_applied(earlier: Run, at: Size, change: Change, later: Run) -> Bool {
+  later.samples.size == earlier.samples.size and every other, member in earlier.samples {
+    if other == at or change is :round_to(_) {
+      sample.is_applied(member, change, later.samples[other])
+    } else {
+      identical(later.samples[other], member)
+    }
+  }
+}
+
+pub fn Run.apply(edit self, at: Size, take change: Change) {
+  claim is_applied(old self, at, old change, self)
+
+  :round_to(step) = change else return @samples[at].apply(change)
+  @step = step
+  for edit member in @samples { member.apply(:round_to(step)) }
+}
+
+pub fn Run.add_sample(edit self, name: Remark, reference: Frozen<Curve>) {
+  claim @samples.size == old @samples.size + 1
+  claim every at, member in old @samples { identical(@samples[at], member) }
+  claim @samples.last() is some(added)
+    and added.form.sample == name
+    and added.form.measurements.is_empty()
+    and identical(added.form.curve, reference)
+
+  var blank = Form.new(reference, @step)
+  blank.apply(:name_sample(name))
+  @samples.push(Sample.new(blank))
+}
+
+pub fn Run.certify(edit self, at: Size, today: Date) {
+  claim keeps_others(old self, at, self)
+
+  @samples[at].certify(today)
+}
+
+pub fn Run.count_with_uncertified_work(self) -> Size {
+  @samples.count(member => member.has_uncertified_work())
+}
