@@ -24,8 +24,9 @@ pub data Draft { page: Frozen<List<Text>>, issued: Date }
 
 pub type App {
   pub readonly run: Run,
-  // The sample that the form shows.
+  // The sample that the form shows, or that's selected in the list.
   pub readonly current: Size = 0,
+  pub readonly is_listing: Bool = false,
   // The curves to choose from, which include every sample's.
   pub readonly curves: List<Frozen<Curve>>,
   // The row of the measurements that the keys act on.
@@ -51,6 +52,22 @@ pub fn App.new(supplied: [Curve]) -> App {
 pub fn App.sample(self) -> read Sample { @run.samples[@current] }
 
 pub fn App.form(self) -> read Form { @sample().form }
+
+pub fn App.show_list(edit self) { @is_listing = true }
+
+pub fn App.select_sample(edit self, at: Size) {
+  require at < @run.samples.size
+
+  if at == @current { return }
+  @draft = none
+  @current = at
+  @selected = 0
+}
+
+pub fn App.show_form(edit self) {
+  @is_listing = false
+  @is_plot_enlarged = false
+}
 
 pub fn App.apply(edit self, take change: Change) {
   claim form.is_applied(old @form(), old change, @form())

@@ -1,4 +1,4 @@
-// The dialogs that open over the form.
+// The dialogs that open over the form or the list of samples.
 import time { Date }
 import extra/term_ui as ui
 import ./app { App }

@@ -28,3 +28,11 @@ pub fn Desk.press(edit self, typed: Str) -> Text {
     .render((edit provider) => with ui.View = edit provider { view.show(edit state, today) })
     .text()
 }
+
+// Returns the rows of the list of samples on this screen, with one space between words.
+pub fn listed(screen: Str) -> List<Text> {
+  lines = screen.lines().map(line => line.words().list().join(" "))
+  header = lines.find("Sample In use State Warnings") else panic("there's no list in {screen}")
+  rows = lines[header + 1..]
+  rows[..rows.find("") else rows.size]
+}

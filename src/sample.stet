@@ -17,6 +17,15 @@ pub type Sample { pub readonly form: Form, pub readonly certified: Certified? = 
     @certified is none or identical(@certified, old @certified) or archive.save returned _
   }
 
+pub table State | title: Str {
+  empty         | "EMPTY"
+  disagree      | "DISAGREE"
+  unnamed       | "UNNAMED"
+  certified     | "CERTIFIED"
+  check         | "CHECK"
+  ready         | "READY"
+}
+
 pub fn Sample.new(take filled: Form) -> Sample {
   claim identical(result.form, old filled) and result.certified is none
 
@@ -57,6 +66,16 @@ pub fn Sample.certify(edit self, today: Date) {
 
   name = @form.sample else panic("a certificate's sample has a name")
   @certified = Certified { path: archive.save(name, page), form: proof_only(@form) }
+}
+
+// Returns the first state that applies.
+pub fn Sample.state(self) -> State {
+  found = @form.outcome.agreement
+  if found is :no_measurements { return :empty }
+  if found is :failed(_) { return :disagree }
+  if @form.sample is none { return :unnamed }
+  if @certified is not none { return :certified }
+  if @form.is_incomplete() or found is :overridden(_, _, _) { :check } else { :ready }
 }
 
 pub fn Sample.has_uncertified_work(self) -> Bool {

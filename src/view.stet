@@ -10,6 +10,7 @@ import ./dialogs
 import ./form { Form }
 import ./plot
 import ./ranges { Level }
+import ./sample_list
 import ./styles
 import ./wording
 
@@ -22,6 +23,19 @@ const measurement_columns = [
 
 // This runs again after every key, so the state changes only inside a handler.
 pub fn show(edit state: App, today: Date) {
+  if state.is_listing { sample_list.show(edit state) } else { show_form(edit state, today) }
+  if ui.is_pressed(:char('q'), help: "quit") {
+    has_work = state.run.count_with_uncertified_work() > 0
+    if has_work { state.dialog = :confirm_quit } else { ui.quit() }
+  }
+
+  // A dialog lists its own keys.
+  if state.dialog is none { ui.key_help() } else { ui.label("") }
+  dialogs.show(edit state, today)
+  if state.dialog is not none and not state.is_listing { warnings_over_dialog(state.form()) }
+}
+
+fn show_form(edit state: App, today: Date) {
   heading(state.form())
   verdict(state.form())
   ui.with_size((_, rows) => {
@@ -39,31 +53,24 @@ pub fn show(edit state: App, today: Date) {
   }
 
   keys(edit state, today)
-
-  // A dialog lists its own keys.
-  if state.dialog is none { ui.key_help() } else { ui.label("") }
-  dialogs.show(edit state, today)
-  if state.dialog is not none { warnings_over_dialog(state.form()) }
 }
 
 // A dialog can cover the warnings and not the dates, and the certificate's own warnings scroll
 // away. So they're repeated on the last row, which is drawn over any dialog.
 fn warnings_over_dialog(filled: Form) {
-  var marks = List<Str>()
-  if filled.is_incomplete() { marks.push("INCOMPLETE") }
-  if filled.outcome.agreement is :failed(_) | :overridden(_, _, _) { marks.push("FAILED TEST") }
-  if filled.curve.origin is :made_up { marks.push("MADE-UP CURVE") }
+  marks = wording.warnings(filled)
   if marks.is_empty() { return }
   ui.overlay(:bottom_left, () => ui.label(" {marks.join(", ")} ", style: styles.banner))
 }
 
 // Each setting is shown beside the key that changes it.
 fn heading(filled: Form) {
-  ui.row(gap: 1, () => {
+  ui.with_size(height: :fixed(1), (columns, _) => ui.row(gap: 1, () => {
     ui.label("Sample (n)", style: styles.muted, width: :fixed(10))
     ui.label(filled.sample else "not named yet", style: styles.strong, width: :fill)
-    ui.label("Radiocarbon Result Form", style: styles.strong)
-  })
+    ui.label("List (s)", style: styles.muted)
+    if columns >= 50 { ui.label("Radiocarbon Result Form", style: styles.strong) }
+  }))
 
   curve_style = if filled.curve.origin is :made_up { styles.caution } else { styles.plain }
   ui.with_size(height: :fixed(1), (columns, _) => ui.row(gap: 1, () => {
@@ -198,11 +205,5 @@ fn keys(edit state: App, today: Date) {
   }
 
   if ui.is_pressed(:char('w'), help: "certify") { state.preview_certificate(today) }
-  if ui.is_pressed(:char('q'), help: "quit") {
-    if state.run.count_with_uncertified_work() > 0 {
-      state.dialog = :confirm_quit
-    } else {
-      ui.quit()
-    }
-  }
+  if ui.is_pressed(:char('s')) { state.show_list() }
 }

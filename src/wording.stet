@@ -3,6 +3,7 @@ import ./agreement { Agreement, Estimate, Test }
 import ./calendar
 import ./calibration { Calibration }
 import ./curve { Curve }
+import ./form { Form }
 import ./ranges { Distribution, Range }
 
 pub fn age(estimate: Estimate) -> Text {
@@ -82,6 +83,15 @@ pub fn overrun(found: Calibration, reference: Curve) -> Text? {
     (false, true) => "{lead} younger than {last}, where the curve ends."
     (false, false) => none
   }
+}
+
+// A result's warnings in brief.
+pub fn warnings(filled: Form) -> List<Text> {
+  var marks = List<Text>()
+  if filled.is_incomplete() { marks.push("INCOMPLETE") }
+  if filled.outcome.agreement is :failed(_) | :overridden(_, _, _) { marks.push("FAILED TEST") }
+  if filled.curve.origin is :made_up { marks.push("MADE-UP CURVE") }
+  marks
 }
 
 // Rounding first keeps a small negative age from being written as -0.

@@ -1,0 +1,55 @@
+// The screen that lists a run's samples.
+import extra/term_ui as ui
+import extra/tui { Style }
+import ./app { App }
+import ./sample { Sample, State }
+import ./styles
+import ./wording
+
+const sample_columns = [
+  ui.TableColumn { title: "Sample", width: :fill },
+  ui.TableColumn { title: "In use", width: :fit, align: :right },
+  ui.TableColumn { title: "State", width: :fixed(State.certified.title.size) },
+  ui.TableColumn { title: "Warnings", width: :fit },
+]
+
+// On a narrower screen each warning has a line of its own, so that none is cut off.
+const width_for_one_line = 70
+
+pub fn show(edit state: App) {
+  count = state.run.samples.size
+  ui.row(gap: 1, () => {
+    ui.label("Run of {count.with_noun("sample", "samples")}", style: styles.strong, width: :fill)
+    ui.label("Radiocarbon Result Form", style: styles.strong)
+  })
+
+  ui.with_size((width, _) => {
+    separator = if width < width_for_one_line { "\n" } else { ", " }
+    chosen = ui.table_list("samples", sample_columns, count, state.current, (row, column) => {
+      cell(state.run.samples[row], column, separator)
+    })
+
+    state.select_sample(chosen)
+  })
+
+  if ui.is_pressed(:enter, help: "open") { state.show_form() }
+}
+
+fn cell(member: Sample, column: Size, separator: Str) {
+  match column {
+    0 => ui.label(member.form.sample else "not named yet")
+    1 => ui.label(
+      "{member.form.measurements.count(entry => entry.exclusion is none)}",
+      align: :right,
+    )
+    2 => ui.label(member.state().title, style: state_style(member.state()))
+    else => ui.text(wording.warnings(member.form).join(separator), style: styles.alarm)
+  }
+}
+
+table state_style(state: State) -> Style {
+  :ready                       => styles.plain
+  :certified                   => styles.good
+  :empty or :unnamed or :check => styles.caution
+  :disagree                    => styles.alarm
+}
