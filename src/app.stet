@@ -5,7 +5,7 @@ import ./certificate
 import ./curve { Curve }
 import ./form { Change, Form }
 import ./made_up
-import ./measurement { Measurement }
+import ./measurement { Measurement, Remark }
 import ./prompt { Prompt, Purpose }
 import ./run { Run }
 import ./sample { Sample }
@@ -27,7 +27,7 @@ pub type App {
   // The sample that the form shows, or that's selected in the list.
   pub readonly current: Size = 0,
   pub readonly is_listing: Bool = false,
-  // The curves to choose from, which include every sample's.
+  // The curves to choose from, which include every sample's. The first is the starting curve.
   pub readonly curves: List<Frozen<Curve>>,
   // The row of the measurements that the keys act on.
   pub selected: Size = 0,
@@ -84,7 +84,8 @@ pub fn App.apply(edit self, take change: Change) {
 pub fn App.ask(edit self, purpose: Purpose) {
   claim @dialog is some(:prompt(opened)) and opened.purpose == purpose
 
-  @dialog = :prompt(Prompt.new(purpose, @form()))
+  taken = @run.taken(apart_from: if purpose is :new_sample { none } else { @current })
+  @dialog = :prompt(Prompt.new(purpose, @form(), taken))
 }
 
 // Applies the open prompt and closes it, or else returns the field that has a mistake.
@@ -93,9 +94,14 @@ pub fn App.submit(edit self, today: Date) -> Size? {
     old @dialog is some(:prompt(asked)) and asked.change(old @form()) returns _
   }
 
-  claim if result is not none { identical(@form(), old @form()) }
+  claim if result is not none { identical(@run, old @run) and @current == old @current }
   claim if old @dialog is some(:prompt(asked)) and asked.change(old @form()) returns typed {
-    result is none and form.is_applied(old @form(), typed, @form())
+    result is none
+      and if asked.purpose is :new_sample {
+        typed is :name_sample(name) and run.is_added(old @run, name, @curves[0], @run)
+      } else {
+        form.is_applied(old @form(), typed, @form()) and run.keeps_others(old @run, @current, @run)
+      }
   }
 
   some(:prompt(open)) = edit @dialog else panic("a prompt is open")
@@ -104,10 +110,22 @@ pub fn App.submit(edit self, today: Date) -> Size? {
     return mistake.field
   }
 
-  then_certify = open.purpose is :name_sample(true)
-  @apply(change)
-  if then_certify { @preview_certificate(today) }
+  purpose = open.purpose
+  if purpose is :new_sample and change is :name_sample(name) {
+    @add_sample(name)
+  } else {
+    @apply(change)
+  }
+
+  if purpose is :name_sample(true) { @preview_certificate(today) }
   none
+}
+
+fn App.add_sample(edit self, name: Remark) {
+  @run.add_sample(name, @curves[0])
+  @select_sample(@run.samples.size - 1)
+  @show_form()
+  @dialog = none
 }
 
 // Leaving a measurement out needs a reason, and putting it back doesn't.

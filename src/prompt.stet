@@ -4,6 +4,7 @@ import ./curve { Curve }
 import ./form { Change, Form }
 import ./made_up { Recipe }
 import ./measurement { Measurement, Remark, Uncertainty }
+import ./run { Taken }
 
 pub type Purpose =
   | add
@@ -12,49 +13,71 @@ pub type Purpose =
   | override
   | make_curve
   | name_sample(then_certify: Bool)
+  | new_sample
 
 pub data Field { label: Text, value: Text = "", hint: Text = "" }
 
 pub data Mistake { field: Size, message: Text }
 
-pub data Prompt { purpose: Purpose, title: Text, fields: List<Field>, mistake: Mistake? = none }
+pub data Prompt {
+  purpose: Purpose,
+  title: Text,
+  fields: List<Field>,
+  // What the run's other samples have, which can't be entered again.
+  taken: Taken,
+  mistake: Mistake? = none,
+}
 
 const reason_field = Field { label: "Reason", hint: "goes on the certificate" }
 
-pub fn Prompt.new(purpose: Purpose, filled: Form) -> Prompt {
+pub fn Prompt.new(purpose: Purpose, filled: Form, take taken: Taken = Taken {}) -> Prompt {
   match purpose {
-    :add => Prompt {
-      purpose,
-      title: "Add a measurement",
-      fields: measurement_fields("", "", "", filled),
+    :add => {
+      fields = measurement_fields("", "", "", spare_code(filled, taken))
+      Prompt { purpose, title: "Add a measurement", fields, taken }
     }
     :correct(at) => {
       entry = filled.measurements[at]
-      fields = measurement_fields(entry.code, "{entry.age}", "{entry.uncertainty}", filled)
-      Prompt { purpose, title: "Correct {entry.code}", fields }
+      spare = spare_code(filled, taken)
+      fields = measurement_fields(entry.code, "{entry.age}", "{entry.uncertainty}", spare)
+      Prompt { purpose, title: "Correct {entry.code}", fields, taken }
     }
     :exclude(at) => Prompt {
       purpose,
       title: "Exclude {filled.measurements[at].code}",
       fields: [reason_field],
+      taken,
     }
-    :override => Prompt { purpose, title: "Average repeats that disagree", fields: [reason_field] }
+    :override => Prompt {
+      purpose,
+      title: "Average repeats that disagree",
+      fields: [reason_field],
+      taken,
+    }
     :make_curve => Prompt {
       purpose,
       title: "Make up a curve",
       fields: recipe_fields(made_up.wiggly),
+      taken,
     }
     :name_sample(_) => Prompt {
       purpose,
       title: "Name the sample",
       fields: [Field { label: "Sample", value: filled.sample else "" }],
+      taken,
+    }
+    :new_sample => Prompt {
+      purpose,
+      title: "Name a new sample",
+      fields: [Field { label: "Sample" }],
+      taken,
     }
   }
 }
 
-fn measurement_fields(code: Str, age: Str, uncertainty: Str, filled: Form) -> List<Field> {
+fn measurement_fields(code: Str, age: Str, uncertainty: Str, spare: Str) -> List<Field> {
   [
-    Field { label: "Lab code", value: code, hint: spare_code(filled) },
+    Field { label: "Lab code", value: code, hint: spare },
     Field { label: "Age", value: age, hint: "radiocarbon years BP" },
     Field { label: "Uncertainty", value: uncertainty, hint: "one standard deviation" },
   ]
@@ -95,7 +118,7 @@ pub fn Prompt.change(self, filled: Form) -> Change {
         and remark is not none
         and entry == Measurement { ..filled.measurements[at], exclusion: remark }
       :override => result is :set_override(some(reason)) and reason == remark
-      :name_sample(_) => result is :name_sample(name) and name == remark
+      :name_sample(_) | :new_sample => result is :name_sample(name) and name == remark
       :make_curve =>
         result is :choose_curve(made) and made.name == remark and made.origin is :made_up
     }
@@ -109,7 +132,7 @@ pub fn Prompt.change(self, filled: Form) -> Change {
     }
     :exclude(at) => :correct(at, Measurement { ..filled.measurements[at], exclusion: @remark() })
     :override => :set_override(@remark())
-    :name_sample(_) => :name_sample(@remark())
+    :name_sample(_) | :new_sample => :name_sample(@sample_name())
     :make_curve => :choose_curve(Frozen.of(@curve()))
   }
 }
@@ -119,12 +142,25 @@ fn Prompt.remark(self) -> Remark {
     else fail Mistake { field: 0, message: "This can't be blank." }
 }
 
+fn Prompt.sample_name(self) -> Remark {
+  name = @remark()
+  if @taken.names.has(measurement.visible_key(name)) {
+    fail Mistake { field: 0, message: "{name} is already in the run." }
+  }
+
+  name
+}
+
 fn Prompt.measurement(self, filled: Form, replacing: Size?) -> Measurement {
-  code = measurement.parse_remark(@fields[0].value) else spare_code(filled)
+  code = measurement.parse_remark(@fields[0].value) else spare_code(filled, @taken)
 
   // A measurement that was entered twice would make the result look more precise than it is.
   if filled.find_code(code) is some(holder) and holder != replacing {
     fail Mistake { field: 0, message: "{code} is already on the form." }
+  }
+
+  if @taken.codes.get(measurement.visible_key(code)) is some(holder) {
+    fail Mistake { field: 0, message: "{code} is already in the run, under {holder}." }
   }
 
   age = measurement.parse_age(@fields[1].value)
@@ -165,8 +201,12 @@ fn Prompt.year(self, field: Size) -> Year {
 }
 
 // The code for a measurement that's given none.
-fn spare_code(filled: Form) -> Remark {
+fn spare_code(filled: Form, taken: Taken) -> Remark {
   var number = filled.measurements.size + 1
-  while filled.find_code("M{number}") is not none { number += 1 }
+  while filled.find_code("M{number}") is not none
+      or taken.codes.has(measurement.visible_key("M{number}")) {
+    number += 1
+  }
+
   "M{number}"
 }

@@ -9,6 +9,13 @@ import ./sample { Sample }
 pub type Run { pub readonly samples: List<Sample>, pub readonly step: Step }
   claim every member in @samples { member.form.step == @step }
 
+// The names and lab codes that some samples have, by their visible keys.
+pub data Taken {
+  names: Set<Text> = Set(),
+  // Each code has its sample's name, to show.
+  codes: Map<Text, Text> = Map(),
+}
+
 pub fn Run.new(forms: [Form]) -> Run {
   require not forms.is_empty() and forms.all(filled => filled.step == forms[0].step)
 
@@ -45,13 +52,17 @@ pub fn Run.apply(edit self, at: Size, take change: Change) {
   for edit member in @samples { member.apply(:round_to(step)) }
 }
 
-pub fn Run.add_sample(edit self, name: Remark, reference: Frozen<Curve>) {
-  claim @samples.size == old @samples.size + 1
-  claim every at, member in old @samples { identical(@samples[at], member) }
-  claim @samples.last() is some(added)
+pub spec fn is_added(earlier: Run, name: Remark, reference: Frozen<Curve>, later: Run) -> Bool {
+  later.samples.size == earlier.samples.size + 1
+    and (every at, member in earlier.samples { identical(later.samples[at], member) })
+    and later.samples.last() is some(added)
     and added.form.sample == name
     and added.form.measurements.is_empty()
     and identical(added.form.curve, reference)
+}
+
+pub fn Run.add_sample(edit self, name: Remark, reference: Frozen<Curve>) {
+  claim is_added(old self, name, reference, self)
 
   var blank = Form.new(reference, @step)
   blank.apply(:name_sample(name))
@@ -62,6 +73,20 @@ pub fn Run.certify(edit self, at: Size, today: Date) {
   claim keeps_others(old self, at, self)
 
   @samples[at].certify(today)
+}
+
+pub fn Run.taken(self, apart_from: Size?) -> Taken {
+  var found = Taken {}
+  for at, member in @samples {
+    if at == apart_from { continue }
+    if member.form.sample is some(name) { found.names.add(measurement.visible_key(name)) }
+    for entry in member.form.measurements {
+      found.codes[measurement.visible_key(entry.code)] =
+        member.form.sample else "the unnamed sample"
+    }
+  }
+
+  found
 }
 
 pub fn Run.count_with_uncertified_work(self) -> Size {

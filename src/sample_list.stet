@@ -33,6 +33,7 @@ pub fn show(edit state: App) {
   })
 
   if ui.is_pressed(:enter, help: "open") { state.show_form() }
+  if ui.is_pressed(:char('n'), help: "new sample") { state.ask(:new_sample) }
 }
 
 fn cell(member: Sample, column: Size, separator: Str) {

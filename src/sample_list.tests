@@ -1,5 +1,5 @@
 import system { FakeDisk }
-import ./keyboard { Desk, listed }
+import ./keyboard { Desk, clear_field, down, escape, listed, up }
 
 with Fs, Disk, FileInfo, FileControl = FakeDisk.new()
 
@@ -37,4 +37,52 @@ test "a long name gives way to the state and the warnings" {
   }
 
   if columns >= 80 { expect listed(screen).size == 1 }
+}
+
+const pit_and_bog = "nPit\raL-1\r1000\r20\rsnBog\raL-2\r1500\r20\r"
+
+test "n opens a new sample on the starting curve, with the run's rounding" {
+  var desk = Desk.new()
+  screen = desk.press("nPit\rc{down}\rrpsnDitch\r")
+  expect ["Ditch", "zigzag.14c", "10 years", "Press a to add"].all(words => screen.contains(words))
+  expect listed(desk.press("snPost{escape}")) == ["Pit 0 EMPTY MADE-UP CURVE", "Ditch 0 EMPTY"]
+}
+
+test "the arrows select a sample, and Enter opens it on its first row" {
+  var desk = Desk.new()
+  expect desk.press("{pit_and_bog}aL-3\r1500\r20\rs{up}\r").contains("1000 ± 20 BP")
+  expect desk.press("d").contains("Delete L-1?")
+  expect desk.press("{escape}s{down}\r").contains("1500 ± 14.1 BP")
+  expect desk.press("q").contains("2 samples have uncertified measurements")
+}
+
+test "another sample's code or name can't be typed" {
+  (typed, refusal) = each(
+    (Text("al-1\r1500\r20\r"), "l-1 is already in the run, under Pit."),
+    ("e{clear_field}L\u{ad}-1\r\r\r", "is already in the run, under Pit."),
+    ("n{clear_field}PIT\r", "PIT is already in the run."),
+    ("sn pit \r", "pit is already in the run."),
+    ("snbog\r", "bog is already in the run."),
+  )
+  var desk = Desk.new()
+  earlier = desk.press("{pit_and_bog}s")
+  expect desk.press("\r{typed}").contains(refusal)
+  expect desk.press("{escape}s") == earlier
+}
+
+test "a name that's asked for by w can't be another sample's" {
+  var desk = Desk.new()
+  expect desk.press("a\r1000\r20\rsnBog\rs{up}\rwbog\r").contains("bog is already in the run.")
+}
+
+test "a name can change its case, and a name or a code that's given up is free again" {
+  var desk = Desk.new()
+  _ = desk.press("{pit_and_bog}n{clear_field}BOG\rn 2\rdysnBog\raL-2\r1500\r20\r")
+  expect listed(desk.press("s")) == ["Pit 1 READY", "BOG 2 0 EMPTY", "Bog 1 READY"]
+}
+
+test "a spare code is never another sample's" {
+  var desk = Desk.new()
+  _ = desk.press("a\r1000\r20\ram3\r1000\r20\rxodd\rsnBog\ra\r1500\r20\ra\r1500\r20\r")
+  expect desk.state.form().measurements.map(entry => entry.code) == ["M2", "M4"]
 }
