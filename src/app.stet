@@ -14,6 +14,7 @@ pub type Dialog =
   | prompt(Prompt)
   | confirm_removal
   | confirm_quit
+  | confirm_certificates
   | curves(highlighted: Size)
   // This shows the draft, and why it couldn't be written.
   | certificate(failure: Text?)
@@ -21,6 +22,9 @@ pub type Dialog =
 
 // A certificate that has been previewed.
 pub data Draft { page: Frozen<List<Text>>, issued: Date }
+
+// How certifying together went.
+pub type Notice = written(count: Size) | stopped(written: Size, sample: Text, reason: Text)
 
 pub type App {
   pub readonly run: Run,
@@ -34,6 +38,8 @@ pub type App {
   pub dialog: Dialog? = none,
   pub is_plot_enlarged: Bool = false,
   pub readonly draft: Draft? = none,
+  // The list shows this until a form is opened.
+  pub readonly notice: Notice? = none,
 }
   claim @current < @run.samples.size
   // The draft is always for the form as it stands.
@@ -67,6 +73,7 @@ pub fn App.select_sample(edit self, at: Size) {
 pub fn App.show_form(edit self) {
   @is_listing = false
   @is_plot_enlarged = false
+  @notice = none
 }
 
 pub fn App.apply(edit self, take change: Change) {
@@ -192,4 +199,17 @@ pub fn App.write_certificate(edit self, today: Date) {
   }
 
   @dialog = none
+}
+
+pub fn App.certify_together(edit self, today: Date) {
+  @dialog = none
+  @draft = none
+  ready = @run.count_ready()
+  @run.certify_ready(today) catch stop {
+    name = @run.samples[stop.at].form.sample else panic("a READY sample has a name")
+    @notice = :stopped(ready - @run.count_ready(), name, stop.reason)
+    return
+  }
+
+  @notice = :written(ready)
 }

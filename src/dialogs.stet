@@ -15,6 +15,7 @@ pub fn show(edit state: App, today: Date) {
       ui.dialog("prompt", title, width: width, () => prompt_body(edit state, today))
     }
     some(:confirm_removal) => removal(edit state)
+    some(:confirm_certificates) => certifying(edit state, today)
     some(:confirm_quit) => quitting(edit state)
     some(:certificate(failure)) => preview(edit state, failure, today)
     some(:message(title, body)) => message(edit state, title, body)
@@ -100,6 +101,23 @@ fn preview(edit state: App, failure: Text?, today: Date) {
     if failure is some(why) { ui.text(why, style: styles.alarm) }
     if ui.is_pressed(:enter, help: "write it") { state.write_certificate(today) }
     if ui.is_pressed(:escape, help: "back") { state.dialog = none }
+    ui.key_help()
+  })
+}
+
+fn certifying(edit state: App, today: Date) {
+  ready = state.run.count_ready()
+  left = state.run.count_left().with_noun("uncertified sample", "uncertified samples")
+  ui.dialog("certify", "Certify together", width: width, gap: 1, () => {
+    if ready == 0 {
+      ui.text("There's nothing to write. That leaves {left}.")
+      if ui.is_pressed(:escape, help: "back") or ui.is_pressed(:enter) { state.dialog = none }
+    } else {
+      ui.text("Write {ready.with_noun("certificate", "certificates")}, and leave {left}?")
+      if ui.is_pressed(:enter, help: "write") { state.certify_together(today) }
+      if ui.is_pressed(:escape, help: "cancel") { state.dialog = none }
+    }
+
     ui.key_help()
   })
 }

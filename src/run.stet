@@ -1,6 +1,8 @@
 // The samples of one run. They share their rounding, and nothing else.
 import time { Date }
+import ./archive
 import ./calendar { Step }
+import ./certificate
 import ./curve { Curve }
 import ./form { Change, Form }
 import ./measurement { Remark }
@@ -15,6 +17,8 @@ pub data Taken {
   // Each code has its sample's name, to show.
   codes: Map<Text, Text> = Map(),
 }
+
+pub data Unwritten { at: Size, reason: Text }
 
 pub fn Run.new(forms: [Form]) -> Run {
   require not forms.is_empty() and forms.all(filled => filled.step == forms[0].step)
@@ -73,6 +77,40 @@ pub fn Run.certify(edit self, at: Size, today: Date) {
   claim keeps_others(old self, at, self)
 
   @samples[at].certify(today)
+}
+
+// It has a name and a whole result, hasn't failed the test, and has no certificate yet.
+pub spec fn is_routine(member: Sample) -> Bool {
+  member.form.sample is not none
+    and member.form.outcome.agreement is :single(_) | :passed(_, _)
+    and member.form.outcome.calibration is some(found)
+    and not found.may_be_older
+    and not found.may_be_younger
+    and member.certified is none
+}
+
+// Writes a certificate for each READY sample in order, and fails at the first that can't be
+// written.
+pub fn Run.certify_ready(edit self, today: Date) {
+  claim before archive.save(_, page) {
+    any member in old @samples {
+      is_routine(member) and certificate.is_for(page, member.form, today)
+    }
+  }
+
+  claim before archive.save(_, _) { archive.save never failed }
+
+  for at in 0..@samples.size {
+    if @samples[at].state() is not :ready { continue }
+    @samples[at].certify(today) catch e { fail Unwritten { at, reason: "{e}" } }
+  }
+}
+
+pub fn Run.count_ready(self) -> Size { @samples.count(member => member.state() is :ready) }
+
+// How many samples would still have no certificate after `certify_ready`.
+pub fn Run.count_left(self) -> Size {
+  @samples.count(member => member.state() is not :ready | :certified)
 }
 
 pub fn Run.taken(self, apart_from: Size?) -> Taken {

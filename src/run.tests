@@ -1,3 +1,4 @@
+import sim
 import system { FakeDisk }
 import ./measurement { Age, Measurement }
 import ./samples
@@ -40,4 +41,27 @@ test "rounding is shared, even with a sample that's added later" {
   batch.apply(1, :round_to(:ten))
   batch.add_sample("Ditch", samples.zigzag())
   expect batch.samples.all(member => member.form.step is :ten and member.certified is none)
+}
+
+test "certifying together passes by all but the READY samples, and writes those in order" {
+  run_as_written()
+  var batch = run_with([[900], [], [1000, 1200], [1000, 1200], [2990], [9000], [800], [700, 710]])
+  batch.apply(3, :set_override("why"))
+  batch.certify(6, today)
+  expect batch.count_ready() == 2 and batch.count_left() == 5
+  batch.certify_ready(today)
+  expect Fs.files.keys() == [6, 0, 7].map(at => "certificates/S{at}.txt")
+}
+
+test "whatever the disk does, it stops at the first failure, and what's certified is there" {
+  var batch = run_with([[900], [1000], [1100]]), stopped_at = 3
+  simulate(() => batch.certify_ready(today) catch stop { stopped_at = stop.at })
+
+  Disk.restart(Sim.below(9))
+  for at, member in batch.samples {
+    path = "certificates/S{at}.txt"
+    expect (member.certified is not none) == (at < stopped_at)
+    if at < stopped_at { expect Fs.files[path].contains("Sample: S{at}\n") }
+    if at > stopped_at { expect not Fs.files.has(path) }
+  }
 }

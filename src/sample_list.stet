@@ -1,7 +1,7 @@
 // The screen that lists a run's samples.
 import extra/term_ui as ui
 import extra/tui { Style }
-import ./app { App }
+import ./app { App, Notice }
 import ./sample { Sample, State }
 import ./styles
 import ./wording
@@ -32,9 +32,24 @@ pub fn show(edit state: App) {
     state.select_sample(chosen)
   })
 
+  if state.notice is some(latest) { notice(latest) }
+
   if ui.is_pressed(:enter, help: "open") { state.show_form() }
   if ui.is_pressed(:char('n'), help: "new sample") { state.ask(:new_sample) }
+  if ui.is_pressed(:char('w'), help: "certify together") { state.dialog = :confirm_certificates }
 }
+
+fn notice(latest: Notice) {
+  match latest {
+    :written(count) => ui.text("{written_text(count)} to certificates/", style: styles.good)
+    :stopped(count, name, reason) => {
+      ui.text("{name} wasn't written: {reason}", style: styles.alarm)
+      ui.text("Stopped with {written_text(count)}. Press w to try the rest.")
+    }
+  }
+}
+
+fn written_text(count: Size) -> Text { "{count.with_noun("certificate", "certificates")} written" }
 
 fn cell(member: Sample, column: Size, separator: Str) {
   match column {

@@ -86,3 +86,27 @@ test "a spare code is never another sample's" {
   _ = desk.press("a\r1000\r20\ram3\r1000\r20\rxodd\rsnBog\ra\r1500\r20\ra\r1500\r20\r")
   expect desk.state.form().measurements.map(entry => entry.code) == ["M2", "M4"]
 }
+
+test "w counts, Esc cancels, and Enter writes for the READY samples" {
+  run_as_written()
+  var desk = Desk.new()
+  expect desk.press("{pit_and_bog}snDitch\rsw")
+    .contains("Write 2 certificates, and leave 1 uncertified sample?")
+  _ = desk.press(escape)
+  expect Fs.files.is_empty()
+
+  screen = desk.press("w\r")
+  expect listed(screen) == ["Pit 1 CERTIFIED", "Bog 1 CERTIFIED", "Ditch 0 EMPTY"]
+  expect screen.contains("2 certificates written to certificates/")
+  expect not desk.press("\rs").contains("written")
+
+  // Ditch has no measurements to lose.
+  _ = desk.press("q")
+  expect desk.session.has_quit()
+}
+
+test "w has nothing to write for an unnamed sample" {
+  var desk = Desk.new(supplied: [])
+  expect desk.press("a\r2650\r30\rsw").contains("nothing to write. That leaves 1 uncertified")
+  expect not desk.press("\r").contains("writ") and Fs.files.is_empty()
+}
