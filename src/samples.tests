@@ -25,3 +25,16 @@ pub fn form_with(values: [(Age, Uncertainty)]) -> Form {
 pub fn exclude(edit filled: Form, at: Size, reason: Str) {
   filled.apply(:correct(at, Measurement { ..filled.measurements[at], exclusion: Text(reason) }))
 }
+
+// The sheet in the owner's cases for a run.
+pub const run_file = """
+  Sample,Code,d13C,Age,Uncertainty,Excluded,Curve
+  Pit,L-1,-25.1,2650,30,,
+  "Hearth, east",L-2,-24.0,2500,20,,
+  pit,L-3,-25.3,2600,30,,
+  "Hearth, east",L-4,-24.2,2565,20,,
+  Pit,L-5,-28.9,2900,30,rootlets,line.14c
+  Pit 2,L-6,-21.0,1950,20,,
+  Bog,L-7,-27.5,4990,30,,
+  Post,L-8,-26.0,3000,30,low yield,Wiggles
+  """

@@ -1,0 +1,160 @@
+// Reads a run's sheet: a CSV file with a header, and a row for each measurement.
+import csv
+import ./measurement { Measurement, Remark }
+
+pub table Column | is_required: Bool {
+  sample         | true
+  code           | true
+  age            | true
+  uncertainty    | true
+  excluded       | false
+  curve          | false
+}
+
+pub type Problem =
+  | not_csv(csv.ErrorKind)
+  | missing_column(Column)
+  | repeated_column(Column)
+  | cell_count(found: Size, wanted: Size)
+  | blank(Column)
+  | bad_age
+  | bad_uncertainty
+  | repeated_code(code: Text, first_line: Size)
+  | unknown_curve(name: Text)
+  | ambiguous_curve(name: Text)
+  | second_curve(first_line: Size)
+  | no_measurements
+
+fn Problem.message(self) -> LogLine {
+  match self {
+    :not_csv(kind) => "{kind.message()}"
+    :missing_column(column) => "the header has no {column.name} column"
+    :repeated_column(column) => "the header has more than one {column.name} column"
+    :cell_count(found, wanted) => "the header has {wanted} cells, but this row has {found}"
+    :blank(column) => "the {column.name} can't be blank"
+    :bad_age => "the age must be whole years, from -100000 to 100000"
+    :bad_uncertainty => "the uncertainty must be whole years, from 1 to 100000"
+    :repeated_code(code, first_line) => "the code {code} is already on line {first_line}"
+    :unknown_curve(name) => "no curve on offer is named {name}"
+    :ambiguous_curve(name) => "more than one curve on offer is named {name}"
+    :second_curve(first_line) => "this sample has a different curve on line {first_line}"
+    :no_measurements => "the sheet has no measurements"
+  }
+}
+
+pub data Error { line: Size, problem: Problem }
+
+pub Error is Shown {
+  fn text(self) -> LogLine { "line {@line}: {@problem.message()}" }
+}
+
+// The curve is a position among those on offer, or none if the row doesn't name one.
+pub data Row { sample: Remark, entry: Measurement, curve: Size? }
+
+pub data Sheet {
+  rows: List<Row>,
+  // The headings of the columns that weren't read.
+  ignored: List<Text>,
+}
+
+type Header { width: Size, positions: Map<Column, Size>, ignored: List<Text> }
+
+// Each code so far, and each sample's curve, by visible key.
+type Seen { code_lines: Map<Text, Size> = Map(), curves: Map<Text, NamedCurve> = Map() }
+type NamedCurve { curve: Size, line: Size }
+
+// Fails with the first faulty line.
+pub fn parse(contents: [u8], curve_names: [Text]) -> Sheet {
+  text = contents.utf8_lossy()
+  invalid_at = contents.find_invalid_utf8() else return parse_text(text, curve_names)
+
+  // An earlier line may have a mistake of its own.
+  line = contents[..invalid_at].count(byte => byte == '\n') + 1
+  _ = parse_text(text, curve_names) catch e {
+    if e.line < line { fail e }
+  }
+
+  fail Error { line, problem: :not_csv(:invalid_utf8) }
+}
+
+fn parse_text(text: Str, curve_names: [Text]) -> Sheet {
+  var reader = csv.reader(text, ',')
+  if not next_filled_row(edit reader) { fail Error { line: 1, problem: :no_measurements } }
+  header_line = reader.line
+  header = Header.parse(reader.row) catch problem { fail Error { line: header_line, problem } }
+
+  var rows = List<Row>(), seen = Seen {}
+  while next_filled_row(edit reader) {
+    line = reader.line
+    row = header.parse_row(reader.row, curve_names) catch problem { fail Error { line, problem } }
+    seen.add(row, line) catch problem { fail Error { line, problem } }
+    rows.push(row)
+  }
+
+  if rows.is_empty() { fail Error { line: header_line, problem: :no_measurements } }
+  Sheet { rows, ignored: header.ignored }
+}
+
+fn next_filled_row(edit reader: csv.Reader) -> Bool {
+  loop {
+    // A quote that's left open is only noticed at the next one, so `e.line` can be too late.
+    has_row = reader.next() catch e { fail Error { line: reader.line, problem: :not_csv(e.kind) } }
+    if not has_row { return false }
+    if reader.row.any(cell => measurement.parse_remark(cell) is not none) { return true }
+  }
+}
+
+fn Header.parse(cells: [Text]) -> Header {
+  var positions = Map<Column, Size>(), ignored = List<Text>()
+  for at, cell in cells {
+    heading = measurement.parse_remark(cell) else "column {at + 1}"
+    if Column.from_name(measurement.visible_key(heading)) is some(column) {
+      if positions.has(column) { fail Problem.repeated_column(column) }
+      positions[column] = at
+    } else {
+      ignored.push(heading)
+    }
+  }
+
+  for column in Column.all {
+    if column.is_required and not positions.has(column) { fail Problem.missing_column(column) }
+  }
+
+  Header { width: cells.size, positions, ignored }
+}
+
+// A column that the sheet doesn't have is blank in every row.
+fn Header.cell(self, cells: [Text], column: Column) -> Text {
+  if @positions.get(column) is some(at) { cells[at] } else { "" }
+}
+
+fn Header.parse_row(self, cells: [Text], curve_names: [Text]) -> Row {
+  if cells.size != @width { fail Problem.cell_count(cells.size, @width) }
+
+  sample = measurement.parse_remark(@cell(cells, :sample)) else fail Problem.blank(:sample)
+  code = measurement.parse_remark(@cell(cells, :code)) else fail Problem.blank(:code)
+  age = measurement.parse_age(@cell(cells, :age)) else fail Problem.bad_age
+  uncertainty =
+    measurement.parse_uncertainty(@cell(cells, :uncertainty)) else fail Problem.bad_uncertainty
+  exclusion = measurement.parse_remark(@cell(cells, :excluded))
+  curve = find_curve(@cell(cells, :curve), curve_names)
+  Row { sample, entry: Measurement { code, age, uncertainty, exclusion }, curve }
+}
+
+fn find_curve(cell: Str, curve_names: [Text]) -> Size? {
+  name = try measurement.parse_remark(cell)
+  at = curve_names.find(name) else fail Problem.unknown_curve(name)
+  if curve_names[at + 1..].has(name) { fail Problem.ambiguous_curve(name) }
+  at
+}
+
+// Fails if the row clashes with an earlier one.
+fn Seen.add(edit self, row: Row, line: Size) {
+  code_key = measurement.visible_key(row.entry.code)
+  if @code_lines.get(code_key) is some(first) { fail Problem.repeated_code(row.entry.code, first) }
+  @code_lines[code_key] = line
+
+  curve = row.curve else return
+  first = @curves.get_or_insert(measurement.visible_key(row.sample), NamedCurve { curve, line })
+  if first.curve != curve { fail Problem.second_curve(first.line) }
+}

@@ -1,0 +1,103 @@
+import ./samples { run_file }
+
+const on_offer: List<Text> = ["line.14c", "Wiggles", "Plateaus", "twin.14c", "twin.14c"]
+const top = "sample,code,age,uncertainty,excluded,curve\n"
+
+test "each row is read by its headings, and the other columns are named" {
+  found = parse(run_file, on_offer)
+  expect found.ignored == ["d13C"] and found.rows.size == 8
+  expect found.rows[1].sample == "Hearth, east" and found.rows[1].curve is none
+  expect found.rows[7] == Row {
+    sample: "Post",
+    entry: Measurement { code: "L-8", age: 3000, uncertainty: 30, exclusion: "low yield" },
+    curve: 1,
+  }
+}
+
+test "a byte-order mark, CRLF and blank rows make no difference" {
+  saved = each(
+    "\u{feff}{run_file.replace("\n", "\r\n")}\r\n,,,,,,\r\n",
+    "\u{feff}{run_file.replace("Sample", `"Sample"`)}",
+    "\n,,\n{run_file.replace("\n", "\n \n\"\", ,\u{a0}\n")}",
+  )
+  expect parse(saved, on_offer) == parse(run_file, on_offer)
+}
+
+test "columns come in any order or case, and those that are ignored may repeat or be unnamed" {
+  found = parse("Note, AGE ,,UNCERTAINTY,note,Code,sample\nx,-5,y,7,z,A,Pit", on_offer)
+  expect found.ignored == ["Note", "column 3", "note"]
+  entry = Measurement { code: "A", age: -5, uncertainty: 7 }
+  expect found.rows == [Row { sample: "Pit", entry, curve: none }]
+}
+
+test "cells are tidied as typed entries are" {
+  found = parse("{top}\" Pit\n \"\"A\"\"\", L  1 , 20 ,+5,\u{200b}, Wiggles ", on_offer)
+  entry = Measurement { code: "L 1", age: 20, uncertainty: 5 }
+  expect found.rows == [Row { sample: `Pit "A"`, entry, curve: 1 }]
+}
+
+test "a mistake refuses the sheet at its own line, whatever comes later" {
+  (row, problem) = each(
+    ("Pit,B,1,1,", Problem.cell_count(5, 6)),
+    ("Pit,B,1,1,,,", Problem.cell_count(7, 6)),
+    (" ,B,1,1,,", Problem.blank(:sample)),
+    ("Pit,\u{ad},1,1,,", Problem.blank(:code)),
+    ("Pit,B,,1,lost,", Problem.bad_age),
+    ("Pit,B,1.5,1,,", Problem.bad_age),
+    ("Pit,B,100001,1,,", Problem.bad_age),
+    ("Pit,B,1,0,,", Problem.bad_uncertainty),
+    ("Bog,a\u{ad},1,1,old,", Problem.repeated_code("a\u{ad}", 2)),
+    ("Bog,B,1,1,,wiggles", Problem.unknown_curve("wiggles")),
+    ("Bog,B,1,1,,twin.14c", Problem.ambiguous_curve("twin.14c")),
+    ("PIT,B,1,1,,line.14c", Problem.second_curve(2)),
+    ("\"Pit,B,1,1,,", Problem.not_csv(:unclosed_quote)),
+    ("Pit 6\",B,1,1,,", Problem.not_csv(:bare_quote)),
+  )
+
+  // Both the line break in a cell and the blank line count.
+  text = "{top}Pit,A,1,1,\"two\nlines\",Wiggles\n\n{row}\nshort\n"
+  expect parse(concat([text, [0xff]]), on_offer) fails Error { line: 5, problem: found }
+    and found == problem
+}
+
+test "a column of the six can't be repeated, and only two can be missing" {
+  column = each(Column.all)
+  doubled = "{column.name.upper_ascii()},{top}"
+  expect parse(doubled, on_offer) fails Error { line: 1, problem: :repeated_column(repeated) }
+    and repeated == column
+
+  renamed = "{top.replace(column.name, "other")}Pit,A,1,1,,"
+  if column is :excluded | :curve {
+    expect parse(renamed, on_offer).rows.size == 1
+  } else {
+    expect parse(renamed, on_offer) fails Error { line: 1, problem: :missing_column(missing) }
+      and missing == column
+  }
+}
+
+test "a row isn't blank if an ignored cell is filled" {
+  expect parse("{run_file}\n,,-25.0,,,,", on_offer) fails Error { line: 10, .. }
+}
+
+test "a sheet needs a measurement" {
+  text = each(Text(""), top, "{top},,,,,\n")
+  expect parse(text, on_offer) fails Error { line: 1, problem: :no_measurements }
+}
+
+test "a sheet in another encoding is refused, since different names could read alike" {
+  contents = concat(["{top}Pit,A,1,1,,\nG", [0xf6], "l,B,1,1,,\nshort"])
+  expect parse(contents, on_offer) fails Error { line: 3, problem: :not_csv(:invalid_utf8) }
+}
+
+test "a damaged sheet is never refused at a line before the damage" (at: u16, byte: u8) {
+  var contents = copy run_file.bytes
+  position = at % contents.size
+  contents[position] = each(byte, '"', ',', '\n', '\r')
+  _ = parse(contents, on_offer) catch e {
+    expect e.line > contents[..position].count(earlier => earlier == '\n')
+  }
+}
+
+test "a quote that's left open is put down to its own line, though a later cell is quoted" {
+  expect parse(run_file.replace(`east",L-2`, "east,L-2"), on_offer) fails Error { line: 3, .. }
+}
