@@ -9,6 +9,7 @@ import ./measurement { Measurement, Remark }
 import ./prompt { Prompt, Purpose }
 import ./run { Run }
 import ./sample { Sample }
+import ./sheet
 
 pub type Dialog =
   | prompt(Prompt)
@@ -31,6 +32,7 @@ pub type App {
   // The sample that the form shows, or that's selected in the list.
   pub readonly current: Size = 0,
   pub readonly is_listing: Bool = false,
+  pub readonly ignored_columns: List<Text> = [],
   // The curves to choose from, which include every sample's. The first is the starting curve.
   pub readonly curves: List<Frozen<Curve>>,
   // The row of the measurements that the keys act on.
@@ -51,8 +53,28 @@ pub type App {
 pub fn App.new(supplied: [Curve]) -> App {
   claim every member in result.run.samples { member.certified is none }
 
-  curves = (supplied + made_up.practice_curves()).map(offered => Frozen.of(offered))
+  curves = on_offer(supplied)
   App { run: Run.new([Form.new(curves[0])]), curves }
+}
+
+// Opens on the list of the sheet's samples, or fails with the sheet's first mistake.
+pub fn App.from_sheet(supplied: [Curve], contents: [u8]) -> App {
+  claim if succeeds {
+    every member in result.run.samples { member.certified is none }
+  }
+
+  curves = on_offer(supplied)
+  found = sheet.parse(contents, curves.map(offered => offered.name))
+  App {
+    run: Run.new(found.forms(curves)),
+    is_listing: true,
+    ignored_columns: found.ignored,
+    curves,
+  }
+}
+
+fn on_offer(supplied: [Curve]) -> List<Frozen<Curve>> {
+  (supplied + made_up.practice_curves()).map(offered => Frozen.of(offered))
 }
 
 pub fn App.sample(self) -> read Sample { @run.samples[@current] }

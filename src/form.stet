@@ -29,11 +29,22 @@ pub type Change =
   | choose_curve(Frozen<Curve>)
   | round_to(Step)
 
-pub fn Form.new(take curve: Frozen<Curve>, step: Step = :five) -> Form {
+const starting_step = Step.five
+
+pub fn Form.new(take curve: Frozen<Curve>, step: Step = starting_step) -> Form {
   claim result.measurements.is_empty() and result.sample is none and result.override is none
 
   outcome = Frozen.of(evaluate(included([]), none, curve.value, step))
   Form { curve, step, outcome }
+}
+
+// This works out the result once, where adding each measurement in turn would do it every time.
+pub fn Form.filled_in(name: Remark, entries: [Measurement], curve: Frozen<Curve>) -> Form {
+  claim result.sample == name and result.measurements == entries and result.override is none
+  claim identical(result.curve, curve) and result.step == starting_step
+
+  outcome = Frozen.of(evaluate(included(entries), none, curve.value, starting_step))
+  Form { sample: name, measurements: entries, curve, step: starting_step, outcome }
 }
 
 // The change was made as it was given, and to nothing else.

@@ -19,6 +19,10 @@ pub fn Desk.new(size: (Int, Int) = (80, 24), supplied: [Curve]? = none) -> Desk 
   Desk { state: App.new(supplied else [samples.zigzag().value]), session: ui.Session.new(size) }
 }
 
+pub fn Desk.with_sheet(sheet: Str, supplied: [Curve], size: (Int, Int) = (80, 24)) -> Desk {
+  Desk { state: App.from_sheet(supplied, sheet), session: ui.Session.new(size) }
+}
+
 // Types these keys, and returns the text on the screen.
 pub fn Desk.press(edit self, typed: Str) -> Text {
   @session.send_keys(typed, uses_alt: false)

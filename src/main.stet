@@ -13,6 +13,7 @@ import ./curve { Curve }
 import ./curve_file
 import ./measurement
 import ./sample { Sample }
+import ./sheet
 import ./view
 
 // No file is ever replaced or removed.
@@ -25,9 +26,10 @@ claim never uses archive.save except [Sample.certify]
 // Checks repeated radiocarbon measurements, and converts them into calendar ranges.
 data Options {
   curves: List<cli.File>,  // reference curves to choose from, in IntCal's .14c format
+  run: cli.File?,          // a CSV sheet with the measurements of a run of samples
 }
 
-Options is cli.Cli { curves as "CURVE" }
+Options is cli.Cli { curves as "CURVE", run as "--run FILE" }
 
 // How long the program has to finish after a signal such as SIGTERM.
 const time_to_stop = 5s
@@ -55,7 +57,8 @@ fn run_on_screen(edit app: App) -> ui.Ending {
 }
 
 fn main() -> u8 {
-  options = cli.read<Options>("radiocarbon") catch e { return cli.report(e) }
+  // A second --run mustn't silently replace the first.
+  options = cli.read<Options>("radiocarbon", reject_repeats: true) catch e { return cli.report(e) }
   var supplied = List<Curve>()
   for file in options.curves {
     supplied.push(load_curve(file) catch e {
@@ -66,7 +69,17 @@ fn main() -> u8 {
     })
   }
 
-  var app = App.new(supplied)
+  var app = if options.run is some(file) {
+    App.from_sheet(supplied, io.read(file.path())) catch e {
+      return match e {
+        io.Error(reason) => io.report(2, "radiocarbon: {reason}")
+        sheet.Error(reason) => io.report(2, "radiocarbon: {file}: {reason}")
+      }
+    }
+  } else {
+    App.new(supplied)
+  }
+
   ending = run_on_screen(edit app) catch e {
     return io.report(1, "radiocarbon: can't use the terminal: {e}")
   }

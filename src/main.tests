@@ -110,3 +110,42 @@ test "keys do the same however quickly they arrive" (choices: List<(u8, Bool)>) 
 
   expect files_after(pressed, 1ms) == files_after(pressed, 1s)
 }
+
+fn give_sheet(sheet: Str) {
+  Fs.files["line.14c"] = copy samples.line_file.bytes
+  Fs.files["run.csv"] = copy sheet.bytes
+  Env.arguments = ["line.14c", "--run", "run.csv"]
+}
+
+test "a sheet opens on its list, and its READY samples are issued on the day of Enter" {
+  run_as_written()
+  give_sheet(samples.run_file)
+  Stdin.after(1s, "w")
+  Stdin.after(16h, "\rqy")
+  expect main() == 0 and Stdout.out.contains("d13C")
+  expect Fs.files["certificates/Pit-2.txt"].contains("Issued: 2027-03-02 (UTC)")
+}
+
+test "a faulty sheet stops the program, which names the file, the line and why" {
+  run_as_written()
+  (right, wrong, message) = each(
+    ("Age", "Years", "line 1: the header has no age column"),
+    ("2600", "26OO", "line 4: the age must be whole years, from -100000 to 100000"),
+    ("2650,30,,", "2650,30,,Plateaus", "line 6: this sample has a different curve on line 2"),
+    ("L-6", "l-2", "line 7: the code l-2 is already on line 3"),
+    ("-27.5,", "", "line 8: the header has 7 cells, but this row has 6"),
+    ("Wiggles", "intcal20.14c", "line 9: no curve on offer is named intcal20.14c"),
+  )
+  give_sheet(samples.run_file.replace(right, wrong))
+  expect main() == 2 and Stdout.out.is_empty()
+  expect Log.lines == ["radiocarbon: run.csv: {message}"]
+}
+
+test "a sheet that's missing, or a second one, stops the program" {
+  run_as_written()
+  give_sheet(samples.run_file)
+  Env.arguments = ["line.14c", "--run", "absent.csv"]
+  expect main() == 2 and Log.lines.any(line => line.contains("absent.csv"))
+  Env.arguments = ["line.14c", "--run", "run.csv", "--run", "run.csv"]
+  expect main() == 2
+}

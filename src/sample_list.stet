@@ -23,7 +23,8 @@ pub fn show(edit state: App) {
     ui.label("Radiocarbon Result Form", style: styles.strong)
   })
 
-  ui.with_size((width, _) => {
+  ui.with_size((width, height) => {
+    ignored_note(state.ignored_columns, height)
     separator = if width < width_for_one_line { "\n" } else { ", " }
     chosen = ui.table_list("samples", sample_columns, count, state.current, (row, column) => {
       cell(state.run.samples[row], column, separator)
@@ -37,6 +38,14 @@ pub fn show(edit state: App) {
   if ui.is_pressed(:enter, help: "open") { state.show_form() }
   if ui.is_pressed(:char('n'), help: "new sample") { state.ask(:new_sample) }
   if ui.is_pressed(:char('w'), help: "certify together") { state.dialog = :confirm_certificates }
+}
+
+// However many there are, they leave room for the samples.
+fn ignored_note(headings: [Text], room: Size) {
+  if headings.is_empty() { return }
+  ui.column(height: :at_most(room / 3), () => {
+    ui.text("Columns ignored: {headings.join(", ")}", style: styles.caution)
+  })
 }
 
 fn notice(latest: Notice) {

@@ -1,5 +1,7 @@
 import system { FakeDisk }
+import ./curve_file
 import ./keyboard { Desk, clear_field, down, escape, listed, up }
+import ./samples
 
 with Fs, Disk, FileInfo, FileControl = FakeDisk.new()
 
@@ -109,4 +111,30 @@ test "w has nothing to write for an unnamed sample" {
   var desk = Desk.new(supplied: [])
   expect desk.press("a\r2650\r30\rsw").contains("nothing to write. That leaves 1 uncertified")
   expect not desk.press("\r").contains("writ") and Fs.files.is_empty()
+}
+
+// The tests from here on start from the owner's sheet.
+fn opened(sheet: Str = samples.run_file) -> Desk {
+  Desk.with_sheet(sheet, [curve_file.parse("line.14c", samples.line_file)])
+}
+
+const first_rows: List<Text> = [
+  "Pit 2 READY",
+  "Hearth, east 2 DISAGREE FAILED TEST",
+  "Pit 2 1 READY",
+  "Bog 1 CHECK INCOMPLETE",
+  "Post 0 EMPTY MADE-UP CURVE",
+]
+
+test "a sheet's samples are listed in order of first appearance, under their first spelling" {
+  saved = "\u{feff}{samples.run_file}\n,,,,,,\n".replace("\n", "\r\n")
+  var desk = opened(each(Text(samples.run_file), saved))
+  screen = desk.press("")
+  expect listed(screen) == first_rows and screen.contains("Columns ignored: d13C\n")
+}
+
+test "hundreds of ignored columns don't hide the samples" {
+  var desk = opened("{samples.run_file}\n".replace("\n", "{",".repeat(500)}\n"))
+  screen = desk.press("")
+  expect listed(screen) == first_rows and screen.contains("Columns ignored: d13C, column 8, ")
 }

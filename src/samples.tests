@@ -26,7 +26,8 @@ pub fn exclude(edit filled: Form, at: Size, reason: Str) {
   filled.apply(:correct(at, Measurement { ..filled.measurements[at], exclusion: Text(reason) }))
 }
 
-// The sheet in the owner's cases for a run.
+// The curve and the sheet in the owner's cases for a run.
+pub const line_file = "5000,5000,10\n0,0,10\n"
 pub const run_file = """
   Sample,Code,d13C,Age,Uncertainty,Excluded,Curve
   Pit,L-1,-25.1,2650,30,,

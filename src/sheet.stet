@@ -1,5 +1,7 @@
 // Reads a run's sheet: a CSV file with a header, and a row for each measurement.
 import csv
+import ./curve { Curve }
+import ./form { Form }
 import ./measurement { Measurement, Remark }
 
 pub table Column | is_required: Bool {
@@ -75,6 +77,18 @@ pub fn parse(contents: [u8], curve_names: [Text]) -> Sheet {
   }
 
   fail Error { line, problem: :not_csv(:invalid_utf8) }
+}
+
+// Returns a form for each sample, in order of first appearance. The first curve is the starting
+// one.
+pub fn Sheet.forms(self, curves: [Frozen<Curve>]) -> List<Form> {
+  groups = @rows.group_by(row => measurement.visible_key(row.sample))
+  groups.values().map(rows => form_for(rows, curves))
+}
+
+fn form_for(rows: [Row], curves: [Frozen<Curve>]) -> Form {
+  named = rows.first_where(row => row.curve is not none)?.curve
+  Form.filled_in(rows[0].sample, rows.map(row => row.entry), curves[named else 0])
 }
 
 fn parse_text(text: Str, curve_names: [Text]) -> Sheet {
