@@ -1,6 +1,6 @@
 import system { FakeDisk }
 import ./curve_file
-import ./keyboard { Desk, clear_field, down, escape, listed, up }
+import ./keyboard { Desk, clear_field, down, escape, home, listed, up }
 import ./samples
 
 with Fs, Disk, FileInfo, FileControl = FakeDisk.new()
@@ -137,4 +137,96 @@ test "hundreds of ignored columns don't hide the samples" {
   var desk = opened("{samples.run_file}\n".replace("\n", "{",".repeat(500)}\n"))
   screen = desk.press("")
   expect listed(screen) == first_rows and screen.contains("Columns ignored: d13C, column 8, ")
+}
+
+// Returns the keys that open a row's form from the list.
+fn opening(row: Size) -> Text { "{home}{down.repeat(row)}\r" }
+
+fn file_names() -> List<Text> {
+  Fs.files.keys().map(path => Text(path.trim_prefix("certificates/")))
+}
+
+fn expect_file(name: Str, wanted: [Str]) {
+  page = Fs.files["certificates/{name}"].utf8_lossy()
+  for words in wanted { expect page.contains(words) }
+}
+
+test "certifying together writes just the READY samples, and only once" {
+  run_as_written()
+  var desk = opened()
+  expect desk.press("w").contains("Write 2 certificates, and leave 3 uncertified samples?")
+  expect listed(desk.press(escape)) == first_rows and Fs.files.is_empty()
+
+  rows = listed(desk.press("w\r"))
+  expect rows[0] == "Pit 2 CERTIFIED" and rows[2] == "Pit 2 1 CERTIFIED"
+  expect_file("Pit.txt", [
+    "2625 ± 21.2 BP",
+    "96.9%  725–625 cal BC",
+    "L-5: 2900 ± 30 BP. Reason: rootlets",
+  ])
+  expect_file("Pit-2.txt", ["96.6%  50 cal BC – cal AD 45", "Measurements excluded\n  None"])
+
+  expect listed(desk.press("{opening(0)}s{opening(2)}s")) == rows
+  expect desk.press("w").contains("nothing to write")
+  expect desk.press("\r{opening(0)}q").contains("3 samples have uncertified measurements")
+  expect file_names() == ["Pit.txt", "Pit-2.txt"]
+}
+
+test "an override outlasts work on another sample, and is certified only from its own preview" {
+  run_as_written()
+  var desk = opened()
+  screen = desk.press("{opening(1)}oone twig\rs{opening(2)}aL-9\r1960\r20\rsw\r")
+  expect listed(screen)[1..3] == ["Hearth, east 2 CHECK FAILED TEST", "Pit 2 2 CERTIFIED"]
+  expect file_names() == ["Pit.txt", "Pit-2.txt"]
+
+  expect listed(desk.press("{opening(1)}w\rs"))[1] == "Hearth, east 2 CERTIFIED FAILED TEST"
+  expect_file("Hearth-east.txt", ["Reason: one twig", "*** FAILED", "96.2%  655–515 cal BC"])
+}
+
+test "after a change of rounding, new certificates go beside the first" {
+  run_as_written()
+  var desk = opened()
+  expect listed(desk.press("w\r{opening(3)}rs")) == first_rows
+  earlier = copy Fs.files
+
+  _ = desk.press("w\r")
+  expect file_names() == ["Pit.txt", "Pit-2.txt", "Pit.2.txt", "Pit-2.2.txt"]
+  expect_file("Pit.2.txt", ["98.2%  730–620 cal BC"])
+  expect_file("Pit-2.2.txt", ["97.5%  50 cal BC – cal AD 50"])
+  for path, contents in earlier { expect Fs.files[path] == contents }
+}
+
+test "the sheet's codes and names can't be typed again, and a new sample comes last" {
+  var desk = opened()
+  bog = desk.press(opening(3))
+  for typed in [Text("al-1\r4990\r30\r"), "al-5\r4990\r30\r", "n{clear_field}PIT\r"] {
+    expect desk.press(typed).contains("is already in the run") and desk.press(escape) == bog
+  }
+
+  expect desk.press("s{down}npit 2\r").contains("pit 2 is already in the run.")
+  screen = desk.press("{clear_field}Ditch\r")
+  expect ["(n) Ditch", "(c)  line.14c", "Press a to add"].all(words => screen.contains(words))
+  expect listed(desk.press("s")) == first_rows + [Text("Ditch 0 EMPTY")]
+}
+
+test "if the first write fails, it says which and why, and nothing is certified" {
+  run_as_written()
+  var desk = opened()
+  Fs.files["certificates"] = []
+  screen = desk.press("w\r")
+  expect screen.contains(`Pit wasn't written: "certificates": it isn't a folder`)
+  expect listed(screen) == first_rows
+}
+
+test "if a later write fails, trying again writes only the rest" {
+  run_as_written()
+  var desk = opened()
+  Fs.free_bytes = 800  // There's room for one certificate.
+  screen = desk.press("w\r")
+  expect screen.contains("Pit 2 wasn't written") and screen.contains("1 certificate written")
+  expect listed(screen) == [Text("Pit 2 CERTIFIED")] + first_rows[1..]
+
+  Fs.free_bytes = 1 << 20
+  expect not desk.press("w\r").contains("wasn't written")
+  expect file_names() == ["Pit.txt", "Pit-2.txt"]
 }
