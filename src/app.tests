@@ -3,7 +3,7 @@ import random { Rng }
 import system { FakeDisk }
 import ./curve_file
 import ./drawn
-import ./keyboard { Desk, clear_field, down, escape, home, up }
+import ./keyboard { Desk, clear_field, down, escape, home, listed, up }
 import ./model { Entry, Job, Knot }
 
 with Fs, Disk, FileInfo, FileControl = FakeDisk.new()
@@ -148,31 +148,134 @@ fn Technician.certify(edit self, edit desk: Desk) {
   @is_certified = true
 }
 
+fn Technician.supplied(self) -> List<Curve> {
+  @blanks.map(job => curve_file.parse(job.curve_name, job.curve_file()))
+}
+
+fn Technician.work_on_form(edit self, edit desk: Desk) {
+  at = @rng.weighted(Action.all.map(action => action.weight)) else panic("they have weight")
+  action = Action.all[at]
+  if action is :certify { @certify(edit desk) }
+  if action is :cancel {
+    _ = desk.press("aLab\r2000\r20{escape}nOther{escape}c{down}{escape}d{escape}w{escape}")
+  }
+
+  earlier = @job
+  if @change(action) is some(keys) { _ = desk.press(keys) }
+  if @job != earlier { @is_certified = false }
+
+  screen = desk.roomy_screen()
+  @job.expect_screen(screen)
+  expect screen.contains("Certificate written") == @is_certified
+}
+
 test "whatever a technician does, the screen and the files agree with the model" (seed: u64) {
   run_as_written()
   var technician = Technician.new(seed)
-  supplied = technician.blanks.map(job => curve_file.parse(job.curve_name, job.curve_file()))
-  var desk = Desk.new(cramped, supplied)
+  var desk = Desk.new(cramped, technician.supplied())
   _ = desk.press("nPit\r")
 
-  for _ in 0..25 {
-    at = technician.rng.weighted(Action.all.map(action => action.weight))
-      else panic("they have weight")
-    action = Action.all[at]
-    if action is :certify { technician.certify(edit desk) }
-    if action is :cancel {
-      _ = desk.press("aLab\r2000\r20{escape}nOther{escape}c{down}{escape}d{escape}w{escape}")
-    }
-
-    earlier = technician.job
-    if technician.change(action) is some(keys) { _ = desk.press(keys) }
-    if technician.job != earlier { technician.is_certified = false }
-
-    screen = desk.roomy_screen()
-    technician.job.expect_screen(screen)
-    expect screen.contains("Certificate written") == technician.is_certified
-  }
+  for _ in 0..25 { technician.work_on_form(edit desk) }
 
   _ = desk.press("q")
   expect desk.session.has_quit() == (technician.is_certified or technician.job.entries.is_empty())
+}
+
+// The model of a run is a list of these. Each job is worked out alone.
+type Listed { job: Job, is_certified: Bool = false }
+
+fn Technician.new_job(edit self, stem: Str, step: Int) -> Job {
+  name = @fresh(stem)
+  Job { ..@blanks[0], sample: name, step }
+}
+
+// Returns a sheet whose samples' rows are mixed together, and puts its samples in the model.
+fn Technician.draw_sheet(edit self, edit batch: List<Listed>) -> Text {
+  var rows: List<List<Text>> = [["Sample", "CODE", "age", "Uncertainty", "Excluded", "curve"]]
+  var named_curves = Map<Int, Int>()
+  for _ in 0..@rng.between(1, model.max_entries) {
+    at = @rng.below(batch.size + 1)
+    is_new = at == batch.size
+    if is_new { batch.push(Listed { job: @new_job(`Bog, "A"`, 5) }) }
+
+    edit job = batch[at].job
+    code = @fresh("Lab")
+    var entry = drawn.entry(edit @rng, code, @true_age), curve_cell = ""
+    if @rng.chance(0.2) { entry.excluded_for = @fresh("roots, silt") }
+    job.entries.push(entry)
+    if @rng.chance(0.3) {
+      blank = @blanks[named_curves.get_or_insert(at, @rng.below(@blanks.size))]
+      (job.curve_name, job.knots, curve_cell) = (blank.curve_name, blank.knots, blank.curve_name)
+    }
+
+    spelling = if is_new { job.sample } else { job.sample.upper_ascii().replace(" ", "\u{ad}  ") }
+    reason = entry.excluded_for else ""
+    rows.push([spelling, code, "{entry.age}", "{entry.sigma}", reason, curve_cell])
+  }
+
+  drawn.csv(edit @rng, rows)
+}
+
+// Opens a sample from the list, or adds one, works on it and comes back.
+fn Technician.visit(edit self, edit desk: Desk, edit batch: List<Listed>) {
+  at = @rng.below(batch.size + 1)
+  if at == batch.size {
+    job = @new_job("Ditch", batch[0].job.step)
+    _ = desk.press("n{job.sample}\r")
+    batch.push(Listed { job })
+  } else {
+    _ = desk.press("{home}{down.repeat(at)}\r")
+  }
+
+  (@job, @is_certified) = (batch[at].job, batch[at].is_certified)
+  for _ in 0..@rng.below(5) { @work_on_form(edit desk) }
+  batch[at] = Listed { job: @job, is_certified: @is_certified }
+  for edit other in batch {
+    if other.job.step != @job.step { (other.job.step, other.is_certified) = (@job.step, false) }
+  }
+
+  _ = desk.press("s")
+}
+
+fn certify_all(edit desk: Desk, edit batch: List<Listed>) {
+  earlier = copy Fs.files
+  var ready = List<Job>()
+  for edit member in batch {
+    if member.job.state(member.is_certified) != "READY" { continue }
+    ready.push(member.job)
+    member.is_certified = true
+  }
+
+  offer = desk.press("w")
+  expect offer.contains(if ready.is_empty() { "nothing to write" } else { "Write {ready.size} " })
+  expect offer.contains(" {batch.count(member => not member.is_certified)} uncertified")
+
+  _ = desk.press("\r")
+  for path, contents in earlier { expect Fs.files[path] == contents }
+  added = Fs.files.keys().filter(path => not earlier.has(path))
+  expect added.size == ready.size
+  for at, job in ready { job.expect_certificate(Fs.files[added[at]].utf8_lossy()) }
+}
+
+test "whatever is done to a sheet's samples, each is as it would be alone" (seed: u64) {
+  run_as_written()
+  var technician = Technician.new(seed), batch = List<Listed>()
+  saved = technician.draw_sheet(edit batch)
+  var desk = Desk.with_sheet(saved, technician.supplied(), cramped)
+
+  for _ in 0..8 {
+    if technician.rng.chance(0.3) {
+      certify_all(edit desk, edit batch)
+    } else {
+      technician.visit(edit desk, edit batch)
+    }
+
+    expect listed(desk.roomy_screen())
+      == batch.map(member => member.job.listed(member.is_certified))
+  }
+
+  unsaved = batch.count(member => not member.is_certified and not member.job.entries.is_empty())
+  screen = desk.press("q")
+  expect desk.session.has_quit() == (unsaved == 0)
+  if unsaved > 0 { expect screen.contains("│ {unsaved} sample") }
 }

@@ -32,3 +32,21 @@ pub fn entry(edit rng: Rng, code: Str, age: Int) -> Entry {
   error = if rng.chance(0.15) { 6 * sigma } else { sigma }
   Entry { code, age: age + rng.between(-error, error), sigma }
 }
+
+// Saves rows of six cells as a spreadsheet might, with the columns in any order.
+pub fn csv(edit rng: Rng, rows: [List<Text>]) -> Text {
+  var order = [0, 1, 2, 3, 4, 5], text = Text(if rng.chance(0.5) { "\u{feff}" } else { "" })
+  rng.shuffle(edit order)
+  ending = if rng.chance(0.5) { "\r\n" } else { "\n" }
+  for row in rows {
+    for at in order {
+      is_quoted = row[at].has(',') or row[at].has('"') or rng.chance(0.2)
+      text.add(if is_quoted { "\"{row[at].replace(`"`, `""`)}\"," } else { "{row[at]}," })
+    }
+
+    text.add("note{ending}")
+    if rng.chance(0.1) { text.add(",,,,,,{ending}") }
+  }
+
+  text
+}

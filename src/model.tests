@@ -227,3 +227,22 @@ pub fn Job.expect_screen(self, screen: Str) {
 
   expect rows.size == at
 }
+
+pub fn Job.state(self, is_certified: Bool) -> Text {
+  if @used().is_empty() { return "EMPTY" }
+  if not @has_result() { return "DISAGREE" }
+  if is_certified { return "CERTIFIED" }
+  if @is_incomplete() or @override is not none { "CHECK" } else { "READY" }
+}
+
+// Its row in the list of samples, with one space between words.
+pub fn Job.listed(self, is_certified: Bool) -> Text {
+  marks = [
+    ("INCOMPLETE", @is_incomplete()),
+    ("FAILED TEST", @disagrees()),
+    ("MADE-UP CURVE", @curve_name.starts_with("MADE-UP")),
+  ]
+
+  shown = marks.filter(mark => mark.1).map(mark => " {mark.0}").join(",")
+  "{@sample} {@used().size} {@state(is_certified)}{shown}"
+}
