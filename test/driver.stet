@@ -1,7 +1,6 @@
 // Types into the built program, PROGRAM, on a terminal of its own, and watches what it draws.
 import exec
 import io
-import settings
 import tasks
 import extra/tui
 
@@ -9,10 +8,16 @@ const patience = 30s
 
 pub type Driver { child: exec.Child, screen: tui.Pane }
 
-// Saves this curve as curve.14c, and starts the program on it.
-pub fn Driver.new(curve: Str) -> Driver {
+// Saves this curve as curve.14c and any sheet as run.csv, and starts the program on them.
+pub fn Driver.new(curve: Str, sheet: Str? = none) -> Driver {
   io.save("curve.14c", curve)
-  program = settings.program("PROGRAM") else panic("PROGRAM isn't set")
+  var arguments: List<Text> = ["curve.14c"]
+  if sheet is some(contents) {
+    io.save("run.csv", contents)
+    arguments.append(["--run", "run.csv"])
+  }
+
+  program = Env.get("PROGRAM") else panic("PROGRAM isn't set")
   options = exec.Start {
     input: :terminal,
     output: :terminal,
@@ -21,9 +26,10 @@ pub fn Driver.new(curve: Str) -> Driver {
     input_permit: exec.any_input(),
   }
 
-  :started(child) = exec.start("{program} curve.14c", options) else panic("it didn't start")
+  command = exec.any_program(program, arguments)
+  :started(child) = exec.start(command, options) else panic("it didn't start")
   var driver = Driver { child, screen: tui.Pane.new(80, 24, 0) }
-  driver.wait_for("Press a to add")
+  driver.wait_for(if sheet is none { "Press a to add" } else { "In use" })
   driver
 }
 
