@@ -102,12 +102,12 @@ pub fn App.apply(edit self, take change: Change) {
   claim form.is_applied(old @form(), old change, @form())
   claim run.is_applied(old @run, @current, old change, @run) and @current == old @current
 
+  @dialog = none
+  @draft = none
   if change is :add(_) { @selected = @form().measurements.size }
   if change is :choose_curve(chosen) { @curves.push_unique(chosen) }
   @run.apply(@current, change)
   @selected = min(@selected, max(@form().measurements.size - 1, 0))
-  @dialog = none
-  @draft = none
 }
 
 pub fn App.ask(edit self, purpose: Purpose) {
@@ -224,6 +224,8 @@ pub fn App.write_certificate(edit self, today: Date) {
 }
 
 pub fn App.certify_together(edit self, today: Date) {
+  claim never uses archive.save except [Run.certify_ready]
+
   @dialog = none
   @draft = none
   ready = @run.count_ready()

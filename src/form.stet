@@ -19,6 +19,7 @@ pub type Form {
 }
   // The outcome is never out of date. `included` and `evaluate` say what goes into it.
   claim identical(@outcome.value, evaluate(included(@measurements), @override, @curve.value, @step))
+  claim (@outcome.calibration is none) == (@outcome.agreement.estimate() is none)
 
 pub type Change =
   | name_sample(Remark)

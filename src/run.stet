@@ -80,13 +80,24 @@ pub fn Run.certify(edit self, at: Size, today: Date) {
 }
 
 // It has a name and a whole result, hasn't failed the test, and has no certificate yet.
-pub spec fn is_routine(member: Sample) -> Bool {
+spec fn is_routine(member: Sample) -> Bool {
   member.form.sample is not none
     and member.form.outcome.agreement is :single(_) | :passed(_, _)
     and member.form.outcome.calibration is some(found)
     and not found.may_be_older
     and not found.may_be_younger
     and member.certified is none
+}
+
+// The routine samples before `end` have been certified, and nothing else has changed.
+spec fn is_certified_up_to(earlier: Run, end: Int, later: Run) -> Bool {
+  later.samples.size == earlier.samples.size and every at, member in earlier.samples {
+    if at < end and is_routine(member) {
+      identical(later.samples[at].form, member.form) and later.samples[at].certified is not none
+    } else {
+      identical(later.samples[at], member)
+    }
+  }
 }
 
 // Writes a certificate for each READY sample in order, and fails at the first that can't be
@@ -99,18 +110,36 @@ pub fn Run.certify_ready(edit self, today: Date) {
   }
 
   claim before archive.save(_, _) { archive.save never failed }
+  claim fails == (archive.save failed)
+  claim if succeeds {
+    archive.save.calls.size == (old @samples).count(member => is_routine(member))
+  }
+
+  claim if succeeds { is_certified_up_to(old self, @samples.size, self) }
+  claim if fails Unwritten { at, .. } {
+    at < @samples.size and is_routine(@samples[at]) and is_certified_up_to(old self, at, self)
+  }
 
   for at in 0..@samples.size {
+    invariant is_certified_up_to(old self, at, self) and archive.save never failed
+    invariant archive.save.calls.size == (old @samples)[..at].count(member => is_routine(member))
+
     if @samples[at].state() is not :ready { continue }
     @samples[at].certify(today) catch e { fail Unwritten { at, reason: "{e}" } }
   }
 }
 
-pub fn Run.count_ready(self) -> Size { @samples.count(member => member.state() is :ready) }
+pub fn Run.count_ready(self) -> Size {
+  claim result == @samples.count(member => is_routine(member))
+
+  @samples.count(member => member.state() is :ready)
+}
 
 // How many samples would still have no certificate after `certify_ready`.
 pub fn Run.count_left(self) -> Size {
-  @samples.count(member => member.state() is not :ready | :certified)
+  claim result == @samples.count(member => member.certified is none and not is_routine(member))
+
+  @samples.count(member => member.certified is none and member.state() is not :ready)
 }
 
 pub fn Run.taken(self, apart_from: Size?) -> Taken {

@@ -52,7 +52,7 @@ pub fn Sample.certify(edit self, today: Date) {
   claim archive.save.calls.size == 1
 
   // The sample counts as certified only once its file has been written.
-  claim succeeds == (archive.save returned _)
+  claim succeeds == (archive.save returned _) and fails == (archive.save failed)
   claim if succeeds {
     @certified is some(written) and any archive.save(_, _) returned path { path == written.path }
   }
