@@ -1,4 +1,4 @@
-// The state of the interface around the form. It knows nothing about keys or drawing.
+// The state of the interface around the run. It knows nothing about keys or drawing.
 import time { Date }
 import ./archive
 import ./certificate
@@ -61,6 +61,12 @@ pub fn App.new(supplied: [Curve]) -> App {
 pub fn App.from_sheet(supplied: [Curve], contents: [u8]) -> App {
   claim if succeeds {
     every member in result.run.samples { member.certified is none }
+  }
+
+  claim if succeeds {
+    any sheet.Sheet.forms(_, _) returned forms {
+      identical(result.run.samples.map(member => member.form), forms)
+    }
   }
 
   curves = on_offer(supplied)

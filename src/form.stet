@@ -5,7 +5,8 @@ import ./calibration { Calibration }
 import ./curve { Curve }
 import ./measurement { Measurement, Remark }
 
-pub data Outcome { agreement: Agreement, calibration: Calibration? }
+pub type Outcome { pub readonly agreement: Agreement, pub readonly calibration: Calibration? }
+  claim (@calibration is none) == (@agreement.estimate() is none)
 
 // The screen copies its state at every key, so the large parts are Frozen.
 pub type Form {
@@ -19,7 +20,6 @@ pub type Form {
 }
   // The outcome is never out of date. `included` and `evaluate` say what goes into it.
   claim identical(@outcome.value, evaluate(included(@measurements), @override, @curve.value, @step))
-  claim (@outcome.calibration is none) == (@outcome.agreement.estimate() is none)
 
 pub type Change =
   | name_sample(Remark)
@@ -149,6 +149,15 @@ pub proof fn exclusion_has_no_effect(with_row: Form, without_row: Form, at: Size
   claim identical(with_row.outcome.value, without_row.outcome.value)
 }
 
+// It makes no difference whether the entries were typed or read, or what else is in their run.
+pub proof fn only_entries_matter(one: Form, other: Form) {
+  require one.sample == other.sample and one.measurements == other.measurements
+  require one.override == other.override and one.step == other.step
+  require identical(one.curve, other.curve)
+
+  claim identical(one, other)
+}
+
 fn included(measurements: [Measurement]) -> List<Measurement> {
   claim every entry in result { entry.exclusion is none }
   claim result.size == measurements.count(entry => entry.exclusion is none)
@@ -161,7 +170,6 @@ fn included(measurements: [Measurement]) -> List<Measurement> {
 
 fn evaluate(repeats: [Measurement], override: Remark?, curve: Curve, step: Step) -> Outcome {
   claim identical(result.agreement, agreement.assess(repeats, override))
-  claim (result.calibration is none) == (result.agreement.estimate() is none)
   claim if result.calibration is some(found) and result.agreement.estimate() is some(age) {
     found == calibration.calibrate(age, curve, step)
   }
