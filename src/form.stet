@@ -24,28 +24,20 @@ pub type Form {
 pub type Change =
   | name_sample(Remark)
   | add(Measurement)
+  // This works out the result once, where adding each in turn would do it every time.
+  | add_all(List<Measurement>)
   | correct(at: Size, Measurement)
   | remove(at: Size)
   | set_override(Remark?)
   | choose_curve(Frozen<Curve>)
   | round_to(Step)
 
-const starting_step = Step.five
-
-pub fn Form.new(take curve: Frozen<Curve>, step: Step = starting_step) -> Form {
+pub fn Form.new(take curve: Frozen<Curve>, step: Step = :five) -> Form {
   claim result.measurements.is_empty() and result.sample is none and result.override is none
+  claim identical(result.curve, old curve) and result.step == step
 
   outcome = Frozen.of(evaluate(included([]), none, curve.value, step))
   Form { curve, step, outcome }
-}
-
-// This works out the result once, where adding each measurement in turn would do it every time.
-pub fn Form.filled_in(name: Remark, entries: [Measurement], curve: Frozen<Curve>) -> Form {
-  claim result.sample == name and result.measurements == entries and result.override is none
-  claim identical(result.curve, curve) and result.step == starting_step
-
-  outcome = Frozen.of(evaluate(included(entries), none, curve.value, starting_step))
-  Form { sample: name, measurements: entries, curve, step: starting_step, outcome }
 }
 
 // The change was made as it was given, and to nothing else.
@@ -53,6 +45,7 @@ pub spec fn is_applied(earlier: Form, change: Change, later: Form) -> Bool {
   rows = earlier.measurements
   has_right_rows = match change {
     :add(entry) => later.measurements == rows + [entry]
+    :add_all(entries) => later.measurements == rows + entries
     :correct(at, entry) => at < rows.size and later.measurements == rows.with_item_at(at, entry)
     :remove(at) => at < rows.size and later.measurements == rows.without(at)
     else => later.measurements == rows
@@ -60,7 +53,7 @@ pub spec fn is_applied(earlier: Form, change: Change, later: Form) -> Bool {
 
   has_right_override = match change {
     :set_override(reason) => later.override == reason
-    :add(_) | :correct(_, _) | :remove(_) => later.override is none
+    :add(_) | :add_all(_) | :correct(_, _) | :remove(_) => later.override is none
     else => later.override == earlier.override
   }
 
@@ -84,6 +77,10 @@ pub fn Form.apply(edit self, take change: Change) {
     :name_sample(name) => @sample = name
     :add(entry) => {
       @measurements.push(entry)
+      @override = none
+    }
+    :add_all(entries) => {
+      @measurements.append(entries)
       @override = none
     }
     :correct(at, entry) => {

@@ -115,15 +115,26 @@ pub fn Sheet.forms(self, curves: [Frozen<Curve>]) -> List<Form> {
     }
   }
 
-  groups = @rows.group_by(row => measurement.visible_key(row.sample))
-  groups.values().map(rows => form_for(rows, curves))
+  groups = @rows.group_by(row => measurement.visible_key(row.sample)).values()
+  var forms = List<Form>()
+  for at, rows in groups {
+    invariant forms.size == at
+      and every done, filled in forms { holds_just(filled, groups[done], curves) }
+
+    forms.push(form_for(rows, curves))
+  }
+
+  forms
 }
 
 fn form_for(rows: [Row], curves: [Frozen<Curve>]) -> Form {
   claim holds_just(result, rows, curves)
 
   named = rows.first_where(row => row.curve is not none)?.curve
-  Form.filled_in(rows[0].sample, rows.map(row => row.entry), curves[named else 0])
+  var filled = Form.new(curves[named else 0])
+  filled.apply(:name_sample(rows[0].sample))
+  filled.apply(:add_all(rows.map(row => row.entry)))
+  filled
 }
 
 fn parse_text(text: Str, curve_names: [Text]) -> Sheet {
