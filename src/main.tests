@@ -149,3 +149,23 @@ test "a sheet that's missing, or a second one, stops the program" {
   Env.arguments = ["line.14c", "--run", "run.csv", "--run", "run.csv"]
   expect main() == 2
 }
+
+const run_keys = ["s", "\r", "s\r", "\t", up, down, down, "dy", "w\r", "r", "nPit 3\r", escape]
+
+// Presses these keys on the owner's sheet, certifies what's READY, and returns all that was
+// written.
+fn run_files_after(pressed: [Str], pause: Duration) -> Map<Text, List<u8>> {
+  Fs.files.clear()
+  give_sheet(samples.run_file)
+  for at, key in pressed { Stdin.after(1s + pause * at, key) }
+  Stdin.after(1m, escape)
+  Stdin.after(2m, "sw\rqy")
+  expect main() == 0
+  Fs.files
+}
+
+test "keys reach the same sample however quickly they arrive" (choices: List<u8>) {
+  run_as_written()
+  pressed = choices.first_items(16).map(choice => run_keys[choice % run_keys.size])
+  expect run_files_after(pressed, 1us) == run_files_after(pressed, 1s)
+}

@@ -230,3 +230,15 @@ test "if a later write fails, trying again writes only the rest" {
   expect not desk.press("w\r").contains("wasn't written")
   expect file_names() == ["Pit.txt", "Pit-2.txt"]
 }
+
+test "a row far down a long list has its whole state and all its warnings" {
+  run_as_written()
+  name = "Tell Abu Hureyra trench E level 325 charred rye grain from beside the hearth"
+  var sheet = "sample,code,age,uncertainty,excluded,curve\n"
+  for number in 1..=60 { sheet.add("{name} {number},L-{number},1000,20,lost,\n") }
+  var desk = opened("{sheet}{name},A,5,10,,Wiggles\n{name},B,200,10,,")
+  expect not desk.press("").contains("FAILED")
+
+  screen = desk.press("{opening(60)}owhy\rw\rs")
+  expect screen.contains("2 CERTIFIED INCOMPLETE, FAILED TEST, MADE-UP CURVE")
+}
