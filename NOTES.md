@@ -29,8 +29,8 @@
 ## Other rules that a user would notice
 - Ages and uncertainties are whole years. An age is from -100000 to 100000, and an uncertainty from
   1 to 100000. There's no reservoir correction, so marine ages have to be corrected beforehand.
-- A lab code or a sample name can be in the run only once, whatever its case or spacing. A typed
-  code that's blank becomes M1, M2 and so on, passing over those in the run.
+- A lab code or a sample name can be in the run only once, whatever its case. A typed code
+  that's blank becomes M1, M2 and so on, passing over those in the run.
 - Invisible characters don't make a code or a name different, or stop a name or a reason being blank.
 - Repeats are tested all together, and not in pairs.
 - "Off by" is how many of its own uncertainties a measurement lies from the weighted mean.
@@ -62,7 +62,10 @@
 - Certificates that are written together all have the day on which Enter was pressed. The first
   write that fails stops the rest, and those already written stay certified.
 - A run isn't saved, so a sheet that's opened again has nothing certified. Ctrl-C quits at once.
-- A sheet's faulty line is counted in the file, with any blank lines and line breaks in cells, and is
-  the one on which the row starts. Having no measurements is put down to the header's line.
+- A sheet's faulty line is counted in the file, with any blank lines and line breaks in cells. It's
+  the one on which the row starts, or that isn't UTF-8. No measurements is a fault of the header's.
+- The list names an ignored column with no heading by its number. The names are cut short if they'd
+  take more than a third of the list's room.
+- `--run` can be given only once.
 - A sheet's row is blank if all its cells look blank, however many it has, even above the header.
 - Alt with a key counts as Esc and then that key, so it cancels an open prompt.

@@ -2,7 +2,8 @@
 
 A full-screen terminal form for a radiocarbon laboratory. It tests whether a sample's repeated
 measurements agree, combines them, plots the probability of each calendar year, and writes a
-certificate with the most probable ranges, the curve and any excluded measurements.
+certificate with the most probable ranges, the curve and any excluded measurements. Samples can be
+typed in, or opened as a whole run from a sheet.
 
     stet build
     tmp/main
@@ -18,10 +19,52 @@ certificate.
 | `o` | Average repeats that disagree, for a stated reason, or undo that |
 | `n` | Name the sample |
 | `c` | Choose a curve. There, `m` makes one up |
-| `r` | Round outward to 1, 5 or 10 years |
+| `r` | Round outward to 1, 5 or 10 years, for every sample |
 | `p` | Enlarge the plot, with the curve above it |
 | `w` | Preview the certificate. There, Enter writes it to `certificates/` in the working folder |
-| `q` | Quit |
+| `s` | Show the list of samples |
+| `q` | Quit. It asks first if any samples have uncertified measurements |
+
+## A run of samples
+    tmp/main intcal20.14c --run run.csv
+
+The sheet is a UTF-8 CSV file, with a row for each measurement:
+
+    Sample,Code,Age,Uncertainty,Excluded,Curve
+    Pit,L-1,2650,30,,
+    "Hearth, east",L-2,2500,20,,Wiggles
+    pit,L-3,2900,30,rootlets,
+
+- The columns can be in any order or case, and `excluded` and `curve` can be left out. Other columns
+  are ignored, and the list names them. Blank rows are skipped.
+- Rows whose sample names differ only in case or extra spaces make one sample. No code can repeat.
+- Anything at all under `excluded`, even "no", is a reason to exclude that row.
+- `curve` is blank or a curve's exact name, which for a file is its name without the folder. A sample
+  can name only one. If it names none, it gets the first on the command line, or else Wiggles.
+- Any mistake refuses the whole sheet. The program exits with 2, and names the first faulty line.
+
+A sheet opens on the list of samples.
+
+| Key | What it does in the list |
+|-|-|
+| Enter | Open a sample's form. `↑` and `↓` select one |
+| `n` | Name and open a new sample |
+| `w` | Certify all the READY samples, after saying how many. It stops if a write fails |
+| `q` | Quit, as from the form |
+
+Each row has its warnings (INCOMPLETE, FAILED TEST, MADE-UP CURVE), and the first state that applies:
+
+| State | What it means |
+|-|-|
+| EMPTY | No measurements are in use |
+| DISAGREE | The repeats failed the test, and that hasn't been overridden |
+| UNNAMED | It needs a name |
+| CERTIFIED | Its certificate was written, and neither it nor the rounding has changed since |
+| CHECK | It's incomplete or overridden, so it can be certified only from its own preview |
+| READY | `w` in the list will certify it |
+
+A run isn't saved, and the sheet is never changed. If you open it again, nothing counts as certified.
+A certificate never replaces another: after Pit.txt comes Pit.2.txt.
 
 ## Curves
 **The three curves that come with the program are made up,** and so are any that you make in the
@@ -63,9 +106,18 @@ The proofs are about calls that return, so they don't rule out a panic.
   refused leaves the form alone. Including a row again changes no other. Which entries are refused,
   such as a repeated lab code or a reason that looks blank, is only tested, as is tidying spaces.
 - **Writing.** What's written is the certificate for the form as it stands, with the date that's
-  given when it's written. Reading that from the clock is only tested. The form counts as certified
-  only after that write has succeeded, and until its next change. The only ways that the program
-  changes the disk are making folders and creating new certificates.
+  given when it's written. Reading that from the clock is only tested. A sample counts as certified
+  only after that write has succeeded, and until its entries or the rounding change. The only ways
+  that the program changes the disk are making folders and creating new certificates.
+- **Samples.** A sample's result and certificate follow from its own entries, whether they were typed
+  or read. Changing, adding or certifying one leaves the others as they were, except that a change of
+  rounding reaches them all.
+- **A sheet's rows,** once they've been read, each go to just one sample, whose name matches. It has
+  those rows in order and no others, under their first spelling. Reading the rows from the file,
+  which names match, and the order of the samples are only tested.
+- **Certifying together** writes only for samples that are named, complete and uncertified, and
+  haven't failed the test. It writes once for each of those, unless a write fails. Then it writes no
+  more, those before it are certified, and the rest are unchanged.
 
 ## What's only tested
 - **The floating-point arithmetic:** the test's statistic and limit, the mean, each year's
@@ -77,11 +129,15 @@ The proofs are about calls that return, so they don't rule out a panic.
   rows, ranges and warnings on screen, each file that's written, and whether `q` asks. Another test
   types drawn keys on screens from 40 by 8 up, and checks that no dialog or scrolling hides a
   warning. Others scroll through the ranges, and check that keys do the same at any speed.
+- **Sheets and the list.** Drawn sheets are opened and worked through, and the model, which works out
+  each sample alone, checks the list, the counts and each certificate. Examples cover each kind of
+  mistake in a sheet, and that a code or a name is in the run only once.
 - **Reading curves, making them up, the plot, and a certificate's file name.** Saving is also tried
   on a failing disk, and several times at once.
-- The scripts in test/ drive the built program, once on the longest curve that it allows.
+- The scripts in test/ drive the built program, once on the longest curve that it allows, and once
+  on a sheet of 500 samples.
 
 ## What's checked as it runs
 Ages, uncertainties and years are checked against their limits as they're read. An index or a sum
 that isn't proved safe has a guard. If one fails once the form is open, the key that caused it is
-undone.
+undone, though any files that it wrote stay.
