@@ -1,13 +1,12 @@
 # Notes
 
 ## Open questions
-- **Should a blank lab code be refused once a run has several samples?** A code can be in the run
-  only once, so the second sample's first blank code becomes M2, where alone it would be M1. That
-  code is on its certificate, and is the one way in which another sample can show there (rule 8).
-- **Should "no", "0" or "FALSE" under `excluded` be refused?** Here anything that isn't blank is a
-  reason, so such a row is excluded, and its certificate says "Reason: no".
-- **Should a sheet's curve be matched in any case?** Here "wiggles" isn't Wiggles, and is refused,
-  since two files' names can differ only in case.
+- **Should a certificate count if the sample has changed since it was written?** The ticket goes by
+  the file's name and the sample's name inside. But then a corrected age would start out CERTIFIED,
+  with a certificate for the wrong dates, and `w` would pass it by. That breaks rule 6. So here a
+  file counts only if it's the certificate that the form would get now, apart from its day of issue.
+  One that was written with other rounding, an override or typed changes doesn't count, since the
+  sheet brings none of those back. Should its form mention such a certificate?
 
 ## Rules that must always hold
 1. Measurements that fail the agreement test are never averaged without my say-so, and never
@@ -25,12 +24,18 @@
 9. No measurement in a sheet is lost, counted twice or given to the wrong sample.
 10. Certifying together never writes for a sample that failed the test, is incomplete or is already
     certified.
+11. If I open a sheet, certify together and quit, and then do just the same again, the second time
+    writes nothing.
+12. Opening a sheet never creates, changes or removes a file or a folder.
 
 ## Other rules that a user would notice
 - Ages and uncertainties are whole years. An age is from -100000 to 100000, and an uncertainty from
   1 to 100000. There's no reservoir correction, so marine ages have to be corrected beforehand.
-- A lab code or a sample name can be in the run only once, whatever its case. A typed code
-  that's blank becomes M1, M2 and so on, passing over those in the run.
+- A lab code or a sample name can be in the run only once, whatever its case.
+- In a run of one, a typed code that's blank becomes M1, M2 and so on, passing over those in use.
+  Once there's a second sample, even an empty or unnamed one, it's refused.
+- A sheet is refused if an `excluded` cell says only no, n, none, n/a, false, 0 or -, whatever its
+  case, spaces or invisible characters. A typed reason can be any of those.
 - Invisible characters don't make a code or a name different, or stop a name or a reason being blank.
 - Repeats are tested all together, and not in pairs.
 - "Off by" is how many of its own uncertainties a measurement lies from the weighted mean.
@@ -61,7 +66,12 @@
   though an excluded measurement counts.
 - Certificates that are written together all have the day on which Enter was pressed. The first
   write that fails stops the rest, and those already written stay certified.
-- A run isn't saved, so a sheet that's opened again has nothing certified. Ctrl-C quits at once.
+- When a sheet opens, and only then, a sample whose certificate is in the folder starts out
+  certified. Of several that count, its form names the one with the highest number.
+- A certificate doesn't count if its measurements are in another order, or if it has been edited in
+  more than its day of issue, its line endings or a byte-order mark. Nor does one with a name that
+  the program never gives, such as Pit.1.txt or Pit.02.txt, or a link that leaves the folder.
+- Ctrl-C quits at once.
 - A sheet's faulty line is counted in the file, with any blank lines and line breaks in cells. It's
   the one on which the row starts, or that isn't UTF-8. No measurements is a fault of the header's.
 - The list names an ignored column with no heading by its number. The names are cut short if they'd
