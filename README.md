@@ -38,7 +38,9 @@ The sheet is a UTF-8 CSV file, with a row for each measurement:
 - The columns can be in any order or case, and `excluded` and `curve` can be left out. Other columns
   are ignored, and the list names them. Blank rows are skipped.
 - Rows whose sample names differ only in case or extra spaces make one sample. No code can repeat.
-- Anything at all under `excluded`, even "no", is a reason to exclude that row.
+- `excluded` is blank, or a reason to exclude that row. A cell that says only `no`, `n`, `none`,
+  `n/a`, `false`, `0` or `-`, in any case, is a mistake. Only those seven are caught: anything else,
+  even `no.` or `keep`, is a reason, and excludes the row.
 - `curve` is blank or a curve's exact name, which for a file is its name without the folder. A sample
   can name only one. If it names none, it gets the first on the command line, or else Wiggles.
 - Any mistake refuses the whole sheet. The program exits with 2, and names the first faulty line.

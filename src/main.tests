@@ -141,6 +141,15 @@ test "a faulty sheet stops the program, which names the file, the line and why" 
   expect Log.lines == ["radiocarbon: run.csv: {message}"]
 }
 
+test "a sheet that says No under excluded stops the program, which says what to put there" {
+  run_as_written()
+  cell = each("No", "FALSE", "0")
+  give_sheet(samples.pits_file.replace("2600,30,", "2600,30,{cell}"))
+  expect main() == 2 and Stdout.out.is_empty()
+  advice = "leave it blank or give a reason"
+  expect Log.lines == ["radiocarbon: run.csv: line 3: excluded can't be just {cell}: {advice}"]
+}
+
 test "a sheet that's missing, or a second one, stops the program" {
   run_as_written()
   give_sheet(samples.run_file)

@@ -133,6 +133,12 @@ test "a sheet's samples are listed in order of first appearance, under their fir
   expect listed(screen) == first_rows and screen.contains("Columns ignored: d13C\n")
 }
 
+test "a reason in a sheet can start with no, and a typed one can be just that" {
+  var desk = opened(samples.pits_file.replace("2600,30,", "2600,30,no collagen"))
+  expect listed(desk.press(""))[0] == "Pit 1 READY"
+  expect desk.press("\rxno\r").contains("Excluded: no ")
+}
+
 test "hundreds of ignored columns don't hide the samples" {
   var desk = opened("{samples.run_file}\n".replace("\n", "{",".repeat(500)}\n"))
   screen = desk.press("")

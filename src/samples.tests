@@ -39,3 +39,13 @@ pub const run_file = """
   Bog,L-7,-27.5,4990,30,,
   Post,L-8,-26.0,3000,30,low yield,Wiggles
   """
+
+// The sheet in the owner's cases for picking up a run. Two of its samples' files are named alike.
+pub const pits_file = """
+  Sample,Code,Age,Uncertainty,Excluded
+  Pit,L-1,2650,30,
+  Pit,L-2,2600,30,
+  Pit 2,L-3,1950,20,
+  Pit/2,L-4,3000,30,
+  Bog,L-5,4990,30,
+  """

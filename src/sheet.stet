@@ -21,6 +21,7 @@ pub type Problem =
   | blank(Column)
   | bad_age
   | bad_uncertainty
+  | not_a_reason(Text)
   | repeated_code(code: Text, first_line: Size)
   | unknown_curve(name: Text)
   | ambiguous_curve(name: Text)
@@ -36,6 +37,7 @@ fn Problem.message(self) -> LogLine {
     :blank(column) => "the {column.name} can't be blank"
     :bad_age => "the age must be whole years, from -100000 to 100000"
     :bad_uncertainty => "the uncertainty must be whole years, from 1 to 100000"
+    :not_a_reason(cell) => "excluded can't be just {cell}: leave it blank or give a reason"
     :repeated_code(code, first_line) => "the code {code} is already on line {first_line}"
     :unknown_curve(name) => "no curve on offer is named {name}"
     :ambiguous_curve(name) => "more than one curve on offer is named {name}"
@@ -196,9 +198,18 @@ fn Header.parse_row(self, cells: [Text], curve_names: [Text]) -> Row {
   age = measurement.parse_age(@cell(cells, :age)) else fail Problem.bad_age
   uncertainty =
     measurement.parse_uncertainty(@cell(cells, :uncertainty)) else fail Problem.bad_uncertainty
-  exclusion = measurement.parse_remark(@cell(cells, :excluded))
+  exclusion = parse_exclusion(@cell(cells, :excluded))
   curve = find_curve(@cell(cells, :curve), curve_names)
   Row { sample, entry: Measurement { code, age, uncertainty, exclusion }, curve }
+}
+
+// These mean that the row isn't excluded, so taking one as a reason would do the opposite.
+const denials = ["no", "n", "none", "n/a", "false", "0", "-"]
+
+fn parse_exclusion(cell: Str) -> Remark? {
+  reason = try measurement.parse_remark(cell)
+  if denials.has(measurement.visible_key(reason)) { fail Problem.not_a_reason(reason) }
+  reason
 }
 
 fn find_curve(cell: Str, curve_names: [Text]) -> Size? {

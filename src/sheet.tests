@@ -46,6 +46,7 @@ test "a mistake refuses the sheet at its own line, whatever comes later" {
     ("Pit,B,1.5,1,,", Problem.bad_age),
     ("Pit,B,100001,1,,", Problem.bad_age),
     ("Pit,B,1,0,,", Problem.bad_uncertainty),
+    ("Pit,B,1,1,No,", Problem.not_a_reason("No")),
     ("Bog,a\u{ad},1,1,old,", Problem.repeated_code("a\u{ad}", 2)),
     ("Bog,B,1,1,,wiggles", Problem.unknown_curve("wiggles")),
     ("Bog,B,1,1,,twin.14c", Problem.ambiguous_curve("twin.14c")),
@@ -58,6 +59,20 @@ test "a mistake refuses the sheet at its own line, whatever comes later" {
   text = "{top}Pit,A,1,1,\"two\nlines\",Wiggles\n\n{row}\nshort\n"
   expect parse(concat([text, [0xff]]), on_offer) fails Error { line: 5, problem: found }
     and found == problem
+}
+
+test "a cell that only denies an exclusion is a mistake, however it's written" {
+  word = each("no", "n", "none", "n/a", "false", "0", "-")
+  cell = each(Text(word), word.upper_ascii(), " {word}\u{a0}", "\u{200b}{word}")
+  expect parse("{top}Pit,A,1,1,{cell},", on_offer) fails Error {
+    line: 2,
+    problem: :not_a_reason(_),
+  }
+}
+
+test "anything else under excluded is a reason" {
+  reason = each("no collagen", "no.", "nope", "na", "00", "--", "yes")
+  expect parse("{top}Pit,A,1,1,{reason},", on_offer).rows[0].entry.exclusion == Text(reason)
 }
 
 test "a column of the six can't be repeated, and only two can be missing" {
