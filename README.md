@@ -45,7 +45,8 @@ The sheet is a UTF-8 CSV file, with a row for each measurement:
   can name only one. If it names none, it gets the first on the command line, or else Wiggles.
 - Any mistake refuses the whole sheet. The program exits with 2, and names the first faulty line.
 
-A sheet opens on the list of samples.
+A sheet opens on the list of samples. Once a run has several, a lab code that you type can't be
+blank. In a run of one, a blank code becomes M1, M2 and so on.
 
 | Key | What it does in the list |
 |-|-|

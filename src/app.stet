@@ -118,6 +118,7 @@ pub fn App.apply(edit self, take change: Change) {
 
 pub fn App.ask(edit self, purpose: Purpose) {
   claim @dialog is some(:prompt(opened)) and opened.purpose == purpose
+  claim @dialog is some(:prompt(opened)) and opened.taken.is_shared == (@run.samples.size > 1)
 
   taken = @run.taken(apart_from: if purpose is :new_sample { none } else { @current })
   @dialog = :prompt(Prompt.new(purpose, @form(), taken))

@@ -33,12 +33,12 @@ const reason_field = Field { label: "Reason", hint: "goes on the certificate" }
 pub fn Prompt.new(purpose: Purpose, filled: Form, take taken: Taken = Taken {}) -> Prompt {
   match purpose {
     :add => {
-      fields = measurement_fields("", "", "", spare_code(filled, taken))
+      fields = measurement_fields("", "", "", spare_code(filled, taken) else "")
       Prompt { purpose, title: "Add a measurement", fields, taken }
     }
     :correct(at) => {
       entry = filled.measurements[at]
-      spare = spare_code(filled, taken)
+      spare = spare_code(filled, taken) else ""
       fields = measurement_fields(entry.code, "{entry.age}", "{entry.uncertainty}", spare)
       Prompt { purpose, title: "Correct {entry.code}", fields, taken }
     }
@@ -94,7 +94,7 @@ fn recipe_fields(recipe: Recipe) -> List<Field> {
   ]
 }
 
-// Whether this is the measurement in the fields. If the code is blank, the form supplies one.
+// Whether this is the measurement in the fields. If the code is blank, the form may supply one.
 spec fn is_typed(entry: Measurement, fields: [Field]) -> Bool {
   fields.size >= 3
     and (if measurement.parse_remark(fields[0].value) is some(code) { entry.code == code })
@@ -122,6 +122,11 @@ pub fn Prompt.change(self, filled: Form) -> Change {
       :make_curve =>
         result is :choose_curve(made) and made.name == remark and made.origin is :made_up
     }
+  }
+
+  // Among several samples, a code is only ever one that was typed.
+  claim if succeeds and @taken.is_shared and @purpose is :add | :correct(_) {
+    measurement.parse_remark(@fields[0].value) is not none
   }
 
   match @purpose {
@@ -152,7 +157,9 @@ fn Prompt.sample_name(self) -> Remark {
 }
 
 fn Prompt.measurement(self, filled: Form, replacing: Size?) -> Measurement {
-  code = measurement.parse_remark(@fields[0].value) else spare_code(filled, @taken)
+  code = measurement.parse_remark(@fields[0].value)
+    else spare_code(filled, @taken)
+    else fail Mistake { field: 0, message: "A code can't be blank in a run of several samples." }
 
   // A measurement that was entered twice would make the result look more precise than it is.
   if filled.find_code(code) is some(holder) and holder != replacing {
@@ -200,13 +207,11 @@ fn Prompt.year(self, field: Size) -> Year {
   }
 }
 
-// The code for a measurement that's given none.
-fn spare_code(filled: Form, taken: Taken) -> Remark {
+// The code for a measurement that's given none. Among several samples there isn't one, since it
+// would depend on the others' codes, and it goes on the certificate.
+fn spare_code(filled: Form, taken: Taken) -> Remark? {
+  if taken.is_shared { return none }
   var number = filled.measurements.size + 1
-  while filled.find_code("M{number}") is not none
-      or taken.codes.has(measurement.visible_key("M{number}")) {
-    number += 1
-  }
-
+  while filled.find_code("M{number}") is not none { number += 1 }
   "M{number}"
 }

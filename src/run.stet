@@ -16,6 +16,8 @@ pub data Taken {
   names: Set<Text> = Set(),
   // Each code has its sample's name, to show.
   codes: Map<Text, Text> = Map(),
+  // Whether the run has several samples, even if the others have no name or codes yet.
+  is_shared: Bool = false,
 }
 
 pub data Unwritten { at: Size, reason: Text }
@@ -143,7 +145,9 @@ pub fn Run.count_left(self) -> Size {
 }
 
 pub fn Run.taken(self, apart_from: Size?) -> Taken {
-  var found = Taken {}
+  claim result.is_shared == (@samples.size > 1)
+
+  var found = Taken { is_shared: @samples.size > 1 }
   for at, member in @samples {
     if at == apart_from { continue }
     if member.form.sample is some(name) { found.names.add(measurement.visible_key(name)) }

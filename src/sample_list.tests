@@ -83,10 +83,24 @@ test "a name can change its case, and a name or a code that's given up is free a
   expect listed(desk.press("s")) == ["Pit 1 READY", "BOG 2 0 EMPTY", "Bog 1 READY"]
 }
 
-test "a spare code is never another sample's" {
+test "a blank code is refused once there's a second sample, even beside an empty, unnamed one" {
   var desk = Desk.new()
-  _ = desk.press("a\r1000\r20\ram3\r1000\r20\rxodd\rsnBog\ra\r1500\r20\ra\r1500\r20\r")
-  expect desk.state.form().measurements.map(entry => entry.code) == ["M2", "M4"]
+  _ = desk.press(each("snBog\r", "a\r1000\r20\ram3\r1000\r20\rxodd\rsnBog\r"))
+  expect not desk.press("a").contains("Lab code       M")
+  expect desk.press("\r1500\r20\r").contains("A code can't be blank")
+  expect desk.state.form().measurements.is_empty()
+
+  // The cursor has gone back to the code.
+  _ = desk.press("L-1\r\r\r")
+  expect desk.state.form().measurements.map(entry => entry.code) == ["L-1"]
+}
+
+test "a run of one gets spare codes, whether or not it's from a sheet" {
+  var desk = each(Desk.new(supplied: []), opened("sample,code,age,uncertainty\nPit,A,2600,30"))
+  spare = "M{desk.state.form().measurements.size + 1}"
+  expect desk.press("s\ra").contains("Lab code       {spare}")
+  _ = desk.press("\r2650\r30\r")
+  expect desk.state.form().measurements.last()?.code == spare
 }
 
 test "w counts, Esc cancels, and Enter writes for the READY samples" {
@@ -213,6 +227,14 @@ test "the sheet's codes and names can't be typed again, and a new sample comes l
   screen = desk.press("{clear_field}Ditch\r")
   expect ["(n) Ditch", "(c)  line.14c", "Press a to add"].all(words => screen.contains(words))
   expect listed(desk.press("s")) == first_rows + [Text("Ditch 0 EMPTY")]
+}
+
+test "among a sheet's samples, a code can't be left blank or be blanked" {
+  var desk = opened(samples.pits_file)
+  pit = desk.press(opening(0))
+  typed = each(Text("a\r2630\r30\r"), "a \u{ad}\r2630\r30\r", "e{clear_field}\r\r\r")
+  expect desk.press(typed).contains("A code can't be blank in a run of several samples.")
+  expect desk.press(escape) == pit
 }
 
 test "if the first write fails, it says which and why, and nothing is certified" {
