@@ -1,3 +1,4 @@
+import file_details
 import sim
 import system { FakeDisk }
 import tasks
@@ -46,3 +47,47 @@ test "a sample's name can't choose another folder" {
 }
 
 test "a file's name keeps the vowels of a name in Hindi" { expect file_stem("काठ १") == "काठ-१" }
+
+test "what's saved is listed under its sample's stem, and reads back" (name: Text) {
+  run_as_written()
+  paths = [save(name, ["first"]), save(name, ["second", "", "  end"])]
+  expect names_by_stem()[file_stem(name)].map(file => read(file, 100)) == [
+    Filed { path: paths[1], page: ["second", "", "  end"] },
+    Filed { path: paths[0], page: ["first"] },
+  ]
+}
+
+test "only names that could have been given are listed, with the highest number first" {
+  run_as_written()
+  given: List<Text> = ["Pit.10.txt", "Pit.9.txt", "Pit.2.txt", "Pit.txt"]
+  for name in given { Fs.files["certificates/{name}"] = [] }
+  for number in ["1", "0", "-2", "+3", "02", "", "old", "2.3", "99999999999999999999"] {
+    Fs.files["certificates/Pit.{number}.txt"] = []
+  }
+
+  for name in ["Pit", "Pit.4", "Pit.TXT", "Pit.txt.bak", "Pit-2.txt", "old/Pit.5.txt"] {
+    Fs.files["certificates/{name}"] = []
+  }
+
+  expect names_by_stem()["Pit"] == given and names_by_stem()["Pit-2"] == ["Pit-2.txt"]
+}
+
+test "a folder that's missing or can't be read has no names" {
+  run_as_written()
+  expect names_by_stem().is_empty() and not Fs.is_folder("certificates")
+  Fs.files[each("certificates", "certificates/Pit.txt")] = []
+  if Fs.is_folder("certificates") { Fs.denied = ["certificates"] }
+  expect names_by_stem().is_empty()
+}
+
+test "only a text file that's small enough is read" {
+  run_as_written()
+  for name in ["fits", "denied", "folder/file"] { Fs.write_file("certificates/{name}", "four") }
+  Fs.write_file("certificates/large", "five!")
+  Fs.write_file("certificates/binary", [0xff])
+  file_details.make_symlink("absent", "certificates/link")
+  Fs.denied = ["certificates/denied"]
+
+  expect read("fits", 4) == Filed { path: "certificates/fits", page: ["four"] }
+  expect read(each("denied", "folder", "large", "binary", "link", "absent"), 4) is none
+}
