@@ -67,6 +67,35 @@ pub fn lines(filled: Form, issued: Date) -> List<Text> {
   page
 }
 
+// Whether this page is the certificate that the form would get now, apart from its day of issue.
+// The sample's name isn't enough, since its entries may have changed since the page was written.
+pub fn is_current(page: [Text], filled: Form) -> Bool {
+  claim if result {
+    any issued: Date { is_for(page, filled, issued) }
+  }
+
+  // This is much quicker than wording the certificate.
+  if field(page, "Sample: ") != filled.sample { return false }
+
+  day = field(page, "Issued: ") else return false
+  issued = Date.parse(day.trim_suffix(" (UTC)")) else return false
+  wanted = lines(filled, issued) catch _ { return false }
+  page == wanted
+}
+
+// Returns the rest of the first line that starts with this label.
+fn field(page: [Text], label: Str) -> Str? {
+  (try page.first_where(line => line.starts_with(label))).strip_prefix(label)
+}
+
+// No larger file can hold the form's certificate, even with CR LF and a byte-order mark. Returns
+// none if the form can't be certified.
+pub fn max_file_bytes(filled: Form) -> Int? {
+  any_day = Date.from_day_number(0)
+  page = lines(filled, any_day) catch _ { return none }
+  "\u{feff}".size + page.sum(line => line.size + "\r\n".size)
+}
+
 fn warnings(filled: Form) -> List<Text> {
   claim result == warning_rows(filled)
 

@@ -2,6 +2,7 @@ import random
 import ./calendar { Step }
 import ./curve_file
 import ./drawn
+import ./form { Change }
 import ./made_up
 import ./measurement { Age, Uncertainty }
 import ./model { Job }
@@ -152,7 +153,18 @@ test "from a curve's file and measurements to a certificate, it agrees with the 
   }
 }
 
-// Otherwise the test above could pass without having tried them.
+test "a certificate is current whatever its day, and fits its limit" (seed: u64, issued: Date) {
+  filled = form_for(drawn_job(seed), :five)
+  page = lines(filled, issued) catch _ {
+    expect max_file_bytes(filled) is none
+    return
+  }
+
+  expect is_current(page, filled)
+  expect max_file_bytes(filled) == "\u{feff}{page.join("\r\n")}\r\n".size
+}
+
+// Otherwise the tests above could pass without having tried them.
 test "the drawn jobs have every kind of result" {
   var texts = List<Text>()
   for seed in 0..100 {
@@ -181,4 +193,36 @@ test "an age that's exactly three standard deviations from an end is incomplete"
 test "on a straight curve, a range reaches as far on each side" {
   text = text_on("33770,33792,20\n31770,31748,20", 32_770, 106)
   expect text.contains("30927–30715 cal BC")
+}
+
+const last_year = Date.of(2026, 1, 8) else panic("that's a date")
+
+test "a certificate isn't current once anything on the form has changed" {
+  var filled = form_with([(2490, 20), (2510, 20)])
+  page = lines(filled, last_year)
+  first = filled.measurements[0]
+  filled.apply(
+    each(
+      Change.name_sample("HEARTH 3"),
+      Change.add(Measurement { ..first, code: "Lab-3", exclusion: "lost" }),
+      Change.add(Measurement { ..first, code: "Lab-3", age: 2900 }),
+      Change.correct(0, Measurement { ..first, code: "Lab-0" }),
+      Change.correct(0, Measurement { ..first, age: 2491 }),
+      Change.correct(0, Measurement { ..first, exclusion: "rootlets" }),
+      Change.remove(0),
+      Change.choose_curve(Frozen.of(curve_file.parse("zigzag.14c", samples.zigzag_file + "#"))),
+      Change.round_to(:ten),
+    )
+  )
+  expect not is_current(page, filled)
+}
+
+test "a certificate isn't current if it's cut short, or a line is lost or edited" {
+  filled = form_with([(2490, 20), (2510, 20)])
+  page = lines(filled, last_year)
+  for at, line in page {
+    expect not is_current(page[..at], filled)
+    expect not is_current(page[..at] + page[at + 1..], filled)
+    expect not is_current(page[..at] + ["{line}0"] + page[at + 1..], filled)
+  }
 }
