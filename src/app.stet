@@ -57,10 +57,12 @@ pub fn App.new(supplied: [Curve]) -> App {
   App { run: Run.new([Form.new(curves[0])]), curves }
 }
 
-// Opens on the list of the sheet's samples, or fails with the sheet's first mistake.
+// Opens on the list of the sheet's samples, or fails with the sheet's first mistake. Those whose
+// certificates are already in the folder start out certified.
 pub fn App.from_sheet(supplied: [Curve], contents: [u8]) -> App {
+  claim never uses files except [files.read]
   claim if succeeds {
-    every member in result.run.samples { member.certified is none }
+    every member in result.run.samples { member.certified is none or run.is_picked_up(member) }
   }
 
   claim if succeeds {
@@ -71,12 +73,9 @@ pub fn App.from_sheet(supplied: [Curve], contents: [u8]) -> App {
 
   curves = on_offer(supplied)
   found = sheet.parse(contents, curves.map(offered => offered.name))
-  App {
-    run: Run.new(found.forms(curves)),
-    is_listing: true,
-    ignored_columns: found.ignored,
-    curves,
-  }
+  var opened = Run.new(found.forms(curves))
+  opened.pick_up_certificates()
+  App { run: opened, is_listing: true, ignored_columns: found.ignored, curves }
 }
 
 fn on_offer(supplied: [Curve]) -> List<Frozen<Curve>> {

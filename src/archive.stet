@@ -5,8 +5,8 @@ import unicode
 // This leaves room for a number within any file system's limit on a name.
 const max_stem_bytes = 100
 
-// A file in the folder. The path is to show.
-pub data Filed { path: Text, page: List<Text> }
+// A file that has been read from the folder. The path is to show.
+pub type Filed { pub readonly path: Text, pub readonly page: List<Text> }
 
 type Numbered { name: Text, stem: Text, number: Int }
 

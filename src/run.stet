@@ -81,6 +81,46 @@ pub fn Run.certify(edit self, at: Size, today: Date) {
   @samples[at].certify(today)
 }
 
+// The sample names a file that was read, and that's its certificate.
+pub spec fn is_picked_up(member: Sample) -> Bool {
+  any archive.read(_, _) returned some(file) { sample.is_certified_by(member, file) }
+}
+
+// The forms are unchanged, and any sample that has become certified has its certificate on file.
+spec fn only_picks_up(earlier: Run, later: Run) -> Bool {
+  later.samples.size == earlier.samples.size and every at, member in later.samples {
+    identical(member.form, earlier.samples[at].form)
+      and (identical(member, earlier.samples[at]) or is_picked_up(member))
+  }
+}
+
+// Certifies each sample whose certificate is already in the folder, by the one with the highest
+// number. Samples that share a stem are taken together, so that no file is read twice.
+pub fn Run.pick_up_certificates(edit self) {
+  claim only_picks_up(old self, self)
+
+  names_by_stem = archive.names_by_stem()
+  for stem, sharing in @positions_by_stem() {
+    names = names_by_stem.get(stem) else continue
+    limits = sharing.filter_map(at => certificate.max_file_bytes(@samples[at].form))
+    max_bytes = limits.max() else continue
+    for name in names {
+      file = archive.read(name, max_bytes) else continue
+      for at in sharing { @samples[at].pick_up(file) }
+    }
+  }
+}
+
+fn Run.positions_by_stem(self) -> Map<Text, List<Size>> {
+  var found = Map<Text, List<Size>>()
+  for at, member in @samples {
+    name = member.form.sample else continue
+    found.get_or_insert(archive.file_stem(name), []).push(at)
+  }
+
+  found
+}
+
 // It has a name and a whole result, hasn't failed the test, and has no certificate yet.
 spec fn is_routine(member: Sample) -> Bool {
   member.form.sample is not none

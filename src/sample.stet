@@ -1,6 +1,6 @@
 // One sample: its form, and whether that has been certified.
 import time { Date }
-import ./archive
+import ./archive { Filed }
 import ./certificate
 import ./form { Change, Form }
 
@@ -12,9 +12,12 @@ pub type Sample { pub readonly form: Form, pub readonly certified: Certified? = 
   claim if @certified is some(written) {
     identical(written.form, @form) or form.are_alike(written.form, @form)
   }
-  // Only a write that succeeds makes a sample certified.
+  // Only a write that succeeds, or finding its certificate, makes a sample certified.
   claim every method {
-    @certified is none or identical(@certified, old @certified) or archive.save returned _
+    @certified is none
+      or identical(@certified, old @certified)
+      or archive.save returned _
+      or certificate.is_current returned true
   }
 
 pub table State | title: Str {
@@ -66,6 +69,23 @@ pub fn Sample.certify(edit self, today: Date) {
 
   name = @form.sample else panic("a certificate's sample has a name")
   @certified = Certified { path: archive.save(name, page), form: proof_only(@form) }
+}
+
+// Whether this file is the sample's certificate, and the one that it names.
+pub spec fn is_certified_by(member: Sample, file: Filed) -> Bool {
+  member.certified is some(written)
+    and written.path == file.path
+    and any issued: Date { certificate.is_for(file.page, member.form, issued) }
+}
+
+// Takes this file as the sample's certificate, if it is one and the sample has none yet.
+pub fn Sample.pick_up(edit self, file: Filed) {
+  claim identical(@form, old @form)
+  claim identical(self, old self) or old @certified is none and is_certified_by(self, file)
+
+  if @certified is none and certificate.is_current(file.page, @form) {
+    @certified = Certified { path: file.path, form: proof_only(@form) }
+  }
 }
 
 // Returns the first state that applies.

@@ -1,3 +1,4 @@
+import io
 import system { FakeDisk }
 import ./curve_file
 import ./keyboard { Desk, clear_field, down, escape, home, listed, up }
@@ -269,4 +270,137 @@ test "a row far down a long list has its whole state and all its warnings" {
 
   screen = desk.press("{opening(60)}owhy\rw\rs")
   expect screen.contains("2 CERTIFIED INCOMPLETE, FAILED TEST, MADE-UP CURVE")
+}
+
+// The tests from here on come back to a sheet that has been certified together.
+fn certify_and_quit(sheet: Str = samples.pits_file) {
+  run_as_written()
+  var desk = opened(sheet)
+  _ = desk.press("w\rqy")
+  expect desk.session.has_quit()
+}
+
+const first_files: List<Text> = ["Pit.txt", "Pit-2.txt", "Pit-2.2.txt"]
+
+const rows_picked_up: List<Text> = [
+  "Pit 2 CERTIFIED",
+  "Pit 2 1 CERTIFIED",
+  "Pit/2 1 CERTIFIED",
+  "Bog 1 CHECK INCOMPLETE",
+]
+
+// Certifies together from the list, and returns the names of the files that this adds.
+fn Desk.newly_written(edit self) -> List<Text> {
+  earlier = file_names()
+  _ = @press("w\r")
+  file_names().filter(name => not earlier.has(name))
+}
+
+test "a sheet's samples start out certified, whatever the day of issue or the line endings" {
+  certify_and_quit()
+  expect file_names() == first_files
+  (written, kept) = each(
+    ("2027-01-08", "2027-01-08"),
+    ("2027-01-08", "2026-01-08"),
+    ("\n", "\r\n"),
+    ("RADIOCARBON", "\u{feff}RADIOCARBON"),
+  )
+  for path in Fs.files.keys() { Fs.files[path] = Fs.files[path].replace(written, kept) }
+
+  var desk = opened(samples.pits_file)
+  expect listed(desk.press("")) == rows_picked_up
+  expect desk.press("w").contains("nothing to write. That leaves 1 uncertified sample.")
+  expect desk.press("\rq").contains("1 sample has uncertified measurements")
+  expect desk.press("n{opening(2)}").contains("certificates/Pit-2.2.txt")
+  expect file_names() == first_files
+}
+
+test "a sample that's new to the sheet is the only one written, and a CHECK one is picked up too" {
+  certify_and_quit()
+  longer = "{samples.pits_file}\nDitch,L-6,1500,25,"
+  var desk = opened(longer)
+  expect desk.press("w").contains("Write 1 certificate, and leave 1 uncertified sample?")
+  _ = desk.press(escape)
+  expect desk.newly_written() == ["Ditch.txt"]
+  _ = desk.press("{opening(3)}w\rq")
+
+  desk = opened(longer)
+  expect listed(desk.press(""))
+    == rows_picked_up[..3] + [Text("Bog 1 CERTIFIED INCOMPLETE"), "Ditch 1 CERTIFIED"]
+  _ = desk.press("q")
+  expect desk.session.has_quit()
+}
+
+test "a sample isn't certified by another's file, and a gap in the numbers hides nothing" {
+  certify_and_quit()
+  io.remove("certificates/Pit-2.txt")
+  var desk = opened(samples.pits_file)
+  expect listed(desk.press(""))[1..3] == ["Pit 2 1 READY", "Pit/2 1 CERTIFIED"]
+  expect desk.newly_written() == ["Pit-2.txt"]
+  expect_file("Pit-2.txt", ["Sample: Pit 2\n"])
+}
+
+test "the form names the highest number, and a change then calls for a new certificate" {
+  certify_and_quit()
+  for number in [9, 10] {
+    io.copy_file("certificates/Pit.txt", "certificates/Pit.{number}.txt")
+  }
+
+  var desk = opened(samples.pits_file)
+  expect desk.press("\r").contains("certificates/Pit.10.txt")
+  expect listed(desk.press("aL-7\r2630\r30\rs"))[0] == "Pit 3 READY"
+  expect desk.newly_written() == ["Pit.2.txt"]
+}
+
+test "an empty file or a folder isn't a certificate, nor is one under another name" {
+  certify_and_quit()
+  io.rename("certificates/Pit.txt", "certificates/{each("Pit.txt.bak", "Bog.txt", "pit.txt")}")
+  if each(true, false) {
+    io.save("certificates/Pit.txt", "")
+  } else {
+    io.make_folders("certificates/Pit.txt")
+  }
+
+  var desk = opened(samples.pits_file)
+  expect listed(desk.press("")) == [Text("Pit 2 READY")] + rows_picked_up[1..]
+  expect desk.newly_written() == ["Pit.2.txt"]
+}
+
+test "a certificate for other entries than the sheet's doesn't count" {
+  certify_and_quit()
+  (earlier, later, row) = each(
+    ("2600", "2610", "Pit 2 READY"),
+    ("2600", "2900", "Pit 2 DISAGREE FAILED TEST"),
+    ("2600,30,", "2600,30,rootlets", "Pit 1 READY"),
+    ("Pit,L-1", "PIT,L-1", "PIT 2 READY"),
+  )
+  var desk = opened(samples.pits_file.replace(earlier, later))
+  expect listed(desk.press("")) == [Text(row)] + rows_picked_up[1..]
+  expect desk.press("q").contains("2 samples have uncertified measurements")
+  expect not desk.press("n\r").contains("certificates/")
+}
+
+test "a later certificate for other entries doesn't hide the one that counts" {
+  certify_and_quit()
+  corrected = samples.pits_file.replace("2600", "2610")
+  certify_and_quit(corrected)
+  expect file_names() == first_files + [Text("Pit.2.txt")]
+
+  (sheet, name) = each((Text(samples.pits_file), "Pit.txt"), (corrected, "Pit.2.txt"))
+  var desk = opened(sheet)
+  expect desk.press("\r").contains("certificates/{name}")
+}
+
+test "the folder is looked at only as a sheet opens" {
+  certify_and_quit()
+  var typed = Desk.new(supplied: [curve_file.parse("line.14c", samples.line_file)])
+  expect listed(typed.press("nPit\raL-1\r2650\r30\raL-2\r2600\r30\rs")) == ["Pit 2 READY"]
+
+  // Three presses bring the rounding back to where it started.
+  var desk = opened(samples.pits_file)
+  expect listed(desk.press("\rrrrs")).count(row => row.ends_with("READY")) == 3
+
+  desk = opened(samples.pits_file)
+  io.remove_tree("certificates")
+  expect listed(desk.press("\rn\rs")) == rows_picked_up
 }
