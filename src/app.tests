@@ -30,6 +30,8 @@ type Technician {
   true_age: Int,
   words_used: Int = 0,
   is_certified: Bool = false,
+  // Each certificate's path, and the job that it was written for.
+  issued: Map<Text, Job> = Map(),
 }
 
 fn Technician.new(seed: u64) -> Technician {
@@ -146,6 +148,7 @@ fn Technician.certify(edit self, edit desk: Desk) {
   expect text.contains("*** MADE-UP") == @job.curve_name.starts_with("MADE-UP")
   expect desk.roomy_screen().contains("Certificate written to {path}")
   @is_certified = true
+  @issued[path] = @job
 }
 
 fn Technician.supplied(self) -> List<Curve> {
@@ -237,7 +240,7 @@ fn Technician.visit(edit self, edit desk: Desk, edit batch: List<Listed>) {
   _ = desk.press("s")
 }
 
-fn certify_all(edit desk: Desk, edit batch: List<Listed>) {
+fn Technician.certify_all(edit self, edit desk: Desk, edit batch: List<Listed>) {
   earlier = copy Fs.files
   var ready = List<Job>()
   for edit member in batch {
@@ -254,7 +257,10 @@ fn certify_all(edit desk: Desk, edit batch: List<Listed>) {
   for path, contents in earlier { expect Fs.files[path] == contents }
   added = Fs.files.keys().filter(path => not earlier.has(path))
   expect added.size == ready.size
-  for at, job in ready { job.expect_certificate(Fs.files[added[at]].utf8_lossy()) }
+  for at, job in ready {
+    job.expect_certificate(Fs.files[added[at]].utf8_lossy())
+    @issued[added[at]] = job
+  }
 }
 
 test "whatever is done to a sheet's samples, each is as it would be alone" (seed: u64) {
@@ -265,7 +271,7 @@ test "whatever is done to a sheet's samples, each is as it would be alone" (seed
 
   for _ in 0..8 {
     if technician.rng.chance(0.3) {
-      certify_all(edit desk, edit batch)
+      technician.certify_all(edit desk, edit batch)
     } else {
       technician.visit(edit desk, edit batch)
     }
@@ -278,4 +284,33 @@ test "whatever is done to a sheet's samples, each is as it would be alone" (seed
   screen = desk.press("q")
   expect desk.session.has_quit() == (unsaved == 0)
   if unsaved > 0 { expect screen.contains("│ {unsaved} sample") }
+}
+
+// Opens the sheet afresh. A job is certified if a certificate was ever written for just that job.
+fn Technician.come_back(self, saved: Str, jobs: [Job]) -> (Desk, List<Listed>) {
+  var desk = Desk.with_sheet(saved, @supplied(), cramped), batch = List<Listed>()
+  for at, job in jobs {
+    // No file is removed here, so the latest has the highest number.
+    path = @issued.keys().last_where(written => @issued[written] == job)
+    expect desk.state.run.samples[at].certified?.path == path
+    batch.push(Listed { job, is_certified: path is not none })
+  }
+
+  expect listed(desk.roomy_screen()) == batch.map(member => member.job.listed(member.is_certified))
+  (desk, batch)
+}
+
+test "whatever was done before, a sheet opens with the certificates that fit it" (seed: u64) {
+  run_as_written()
+  var technician = Technician.new(seed), drawn_batch = List<Listed>()
+  saved = technician.draw_sheet(edit drawn_batch)
+  jobs = drawn_batch.map(member => member.job)
+
+  for _ in 0..3 {
+    var (desk, batch) = technician.come_back(saved, jobs)
+    for _ in 0..technician.rng.below(3) { technician.visit(edit desk, edit batch) }
+    technician.certify_all(edit desk, edit batch)
+  }
+
+  _ = technician.come_back(saved, jobs)
 }

@@ -57,6 +57,9 @@ fn run_on_screen(edit app: App) -> ui.Ending {
 }
 
 fn main() -> u8 {
+  // Opening a sheet only reads.
+  claim never uses files except [files.read, run_on_screen]
+
   // A second --run mustn't silently replace the first.
   options = cli.read<Options>("radiocarbon", reject_repeats: true) catch e { return cli.report(e) }
   var supplied = List<Curve>()

@@ -1,6 +1,8 @@
 // These tests run the real main on a fake terminal. Time is simulated, so waiting takes no time.
+import io
 import sockets { FakeSignals }
 import system { FakeDisk, FakeEnv, FakeLog, FakeStdin, FakeStdout }
+import tasks
 import unix { FakeTerminal }
 import ./keyboard { down, escape, up }
 import ./samples
@@ -124,6 +126,30 @@ test "a sheet opens on its list, and its READY samples are issued on the day of 
   Stdin.after(16h, "\rqy")
   expect main() == 0 and Stdout.out.contains("d13C")
   expect Fs.files["certificates/Pit-2.txt"].contains("Issued: 2027-03-02 (UTC)")
+}
+
+test "doing just the same again the next day changes nothing on the disk" {
+  run_as_written()
+  give_sheet(samples.pits_file)
+  Stdin.after(1s, "w\rqy")
+  expect main() == 0 and io.list_names("certificates").size == 3
+
+  changes = Fs.changes_tried
+  _ = tasks.sleep(24h)
+  Stdin.after(1s, "w")
+  Stdin.after(2s, "\rqy")
+  expect main() == 0 and Stdout.out.contains("nothing") and Fs.changes_tried == changes
+}
+
+test "opening a sheet changes nothing, whatever has the folder's name" {
+  run_as_written()
+  give_sheet(samples.pits_file)
+  path = each("other", "certificates", "certificates/Pit.txt", "certificates/Pit.txt/inner")
+  Fs.write_file(path, "")
+  (changes, had_folder) = (Fs.changes_tried, Fs.is_folder("certificates"))
+  Stdin.after(1s, "qy")
+  expect main() == 0 and Stdout.out.utf8_lossy().count("READY") == 3
+  expect Fs.changes_tried == changes and Fs.is_folder("certificates") == had_folder
 }
 
 test "a faulty sheet stops the program, which names the file, the line and why" {

@@ -65,3 +65,17 @@ test "whatever the disk does, it stops at the first failure, and what's certifie
     if at > stopped_at { expect not Fs.files.has(path) }
   }
 }
+
+test "whatever the disk does, a sample is picked up only by its own certificate" {
+  var earlier = run_with([[900], [1000], [1100]])
+  simulate(() => earlier.certify_ready(today) catch _ {})
+  files = copy Fs.files
+
+  var later = run_with([[900], [1001], [1100]])
+  simulate(() => later.pick_up_certificates())
+  expect Fs.files == files and later.samples[1].certified is none
+  for at, member in later.samples {
+    path = member.certified?.path else continue
+    expect path == "certificates/S{at}.txt" and Fs.files[path].contains("Sample: S{at}\n")
+  }
+}

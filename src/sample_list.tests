@@ -404,3 +404,20 @@ test "the folder is looked at only as a sheet opens" {
   io.remove_tree("certificates")
   expect listed(desk.press("\rn\rs")) == rows_picked_up
 }
+
+test "whatever the samples are called, certifying together a second time writes nothing" (
+  choices: List<(u8, Text)>,
+) {
+  // Many of these share a stem, or look like a number or another line of a certificate.
+  starts: List<Text> = ["Pit", "Pit.2", "Pit 2", "?", "Issued: ", "Sample: ", "遺".repeat(40)]
+  var sheet = "sample,code,age,uncertainty\nPit,L,2000,30\n"
+  for at, (choice, ending) in choices.first_items(12) {
+    name = starts[choice % starts.size] + ending.replace(`"`, `""`)
+    sheet.add("\"{name}\",L-{at},2000,30\n")
+  }
+
+  certify_and_quit(sheet)
+  changes = Fs.changes_tried
+  certify_and_quit(sheet)
+  expect not Fs.files.is_empty() and Fs.changes_tried == changes
+}
