@@ -70,9 +70,7 @@ pub fn lines(filled: Form, issued: Date) -> List<Text> {
 // Whether this page is the certificate that the form would get now, apart from its day of issue.
 // The sample's name isn't enough, since its entries may have changed since the page was written.
 pub fn is_current(page: [Text], filled: Form) -> Bool {
-  claim if result {
-    any issued: Date { is_for(page, filled, issued) }
-  }
+  claim result == any issued: Date { is_for(page, filled, issued) }
 
   // This is much quicker than wording the certificate.
   if field(page, "Sample: ") != filled.sample { return false }

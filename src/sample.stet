@@ -82,6 +82,9 @@ pub spec fn is_certified_by(member: Sample, file: Filed) -> Bool {
 pub fn Sample.pick_up(edit self, file: Filed) {
   claim identical(@form, old @form)
   claim identical(self, old self) or old @certified is none and is_certified_by(self, file)
+  claim every issued: Date {
+    if certificate.is_for(file.page, @form, issued) { @certified is not none }
+  }
 
   if @certified is none and certificate.is_current(file.page, @form) {
     @certified = Certified { path: file.path, form: proof_only(@form) }
