@@ -62,12 +62,23 @@ Each row has its warnings (INCOMPLETE, FAILED TEST, MADE-UP CURVE), and the firs
 | EMPTY | No measurements are in use |
 | DISAGREE | The repeats failed the test, and that hasn't been overridden |
 | UNNAMED | It needs a name |
-| CERTIFIED | Its certificate was written, and neither it nor the rounding has changed since |
+| CERTIFIED | Its certificate was written or found, and neither it nor the rounding has changed since |
 | CHECK | It's incomplete or overridden, so it can be certified only from its own preview |
 | READY | `w` in the list will certify it |
 
-A run isn't saved, and the sheet is never changed. If you open it again, nothing counts as certified.
 A certificate never replaces another: after Pit.txt comes Pit.2.txt.
+
+### Coming back to a sheet
+When a sheet opens, a sample whose certificate is already in `certificates/` starts out CERTIFIED, so
+`w` doesn't write it again. Its form names the file, or of several, the one with the highest number.
+
+- The file needs the name that the program gives it, such as Pit.txt or Pit.7.txt. Anything that
+  can't be read or isn't a certificate is passed over.
+- **It has to be the certificate that the sample would get now,** apart from its day of issue. If
+  you've changed the sample's rows, its spelling or its curve since, it needs a new one.
+- A run isn't saved, and the sheet is never changed. So a certificate that was written with typed
+  changes, an override or rounding other than 5 years doesn't fit the sheet, and doesn't count.
+- The folder is looked at only as a sheet opens, and never without `--run`.
 
 ## Curves
 **The three curves that come with the program are made up,** and so are any that you make in the
@@ -106,12 +117,18 @@ The proofs are about calls that return, so they don't rule out a panic.
   which years the curve covers and which end a result runs off.
 - **Entries.** A prompt that's accepted puts its fields' lab code, age, uncertainty, reason or
   sample name on the form, in the row that it was opened for, and changes no other row. One that's
-  refused leaves the form alone. Including a row again changes no other. Which entries are refused,
-  such as a repeated lab code or a reason that looks blank, is only tested, as is tidying spaces.
+  refused leaves the form alone. Including a row again changes no other. In a run of several
+  samples, no code is supplied for a blank one. Which other entries are refused, such as a repeated
+  lab code, is only tested, as are what looks blank and tidying spaces.
 - **Writing.** What's written is the certificate for the form as it stands, with the date that's
   given when it's written. Reading that from the clock is only tested. A sample counts as certified
-  only after that write has succeeded, and until its entries or the rounding change. The only ways
-  that the program changes the disk are making folders and creating new certificates.
+  only after that write has succeeded or its certificate has been found, and until its entries or
+  the rounding change. The only ways that the program changes the disk are making folders and
+  creating new certificates.
+- **Coming back to a sheet.** Opening one only reads. A sample starts out certified only if the lines
+  read from the file that it names are its certificate for some day, and lines that are its
+  certificate are always recognized. Finding and reading the files, and choosing the highest number,
+  are only tested. So it's only tested that certifying together a second time writes nothing.
 - **Samples.** A sample's result and certificate follow from its own entries, whether they were typed
   or read. Changing, adding or certifying one leaves the others as they were, except that a change of
   rounding reaches them all.
@@ -133,12 +150,13 @@ The proofs are about calls that return, so they don't rule out a panic.
   types drawn keys on screens from 40 by 8 up, and checks that no dialog or scrolling hides a
   warning. Others scroll through the ranges, and check that keys do the same at any speed.
 - **Sheets and the list.** Drawn sheets are opened and worked through, and the model, which works out
-  each sample alone, checks the list, the counts and each certificate. Examples cover each kind of
-  mistake in a sheet, and that a code or a name is in the run only once.
+  each sample alone, checks the list, the counts and each certificate. They're also opened again,
+  to check which certificates are found. Examples cover each kind of mistake in a sheet, and that a
+  code or a name is in the run only once.
 - **Reading curves, making them up, the plot, and a certificate's file name.** Saving is also tried
-  on a failing disk, and several times at once.
-- The scripts in test/ drive the built program, once on the longest curve that it allows, and once
-  on a sheet of 500 samples.
+  several times at once, and both saving and finding certificates on a failing disk.
+- The scripts in test/ drive the built program on the longest curve that it allows, and on a sheet of
+  500 samples, with and without 5,000 files in the folder.
 
 ## What's checked as it runs
 Ages, uncertainties and years are checked against their limits as they're read. An index or a sum
