@@ -88,6 +88,8 @@ line. Each row has a year in cal BP, a radiocarbon age and its uncertainty, as i
     printf '# A toy\n3000,3000,10\n2600,2400,10\n2400,2600,10\n0,0,10\n' > toy.14c
     tmp/main toy.14c
 
+A curve from a file is never marked MADE-UP, even a toy like this one.
+
 ## Method
 Repeats are tested by Ward and Wilson's chi-square at 5%, and combined as a weighted mean. Each year
 of the curve gets a normal likelihood from the age's and the curve's uncertainties together. The
@@ -97,38 +99,41 @@ range reaches an end. That can't foresee a curve that turns back just past its e
 goes on well beyond the sample.
 
 ## What's proved
-The proofs are about calls that return, so they don't rule out a panic.
+The proofs take the calculated figures as given, such as the test's statistic and each year's
+probability. They don't cover which key does what, or what the screen shows, including the states in
+the list. Those are only tested. The proofs don't rule out a panic, either.
 
-- **Agreement.** Given the test's statistic and limit, repeats that fail get no average, dates or
-  certificate unless a reason is given. That reason never carries over to other measurements.
+- **Agreement.** Repeats that fail the test get no average, dates or certificate unless a reason is
+  given. That reason never carries over to other measurements.
 - **The result** is always that of the current curve, rounding and measurements. Each measurement in
   use is passed to the calculation once, and an excluded one leaves the result as if it had never
   been entered.
-- **Ranges.** Given each year's probability, the ranges hold at least 68.3% or 95.4% between them.
-  They hold the most probable years that it takes to reach that, with any ties, and the years out to
-  the next round label, and no others. They're separate, and their ends are round.
+- **Ranges.** Between them, the ranges hold at least the 68.3% or 95.4% that they state. They're just
+  the most probable years that it takes to reach that, with any ties, rounded outward. No two of the
+  same level touch.
 - **Labels.** The text for a year or a range names those same years, and never a year zero. A range
   that reaches an end of the curve says that it may go on.
-- **A result is incomplete** if it has no dates, or a range that reaches an end of the curve.
+- **A result is marked incomplete** if its age gets no ranges, or a range reaches an end of the
+  curve. Marking one because its age is merely near an end, or past it, is only tested.
 - **A certificate's text** has the sample, every range of the result and no others, each measurement
   used, each one excluded with its reason, any override's reason, and the curve's name and details.
-  It has a warning exactly when the result is incomplete, the test was overridden or the curve is
-  made up. Its percentages, statistic and combined age are only tested, as are its sentences on
-  which years the curve covers and which end a result runs off.
+  It has a warning exactly when the result is marked incomplete, the test was overridden or the curve
+  is marked MADE-UP. Its percentages, statistic and combined age are only tested, as are its
+  sentences on which years the curve covers and which end a result runs off.
 - **Entries.** A prompt that's accepted puts its fields' lab code, age, uncertainty, reason or
   sample name on the form, in the row that it was opened for, and changes no other row. One that's
   refused leaves the form alone. Including a row again changes no other. In a run of several
   samples, no code is supplied for a blank one. Which other entries are refused, such as a repeated
   lab code, is only tested, as are what looks blank and tidying spaces.
-- **Writing.** What's written is the certificate for the form as it stands, with the date that's
-  given when it's written. Reading that from the clock is only tested. A sample counts as certified
-  only after that write has succeeded or its certificate has been found, and until its entries or
-  the rounding change. The only ways that the program changes the disk are making folders and
-  creating new certificates.
-- **Coming back to a sheet.** Opening one only reads. A sample starts out certified only if the lines
-  read from the file that it names are its certificate for some day, and lines that are its
-  certificate are always recognized. Finding and reading the files, and choosing the highest number,
-  are only tested. So it's only tested that certifying together a second time writes nothing.
+- **Writing.** What's written is the certificate for the form as it stands. That its date is today's
+  is only tested. A sample counts as certified only once its certificate has been written or found,
+  and only until its entries or the rounding change. The program changes the disk only by making
+  folders and creating new certificates.
+- **Coming back to a sheet.** Opening one changes nothing on the disk. A file's text is accepted
+  exactly when it's the certificate that the sample would get now, apart from its day of issue, and
+  nothing else makes a sample start out certified. Finding and reading the files, and choosing the
+  highest number, are only tested. So it's only tested that certifying together a second time writes
+  nothing.
 - **Samples.** A sample's result and certificate follow from its own entries, whether they were typed
   or read. Changing, adding or certifying one leaves the others as they were, except that a change of
   rounding reaches them all.
@@ -137,14 +142,15 @@ The proofs are about calls that return, so they don't rule out a panic.
   which names match, and the order of the samples are only tested.
 - **Certifying together** writes only for samples that are named, complete and uncertified, and
   haven't failed the test. It writes once for each of those, unless a write fails. Then it writes no
-  more, those before it are certified, and the rest are unchanged.
+  more, those before it are certified, and the rest are unchanged. "Uncertified" includes a sample
+  whose earlier certificate no longer fits, such as one written yesterday with a typed exclusion.
 
 ## What's only tested
-- **The floating-point arithmetic:** the test's statistic and limit, the mean, each year's
-  probability, and the rule of three standard deviations. Drawn curves and measurements are taken
-  through to a certificate, and compared with a plain model that shares no code with the program.
-  There are published values and worked examples too, but it hasn't been compared with OxCal or
-  CALIB on a published curve.
+- **The floating-point arithmetic:** the test's statistic and limit, the mean and its uncertainty,
+  each year's probability, and the rule of three standard deviations. Drawn curves and measurements
+  are taken through to a certificate, and compared with a plain model that shares no code with the
+  program. There are published values and worked examples too, but it hasn't been compared with OxCal
+  or CALIB on a published curve.
 - **The keys and the screen.** The same model follows drawn work at the keyboard, and checks the
   rows, ranges and warnings on screen, each file that's written, and whether `q` asks. Another test
   types drawn keys on screens from 40 by 8 up, and checks that no dialog or scrolling hides a
