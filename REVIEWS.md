@@ -53,3 +53,66 @@ behind each but the last.
    rows `Pit,L-1,2650,30,charcoal`, `Pit,L-2,2600,30,"` and `Pit,L-3,2900,30,"`, L-3 becomes part of
    L-2's note. Pit is certified as agreeing, where the three would fail. That's a correct reading of
    CSV. Should a cell that holds what looks like a whole row refuse the sheet?
+
+## 2027-01-08, at 861dad7
+A second look at the same code, where the first didn't go. **One bug found,** which needs rare input.
+The examples use the ticket's line.14c, and its header for run.csv, unless they give another curve.
+
+### Bug: an invisible direction mark splits a sample, or lets a code in twice
+**Input.** This sheet's two names look the same, but the second holds a left-to-right mark (U+200E),
+as text that's copied from a document with Hebrew or Arabic in it can.
+
+    printf 'Sample,Code,Age,Uncertainty\nPit/2,L-1,2650,30\nPit\342\200\216/2,L-2,2900,30\n' > run.csv
+    tmp/main line.14c --run run.csv
+
+**The right answer** is one sample, with 2 in use, DISAGREE and FAILED TEST, and nothing for `w` to
+write. NOTES.md says "Invisible characters don't make a code or a name different", and its rule 9
+says that no measurement goes to the wrong sample. A zero-width space (U+200B) there gives just that.
+
+**What it did.** It listed `Pit/2` and `Pit /2`, both READY, so the repeats were never tested. `w`
+wrote two certificates with no warning, for 765–635 cal BC and 1015–885 cal BC.
+
+**Codes go the same way.** Give Pit two rows of 2650 ± 30, both `L-1`, with the mark after the second
+one's hyphen. That should be refused as a repeated code. It opened READY, and was certified on `L-1`
+and `L- 1` as 2650 ± 21.2 BP, so one measurement counted twice. Pasting that code into the form is
+accepted too. U+200F, U+061C, U+202A, U+202C, U+2066 and U+2069 also get a code past the sheet's check.
+
+A comment in src/prompt.tests expects such a mark to show as a space, and that test leaves it out of
+the middle of a code. Neither README.md nor NOTES.md makes that exception.
+
+### What was tried
+All of it was on the built program, in a terminal.
+- **The plot.** 200 drawn samples on the three practice curves, against a separate model. The bars,
+  peak, range marks and shading all matched, to within a few columns of the axis's labels. Made-up
+  curves of 2 and 200,000 years, and ranges across 1 BC and AD 1, were checked by eye.
+- **Curve files.** 22 kinds, including IntCal's layout, files that were cut short or doubled, and
+  other encodings and separators. There was still no published curve to try.
+- **Permissions and a changing disk.** An unreadable certificate or sheet, and a folder that's closed,
+  read-only or write-only. A folder that's linked, or moved or removed while in use, a sheet and curve
+  that are replaced while in use, and stray files with odd names. Each failed write was reported.
+- **The terminal.** Clicks and the wheel, also behind a dialog, and resizing in a prompt. SIGTERM,
+  SIGHUP and closing the terminal while certifying left no partial or stray file.
+- **Names.** Invisible and look-alike characters, and 500 long names that share one file name, which
+  are certified in under 2 s and found again in under 1 s.
+
+### Gaps for the owner to decide
+The owner has already settled the first review's gaps 5 and 6, in the ticket at 47b3089. These are new.
+
+1. **Names and codes that a reader takes for the same can still differ.** `Pit-1` and `Pit‑1`, with a
+   non-breaking hyphen, are two samples, and `L-1` and `L‑1` are two codes. So are the Turkish `IŞIK`
+   and `Işık` two samples, though they differ only in case: at 2650 ± 30 and 2900 ± 30, both are READY.
+   Should such near matches be merged, or flagged?
+2. **A curve that leaps past an age within one year loses that date.** On `5000,5000,10`,
+   `2001,3000,10`, `2000,2000,10` and `0,0,10`, 2450 ± 30 is READY with 51–45 cal BC, though it's 14
+   standard deviations from every year. On a bomb curve in whole years, -3600 ± 30 got only cal AD 1969
+   (>99.9%), though the curve also passes it between 1962 and 1963. That was INCOMPLETE, but only for
+   the curve's young end. Should an age that falls between two years be flagged?
+3. **Long names that differ only at the end can't be told apart on the list or the form.** Forty
+   samples named `Новгород, Троицкий раскоп XVI, усадьба Ж, ярус 23, пласт 14, образец 0` to `39` show
+   as forty identical rows at 80 columns. Their files share a name too, and are numbered in order of
+   writing, so the one ending `.2.txt` is for sample 1. Should a long name be shortened in the middle?
+4. **Ctrl-C doesn't stop certifying together.** It was pressed with about 30 of 4,000 written, and the
+   program wrote all the rest before it quit, 3 s later. Should "quits at once" cover that?
+5. **Unquoted decimal commas in a curve are read as more columns.** If every row is like
+   `2500,2500,5,60,4`, for 2500.5 ± 60.4, the uncertainty is taken as 5. The ranges are then too
+   narrow, with no warning. Should the form show a row of the curve as it was read?
