@@ -176,6 +176,14 @@ test "a sheet that says No under excluded stops the program, which says what to 
   expect Log.lines == ["radiocarbon: run.csv: line 3: excluded can't be just {cell}: {advice}"]
 }
 
+test "a code that's repeated with a direction mark in it stops the program" {
+  run_as_written()
+  give_sheet(samples.ditch_file.replace("L-2", "L-{each(samples.direction_marks)}1"))
+  Stdin.after(1s, "qy")
+  expect main() == 2
+  expect Log.lines == ["radiocarbon: run.csv: line 3: the code L-1 is already on line 2"]
+}
+
 test "a sheet that's missing, or a second one, stops the program" {
   run_as_written()
   give_sheet(samples.run_file)

@@ -230,6 +230,22 @@ test "the sheet's codes and names can't be typed again, and a new sample comes l
   expect listed(desk.press("s")) == first_rows + [Text("Ditch 0 EMPTY")]
 }
 
+test "a direction mark doesn't split a sample" {
+  mark = each(samples.direction_marks)
+  var desk =
+    opened("Sample,Code,Age,Uncertainty,Excluded\nPit/2,L-1,2650,30,\nPit{mark}/2,L-2,2900,30,")
+  expect listed(desk.press("")) == ["Pit/2 2 DISAGREE FAILED TEST"]
+  expect desk.press("w").contains("nothing to write")
+}
+
+test "a code can't be typed or pasted again with a direction mark in it" {
+  code = "L-{each(samples.direction_marks)}1"
+  entered = each(code, "\x1b[200~{code}\x1b[201~")
+  var desk = opened(samples.ditch_file)
+  expect desk.press("{opening(1)}a{entered}\r1500\r25\r")
+    .contains("L-1 is already in the run, under Pit.")
+}
+
 test "among a sheet's samples, a code can't be left blank or be blanked" {
   var desk = opened(samples.pits_file)
   pit = desk.press(opening(0))

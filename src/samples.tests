@@ -49,3 +49,15 @@ pub const pits_file = """
   Pit/2,L-4,3000,30,
   Bog,L-5,4990,30,
   """
+
+// The sheet in the owner's cases for certificates that differ, and for rounding.
+pub const ditch_file = """
+  Sample,Code,Age,Uncertainty,Excluded
+  Pit,L-1,2650,30,
+  Pit,L-2,2600,30,
+  Ditch,L-3,1500,25,
+  """
+
+pub const direction_marks = [
+  '\u{200e}', '\u{200f}', '\u{61c}', '\u{202a}', '\u{202c}', '\u{2066}', '\u{2069}',
+]
