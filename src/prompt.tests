@@ -1,4 +1,3 @@
-import unicode
 import ./samples { form_with }
 
 fn Prompt.with_values(take self, values: [Str]) -> Prompt {
@@ -43,20 +42,18 @@ test "a mistake in a recipe is put down to its own field" {
   expect asked.change(filled) fails Mistake { field, .. } and field == at
 }
 
-test "no invisible character makes a remark, or a new lab code" {
+test "no invisible character makes a remark, or a new lab code or name" {
   filled = form_with([(2400, 20), (2600, 20)])
-  for code in 0..=0x10ffff {
-    hidden = Char.of(u32(code)) else continue
-    if not unicode.is_default_ignorable(hidden) { continue }
-
+  for hidden in samples.invisible_characters() {
     for purpose in [Purpose.override, Purpose.exclude(0), Purpose.name_sample(false)] {
       asked = Prompt.new(purpose, filled).with_values(["{hidden} {hidden}"])
       expect asked.change(filled) fails Mistake { field: 0, .. }
     }
 
-    // One that's unsafe to print becomes a space, which can be seen in the middle of a code.
-    middle = if hidden.is_unsafe_to_print() { "" } else { "{hidden}" }
-    again = Prompt.new(:add, filled).with_values(["{hidden} Lab{middle}-1{hidden}", "2400", "20"])
+    again = Prompt.new(:add, filled).with_values(["{hidden} Lab{hidden}-1{hidden}", "2400", "20"])
     expect again.change(filled) fails Mistake { field: 0, .. }
+
+    named = Prompt.new(:new_sample, filled, Taken { names: Set.of([Text("pit")]) })
+    expect named.with_values(["P{hidden}it"]).change(filled) fails Mistake { field: 0, .. }
   }
 }

@@ -1,4 +1,5 @@
 // Forms that several modules' tests start from.
+import unicode
 import ./curve { Curve }
 import ./curve_file
 import ./form { Form }
@@ -61,3 +62,16 @@ pub const ditch_file = """
 pub const direction_marks = [
   '\u{200e}', '\u{200f}', '\u{61c}', '\u{202a}', '\u{202c}', '\u{2066}', '\u{2069}',
 ]
+
+// Every character that the screen gives no column, other than spaces and accents, and every one
+// that Unicode says not to draw.
+pub fn invisible_characters() -> List<Char> {
+  var found = List<Char>()
+  for code in 0..=0x10ffff {
+    char = Char.of(u32(code)) else continue
+    is_undrawn = unicode.char_width(char) == 0 and unicode.category(char).label[0] == 'C'
+    if unicode.is_default_ignorable(char) or is_undrawn and not char.is_space() { found.push(char) }
+  }
+
+  found
+}

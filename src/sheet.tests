@@ -116,3 +116,20 @@ test "a damaged sheet is never refused at a line before the damage" (at: u16, by
 test "a quote that's left open is put down to its own line, though a later cell is quoted" {
   expect parse(run_file.replace(`east",L-2`, "east,L-2"), on_offer) fails Error { line: 3, .. }
 }
+
+test "no invisible character, wherever it is, makes a second sample or a second code" {
+  curves = [samples.zigzag()]
+  for hidden in samples.invisible_characters() {
+    for at in 0..=4 {
+      marked = "{"Pi 2"[..at]}{hidden}{"Pi 2"[at..]}"
+
+      // The ages are off the curve, which is quick to work out.
+      forms = parse("{top}Pi 2,A,9000,1,,\n{marked},B,9000,1,,", on_offer).forms(curves)
+      expect forms.map(filled => filled.measurements.size) == [2]
+      expect parse("{top}A,{marked},1,1,,\nB,Pi 2,1,1,,", on_offer) fails Error {
+        line: 3,
+        problem: :repeated_code(_, 2),
+      }
+    }
+  }
+}
