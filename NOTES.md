@@ -27,6 +27,7 @@
 11. If I open a sheet, certify together and quit, and then do just the same again, the second time
     writes nothing.
 12. Opening a sheet never creates, changes or removes a file or a folder.
+13. Invisible characters never split a sample, or let a measurement count twice.
 
 ## Other rules that a user would notice
 - Ages and uncertainties are whole years. An age is from -100000 to 100000, and an uncertainty from
@@ -37,6 +38,8 @@
 - A sheet is refused if an `excluded` cell says only no, n, none, n/a, false, 0 or -, whatever its
   case, spaces or invisible characters. A typed reason can be any of those.
 - Invisible characters don't make a code or a name different, or stop a name or a reason being blank.
+  Direction marks and control characters are dropped from any text, though a tab or a line break is a
+  space. The others stay in its spelling.
 - Repeats are tested all together, and not in pairs.
 - "Off by" is how many of its own uncertainties a measurement lies from the weighted mean.
 - An override multiplies the combined uncertainty by √(T/df). It lapses when any measurement is

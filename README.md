@@ -37,7 +37,8 @@ The sheet is a UTF-8 CSV file, with a row for each measurement:
 
 - The columns can be in any order or case, and `excluded` and `curve` can be left out. Other columns
   are ignored, and the list names them. Blank rows are skipped.
-- Rows whose sample names differ only in case or extra spaces make one sample. No code can repeat.
+- Rows whose sample names differ only in case, extra spaces or invisible characters make one sample.
+  No code can repeat.
 - `excluded` is blank, or a reason to exclude that row. A cell that says only `no`, `n`, `none`,
   `n/a`, `false`, `0` or `-`, in any case, is a mistake. Only those seven are caught: anything else,
   even `no.` or `keep`, is a reason, and excludes the row.

@@ -25,14 +25,22 @@ pub fn parse_uncertainty(text: Str) -> Uncertainty? { Uncertainty.of(try text.tr
 // Returns none for text that would look blank. What's kept is one line of printable words, so that
 // it can't forge a line of a certificate.
 pub fn parse_remark(text: Str) -> Remark? {
-  words = unicode.split_where(text, char => char.is_space() or char.is_unsafe_to_print())
+  // A direction mark can't be kept, and a space in its place would make a different word.
+  kept =
+    unicode.split_where(text, char => char.is_unsafe_to_print() and is_invisible(char)).join("")
+  words = unicode.split_where(kept, char => char.is_space() or char.is_unsafe_to_print())
   line = words.filter(word => not word.is_empty()).join(" ")
   if visible_key(line).is_empty() { none } else { Remark.of(line) }
 }
 
 // Remarks have the same key if they differ only in case, spacing or characters that can't be seen.
-// A remark itself keeps those characters, since some scripts are spelled with them.
+// A remark itself keeps those that are safe to print, since some scripts are spelled with them.
 pub fn visible_key(remark: Str) -> Text {
-  visible = unicode.split_where(remark, unicode.is_default_ignorable).join("")
+  visible = unicode.split_where(remark, is_invisible).join("")
   unicode.name_key(unicode.words(visible).join(" "))
+}
+
+fn is_invisible(char: Char) -> Bool {
+  unicode.is_default_ignorable(char)
+    or unicode.category(char) is :control | :format and not char.is_space()
 }

@@ -7,5 +7,6 @@ test "ages and uncertainties are whole years within their limits" {
 
 test "a remark is one line, and isn't blank" {
   expect parse_remark("  root\n\tintrusion\x1b ") == "root intrusion"
+  expect parse_remark("root\u{202e}lets\u{2028}in\x07 sand") == "rootlets in sand"
   expect parse_remark(each("", "  ", "\n", "\u{a0}", "\u{200b}", "\u{200b} \u{200b}")) is none
 }

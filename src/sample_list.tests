@@ -246,6 +246,12 @@ test "a code can't be typed or pasted again with a direction mark in it" {
     .contains("L-1 is already in the run, under Pit.")
 }
 
+test "nor can it be pasted again with a control character in it" {
+  code = "L-{each("\x00", "\x01", "\x1f", "\x7f", "\u{9f}")}1"
+  var desk = opened(samples.ditch_file)
+  expect desk.press("{opening(1)}a\x1b[200~{code}\x1b[201~\r1500\r25\r").contains("L-1 is already")
+}
+
 test "among a sheet's samples, a code can't be left blank or be blanked" {
   var desk = opened(samples.pits_file)
   pit = desk.press(opening(0))

@@ -63,13 +63,13 @@ pub const direction_marks = [
   '\u{200e}', '\u{200f}', '\u{61c}', '\u{202a}', '\u{202c}', '\u{2066}', '\u{2069}',
 ]
 
-// Every character that the screen gives no column, other than spaces and accents, and every one
-// that Unicode says not to draw.
+// Every character that Unicode says not to draw, and every control or format character that isn't a
+// space and gets no column on the screen.
 pub fn invisible_characters() -> List<Char> {
   var found = List<Char>()
   for code in 0..=0x10ffff {
     char = Char.of(u32(code)) else continue
-    is_undrawn = unicode.char_width(char) == 0 and unicode.category(char).label[0] == 'C'
+    is_undrawn = unicode.char_width(char) == 0 and unicode.category(char).label is "Cc" | "Cf"
     if unicode.is_default_ignorable(char) or is_undrawn and not char.is_space() { found.push(char) }
   }
 
