@@ -184,6 +184,22 @@ test "a code that's repeated with a direction mark in it stops the program" {
   expect Log.lines == ["radiocarbon: run.csv: line 3: the code L-1 is already on line 2"]
 }
 
+test "a heading that's nearly excluded stops the program, which says what to call it" {
+  run_as_written()
+  (heading, shown) = each(
+    ("Exclude", "Exclude"),
+    ("EXCLUDED?", `"EXCLUDED?"`),
+    ("Reason for exclusion", `"Reason for exclusion"`),
+  )
+  give_sheet(
+    samples.ditch_file.replace("Excluded", heading).replace("2650,30,", "2650,30,rootlets")
+  )
+  Stdin.after(1s, "qy")
+  expect main() == 2 and Stdout.out.is_empty()
+  expect Log.lines
+    == ["radiocarbon: run.csv: line 1: the heading {shown} would be ignored: use excluded"]
+}
+
 test "a sheet that's missing, or a second one, stops the program" {
   run_as_written()
   give_sheet(samples.run_file)

@@ -154,6 +154,20 @@ test "a reason in a sheet can start with no, and a typed one can be just that" {
   expect desk.press("\rxno\r").contains("Excluded: no ")
 }
 
+test "any other heading is still ignored, as is a near one beside Excluded" {
+  (sheet, heading) = each(
+    (samples.ditch_file.replace("Excluded", "Omit"), "Omit"),
+    (
+      "{samples.ditch_file}\n".replace(",\n", ",,\n").replace("Excluded", "Excluded,Excluded by"),
+      "Excluded by",
+    ),
+  )
+  var desk = opened(sheet)
+  screen = desk.press("")
+  expect listed(screen) == ["Pit 2 READY", "Ditch 1 READY"]
+  expect screen.contains("Columns ignored: {heading}\n")
+}
+
 test "hundreds of ignored columns don't hide the samples" {
   var desk = opened("{samples.run_file}\n".replace("\n", "{",".repeat(500)}\n"))
   screen = desk.press("")
