@@ -133,3 +133,23 @@ test "no invisible character, wherever it is, makes a second sample or a second 
     }
   }
 }
+
+test "a row that's marked under any heading about excluding is never put to use" (
+  before: Text,
+  after: Text,
+  place: u8,
+) {
+  word = each("exclu", "EXCLUDE", "Excluded", "eXcLuSiOn", "Ex\u{ad}c\u{200e}lude")
+  var headings: List<Text> = ["sample", "code", "age", "uncertainty"]
+  var cells: List<Text> = ["Pit", "A", "1", "1"]
+  heading = "{before}{word} {after}"
+  headings.insert(place % 5, `"` + heading.replace(`"`, `""`) + `"`)
+  cells.insert(place % 5, "rootlets")
+
+  found = parse("{headings.join(",")}\n{cells.join(",")}", on_offer) catch e {
+    expect e.line == 1
+    return
+  }
+
+  expect found.rows[0].entry.exclusion == "rootlets"
+}
