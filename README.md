@@ -37,6 +37,9 @@ The sheet is a UTF-8 CSV file, with a row for each measurement:
 
 - The columns can be in any order or case, and `excluded` and `curve` can be left out. Other columns
   are ignored, and the list names them. Blank rows are skipped.
+- If there's no `excluded` column, a heading that contains "exclu", in any case, is a mistake. Only
+  that is caught. A column headed `Omit`, `Rejected` or `Excl.` is ignored, as is `Exclude` beside an
+  `excluded` column, and the rows that it marks are averaged in.
 - Rows whose sample names differ only in case, extra spaces or invisible characters make one sample.
   No code can repeat.
 - `excluded` is blank, or a reason to exclude that row. A cell that says only `no`, `n`, `none`,

@@ -17,6 +17,7 @@ pub type Problem =
   | not_csv(csv.ErrorKind)
   | missing_column(Column)
   | repeated_column(Column)
+  | nearly_excluded(heading: Text)
   | cell_count(found: Size, wanted: Size)
   | blank(Column)
   | bad_age
@@ -33,6 +34,7 @@ fn Problem.message(self) -> LogLine {
     :not_csv(kind) => "{kind.message()}"
     :missing_column(column) => "the header has no {column.name} column"
     :repeated_column(column) => "the header has more than one {column.name} column"
+    :nearly_excluded(heading) => "the heading {heading} would be ignored: use excluded"
     :cell_count(found, wanted) => "the header has {wanted} cells, but this row has {found}"
     :blank(column) => "the {column.name} can't be blank"
     :bad_age => "the age must be whole years, from -100000 to 100000"
@@ -180,6 +182,13 @@ fn Header.parse(cells: [Text]) -> Header {
 
   for column in Column.all {
     if column.is_required and not positions.has(column) { fail Problem.missing_column(column) }
+  }
+
+  // Ignoring such a column would average in the very rows that it marks.
+  if not positions.has(:excluded)
+      and ignored.first_where(other => measurement.visible_key(other).contains("exclu"))
+        is some(near) {
+    fail Problem.nearly_excluded(near)
   }
 
   Header { width: cells.size, positions, ignored }
