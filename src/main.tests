@@ -200,6 +200,17 @@ test "a heading that's nearly excluded stops the program, which says what to cal
     == ["radiocarbon: run.csv: line 1: the heading {shown} would be ignored: use excluded"]
 }
 
+test "ditto marks stop the program, which names the first one's line" {
+  run_as_written()
+  rows = each(`Pit,L-2,2600,30,"|Pit,L-3,2900,30,"|`, `",L-2,2600,30,|",L-3,2900,30,|`)
+  lines = "Sample,Code,Age,Uncertainty,Notes|Pit,L-1,2650,30,charcoal|{rows}"
+  give_sheet(lines.replace("|", each("\n", "\r\n")))
+  Stdin.after(1s, "qy")
+  expect main() == 2 and Stdout.out.is_empty()
+  why = "a quote isn't closed on its line, and looks like a ditto mark: write the cell out"
+  expect Log.lines == ["radiocarbon: run.csv: line 3: {why}"]
+}
+
 test "a sheet that's missing, or a second one, stops the program" {
   run_as_written()
   give_sheet(samples.run_file)

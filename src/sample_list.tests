@@ -168,6 +168,13 @@ test "any other heading is still ignored, as is a near one beside Excluded" {
   expect screen.contains("Columns ignored: {heading}\n")
 }
 
+test "a ditto mark that a spreadsheet saved, or a note of two lines, loses no row" {
+  (second, third) = each((`""""`, `""""`), ("\"oak,\nash\"", ""))
+  top = "Sample,Code,Age,Uncertainty,Notes\nPit,L-1,2650,30,charcoal\n"
+  var desk = opened("{top}Pit,L-2,2600,30,{second}\nPit,L-3,2900,30,{third}\n")
+  expect listed(desk.press("")) == ["Pit 3 DISAGREE FAILED TEST"]
+}
+
 test "hundreds of ignored columns don't hide the samples" {
   var desk = opened("{samples.run_file}\n".replace("\n", "{",".repeat(500)}\n"))
   screen = desk.press("")
