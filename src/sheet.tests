@@ -153,3 +153,28 @@ test "a row that's marked under any heading about excluding is never put to use"
 
   expect found.rows[0].entry.exclusion == "rootlets"
 }
+
+test "wherever ditto marks are typed, a sheet that opens has every row" (marks: List<(u8, u8)>) {
+  ending = each("\n", "\r\n")
+  var rows: List<List<Text>> = [
+    ["site", "sample", "code", "age", "uncertainty", "excluded", "note"],
+  ]
+  for number in 1..=4 {
+    rows.push(["Tell", "Pit", "L-{number}", "1", "1", "", "oak"])
+  }
+
+  // They come in pairs in one column, since a quote that's never closed is refused anyway.
+  spellings = [`"`, `"`, `" `, "\"\t", "\"\u{200e}"]
+  for (place, choice) in marks.first_items(2) {
+    (row, column) = (1 + place % 3, place / 3 % 7)
+    rows[row][column] = spellings[choice % spellings.size]
+    rows[row + 1 + choice / 8 % (4 - row)][column] = `"`
+  }
+
+  found = parse(rows.map(cells => cells.join(",") + ending).join(""), on_offer) catch e {
+    expect rows[e.line - 1].any(cell => cell.has('"'))
+    return
+  }
+
+  expect found.rows.map(row => row.entry.code) == ["L-1", "L-2", "L-3", "L-4"]
+}
