@@ -77,6 +77,8 @@
 - Ctrl-C quits at once.
 - A sheet's faulty line is counted in the file, with any blank lines and line breaks in cells. It's
   the one on which the row starts, or that isn't UTF-8. No measurements is a fault of the header's.
+- After a quote, anything that looks blank counts as spaces in telling a ditto mark. One that's never
+  closed is called a ditto mark too.
 - The list names an ignored column with no heading by its number. The names are cut short if they'd
   take more than a third of the list's room.
 - `--run` can be given only once.

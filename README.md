@@ -47,6 +47,11 @@ The sheet is a UTF-8 CSV file, with a row for each measurement:
   even `no.` or `keep`, is a reason, and excludes the row.
 - `curve` is blank or a curve's exact name, which for a file is its name without the folder. A sample
   can name only one. If it names none, it gets the first on the command line, or else Wiggles.
+- A `"` that's typed as a ditto mark would swallow the rows below. So a quoted cell that runs over
+  several lines is a mistake if its opening quote is followed, spaces aside, by a comma or the line's
+  end, even in a real note that starts that way. Only that is caught: `" again` can still swallow
+  rows, up to a later cell that ends in a quote. No ditto mark ever means "as above". One that a
+  spreadsheet saved, as `""""`, or one like `''` or `〃`, is text, and so can be a name or a reason.
 - Any mistake refuses the whole sheet. The program exits with 2, and names the first faulty line.
 
 A sheet opens on the list of samples. Once a run has several, a lab code that you type can't be

@@ -15,6 +15,7 @@ pub table Column | is_required: Bool {
 
 pub type Problem =
   | not_csv(csv.ErrorKind)
+  | ditto_mark
   | missing_column(Column)
   | repeated_column(Column)
   | nearly_excluded(heading: Text)
@@ -32,6 +33,8 @@ pub type Problem =
 fn Problem.message(self) -> LogLine {
   match self {
     :not_csv(kind) => "{kind.message()}"
+    :ditto_mark =>
+      "a quote isn't closed on its line, and looks like a ditto mark: write the cell out"
     :missing_column(column) => "the header has no {column.name} column"
     :repeated_column(column) => "the header has more than one {column.name} column"
     :nearly_excluded(heading) => "the heading {heading} would be ignored: use excluded"
@@ -143,12 +146,12 @@ fn form_for(rows: [Row], curves: [Frozen<Curve>]) -> Form {
 
 fn parse_text(text: Str, curve_names: [Text]) -> Sheet {
   var reader = csv.reader(text, ',')
-  if not next_filled_row(edit reader) { fail Error { line: 1, problem: :no_measurements } }
+  if not next_filled_row(edit reader, text) { fail Error { line: 1, problem: :no_measurements } }
   header_line = reader.line
   header = Header.parse(reader.row) catch problem { fail Error { line: header_line, problem } }
 
   var rows = List<Row>(), seen = Seen {}
-  while next_filled_row(edit reader) {
+  while next_filled_row(edit reader, text) {
     line = reader.line
     row = header.parse_row(reader.row, curve_names) catch problem { fail Error { line, problem } }
     seen.add(row, line) catch problem { fail Error { line, problem } }
@@ -159,13 +162,33 @@ fn parse_text(text: Str, curve_names: [Text]) -> Sheet {
   Sheet { rows, ignored: header.ignored }
 }
 
-fn next_filled_row(edit reader: csv.Reader) -> Bool {
+fn next_filled_row(edit reader: csv.Reader, text: Str) -> Bool {
   loop {
-    // A quote that's left open is only noticed at the next one, so `e.line` can be too late.
-    has_row = reader.next() catch e { fail Error { line: reader.line, problem: :not_csv(e.kind) } }
+    has_row = reader.next() catch e {
+      // A quote that's left open is only noticed at the next one, so `e.line` can be too late.
+      is_ditto = leaves_ditto_open(text.lines()[reader.line - 1])
+      fail Error {
+        line: reader.line,
+        problem: if is_ditto { :ditto_mark } else { :not_csv(e.kind) },
+      }
+    }
+
     if not has_row { return false }
+    if reader.row.any(is_opened_by_ditto) { fail Error { line: reader.line, problem: :ditto_mark } }
     if reader.row.any(cell => measurement.parse_remark(cell) is not none) { return true }
   }
+}
+
+// To CSV, a quote that's typed alone in a cell opens one that takes in the rows below.
+fn is_opened_by_ditto(cell: Str) -> Bool {
+  (first_line, some(_)) = cell.cut('\n') else return false
+  measurement.parse_remark(first_line.cut(',').0) is none
+}
+
+// This is for the first line of a row that isn't valid CSV, as when a ditto mark has no partner.
+fn leaves_ditto_open(line: Str) -> Bool {
+  closed = csv.rows("{line}\n\"", ',') catch _ { return false }
+  closed[0].any(is_opened_by_ditto)
 }
 
 fn Header.parse(cells: [Text]) -> Header {

@@ -52,6 +52,10 @@ test "a mistake refuses the sheet at its own line, whatever comes later" {
     ("Bog,B,1,1,,twin.14c", Problem.ambiguous_curve("twin.14c")),
     ("PIT,B,1,1,,line.14c", Problem.second_curve(2)),
     ("\"Pit,B,1,1,,", Problem.not_csv(:unclosed_quote)),
+    ("Pit,B,1,1,,\"", Problem.ditto_mark),
+    ("Pit,B,1,1,\" ,\nPit,C,1,1,\" ,", Problem.ditto_mark),
+    ("Pit,B,1,1,\",\nPit,C,1,1,,\"", Problem.ditto_mark),
+    ("\"\n\",,,,,", Problem.ditto_mark),
     ("Pit 6\",B,1,1,,", Problem.not_csv(:bare_quote)),
   )
 
@@ -177,4 +181,26 @@ test "wherever ditto marks are typed, a sheet that opens has every row" (marks: 
   }
 
   expect found.rows.map(row => row.entry.code) == ["L-1", "L-2", "L-3", "L-4"]
+}
+
+test "any other quoted cell is read as it stands" {
+  (cell, reason) = each(
+    (`", oak"`, ", oak"),
+    ("\" oak\n, ash\"", "oak , ash"),
+    ("\"\"\",\nash\"", `", ash`),
+    ("\"oak \"\",\"\"\nash\"", `oak "," ash`),
+  )
+  expect parse("{top}Pit,A,1,1,{cell},", on_offer).rows[0].entry.exclusion == Text(reason)
+}
+
+test "a ditto mark in the header is a mistake too" {
+  text = "sample,code,age,uncertainty,\"\nPit,A,1,1,\"\nPit,B,1,1,"
+  expect parse(text, on_offer) fails Error { line: 1, problem: :ditto_mark }
+}
+
+test "any jumble of quotes and line endings is refused at a line that it has" (choices: List<u8>) {
+  pieces = [`"`, ",", "\n", "\r", " ", "a", "\u{feff}"]
+  jumble = choices.first_items(8).map(choice => pieces[choice % pieces.size]).join("")
+  text = each(Text(""), top) + jumble
+  expect parse(text, on_offer) fails Error { line, .. } and 1 <= line <= text.count("\n") + 1
 }
