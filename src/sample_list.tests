@@ -464,3 +464,43 @@ test "whatever the samples are called, certifying together a second time writes 
   certify_and_quit(sheet)
   expect not Fs.files.is_empty() and Fs.changes_tried == changes
 }
+
+fn expect_named(edit desk: Desk, row: Size, name: Str) {
+  expect desk.press(opening(row)).contains("Certificate written to certificates/{name}\n")
+  _ = desk.press("s")
+}
+
+// Presses r on the first row's form, and returns the list.
+fn Desk.next_rounding(edit self) -> List<Text> { listed(@press("{opening(0)}rs")) }
+
+const both_ready: List<Text> = ["Pit 2 READY", "Ditch 1 READY"]
+const both_certified: List<Text> = ["Pit 2 CERTIFIED", "Ditch 1 CERTIFIED"]
+
+test "a sample is certified at each rounding that it has a certificate for" {
+  run_as_written()
+  var desk = opened(samples.ditch_file)
+  _ = desk.next_rounding()
+  expect desk.newly_written() == ["Pit.txt", "Ditch.txt"]
+  expect_file("Pit.txt", ["98.2%  730–620 cal BC"])
+
+  desk = opened(samples.ditch_file)
+  expect listed(desk.press("")) == both_ready and desk.next_rounding() == both_certified
+  expect desk.press("w").contains("nothing to write")
+  _ = desk.press("\r\rrrs")
+  expect desk.newly_written() == ["Pit.2.txt", "Ditch.2.txt"]
+
+  if each(false, true) { desk = opened(samples.ditch_file) }
+  expect desk.next_rounding() == both_certified
+  expect_named(edit desk, 0, "Pit.txt")
+  expect desk.next_rounding() == both_ready and desk.next_rounding() == both_certified
+  expect_named(edit desk, 0, "Pit.2.txt")
+
+  _ = desk.press("{opening(0)}aL-4\r2630\r30\rs")
+  for _ in 0..3 { expect desk.next_rounding()[0] == "Pit 3 READY" }
+}
+
+test "three presses of r leave a certified sample as it was" {
+  run_as_written()
+  var desk = opened(samples.ditch_file)
+  expect listed(desk.press("w\r\rrrrs")) == both_certified
+}
