@@ -22,6 +22,14 @@ table Action   | weight: F64 {
   certify      | 4.0
 }
 
+// A certificate, and the job that it was written for.
+type Issued { path: Text, job: Job }
+
+// Of these certificates, returns the path of the last that's the one for this job.
+fn path_for(job: Job, certificates: [Issued]) -> Text? {
+  certificates.last_where(written => written.job.has_same_certificate(job))?.path
+}
+
 type Technician {
   rng: Rng,
   job: Job,
@@ -29,9 +37,10 @@ type Technician {
   blanks: List<Job>,
   true_age: Int,
   words_used: Int = 0,
-  is_certified: Bool = false,
-  // Each certificate's path, and the job that it was written for.
-  issued: Map<Text, Job> = Map(),
+  // Those found or written for the job since its entries last changed.
+  certificates: List<Issued> = [],
+  // Every one that has been written.
+  folder: List<Issued> = [],
 }
 
 fn Technician.new(seed: u64) -> Technician {
@@ -83,12 +92,7 @@ fn Technician.change(edit self, action: Action) -> Text? {
       "n" + filling_in([@job.sample])
     }
     :round => {
-      @job.step = match @job.step {
-        1 => 5
-        5 => 10
-        else => 1
-      }
-
+      @job.change_rounding()
       Text("r")
     }
     :choose_curve => {
@@ -147,8 +151,8 @@ fn Technician.certify(edit self, edit desk: Desk) {
   expect text.contains("Issued: 2027-01-08")
   expect text.contains("*** MADE-UP") == @job.curve_name.starts_with("MADE-UP")
   expect desk.roomy_screen().contains("Certificate written to {path}")
-  @is_certified = true
-  @issued[path] = @job
+  @certificates.push(Issued { path, job: @job })
+  @folder.push(Issued { path, job: @job })
 }
 
 fn Technician.supplied(self) -> List<Curve> {
@@ -165,11 +169,15 @@ fn Technician.work_on_form(edit self, edit desk: Desk) {
 
   earlier = @job
   if @change(action) is some(keys) { _ = desk.press(keys) }
-  if @job != earlier { @is_certified = false }
+  if not @job.has_same_entries(earlier) { @certificates.clear() }
 
   screen = desk.roomy_screen()
   @job.expect_screen(screen)
-  expect screen.contains("Certificate written") == @is_certified
+  expect rest_of_line(screen, "Certificate written to ") == path_for(@job, @certificates)
+}
+
+fn rest_of_line(screen: Str, start: Str) -> Text? {
+  Text((try screen.cut_text(start).1).cut('\n').0)
 }
 
 test "whatever a technician does, the screen and the files agree with the model" (seed: u64) {
@@ -181,11 +189,19 @@ test "whatever a technician does, the screen and the files agree with the model"
   for _ in 0..25 { technician.work_on_form(edit desk) }
 
   _ = desk.press("q")
-  expect desk.session.has_quit() == (technician.is_certified or technician.job.entries.is_empty())
+  is_certified = path_for(technician.job, technician.certificates) is not none
+  expect desk.session.has_quit() == (is_certified or technician.job.entries.is_empty())
 }
 
 // The model of a run is a list of these. Each job is worked out alone.
-type Listed { job: Job, is_certified: Bool = false }
+type Listed { job: Job, certificates: List<Issued> = [] }
+
+fn Listed.is_certified(self) -> Bool { path_for(@job, @certificates) is not none }
+
+fn expect_list(edit desk: Desk, batch: [Listed]) {
+  expect listed(desk.roomy_screen())
+    == batch.map(member => member.job.listed(member.is_certified()))
+}
 
 fn Technician.new_job(edit self, stem: Str, step: Int) -> Job {
   name = @fresh(stem)
@@ -230,36 +246,34 @@ fn Technician.visit(edit self, edit desk: Desk, edit batch: List<Listed>) {
     _ = desk.press("{home}{down.repeat(at)}\r")
   }
 
-  (@job, @is_certified) = (batch[at].job, batch[at].is_certified)
+  (@job, @certificates) = (batch[at].job, batch[at].certificates)
   for _ in 0..@rng.below(5) { @work_on_form(edit desk) }
-  batch[at] = Listed { job: @job, is_certified: @is_certified }
-  for edit other in batch {
-    if other.job.step != @job.step { (other.job.step, other.is_certified) = (@job.step, false) }
-  }
-
+  batch[at] = Listed { job: @job, certificates: @certificates }
+  for edit other in batch { other.job.step = @job.step }
   _ = desk.press("s")
 }
 
 fn Technician.certify_all(edit self, edit desk: Desk, edit batch: List<Listed>) {
   earlier = copy Fs.files
-  var ready = List<Job>()
-  for edit member in batch {
-    if member.job.state(member.is_certified) != "READY" { continue }
-    ready.push(member.job)
-    member.is_certified = true
+  var ready = List<Size>()
+  for at, member in batch {
+    if member.job.state(member.is_certified()) == "READY" { ready.push(at) }
   }
 
   offer = desk.press("w")
   expect offer.contains(if ready.is_empty() { "nothing to write" } else { "Write {ready.size} " })
-  expect offer.contains(" {batch.count(member => not member.is_certified)} uncertified")
+  left = batch.count(member => not member.is_certified()) - ready.size
+  expect offer.contains(" {left} uncertified")
 
   _ = desk.press("\r")
   for path, contents in earlier { expect Fs.files[path] == contents }
   added = Fs.files.keys().filter(path => not earlier.has(path))
   expect added.size == ready.size
-  for at, job in ready {
-    job.expect_certificate(Fs.files[added[at]].utf8_lossy())
-    @issued[added[at]] = job
+  for order, at in ready {
+    written = Issued { path: added[order], job: batch[at].job }
+    written.job.expect_certificate(Fs.files[written.path].utf8_lossy())
+    batch[at].certificates.push(written)
+    @folder.push(written)
   }
 }
 
@@ -276,27 +290,34 @@ test "whatever is done to a sheet's samples, each is as it would be alone" (seed
       technician.visit(edit desk, edit batch)
     }
 
-    expect listed(desk.roomy_screen())
-      == batch.map(member => member.job.listed(member.is_certified))
+    expect_list(edit desk, batch)
   }
 
-  unsaved = batch.count(member => not member.is_certified and not member.job.entries.is_empty())
+  unsaved = batch.count(member => not member.is_certified() and not member.job.entries.is_empty())
   screen = desk.press("q")
   expect desk.session.has_quit() == (unsaved == 0)
   if unsaved > 0 { expect screen.contains("│ {unsaved} sample") }
 }
 
-// Opens the sheet afresh. A job is certified if a certificate was ever written for just that job.
-fn Technician.come_back(self, saved: Str, jobs: [Job]) -> (Desk, List<Listed>) {
-  var desk = Desk.with_sheet(saved, @supplied(), cramped), batch = List<Listed>()
-  for at, job in jobs {
-    // No file is removed here, so the latest has the highest number.
-    path = @issued.keys().last_where(written => @issued[written] == job)
-    expect desk.state.run.samples[at].certified?.path == path
-    batch.push(Listed { job, is_certified: path is not none })
+// Opens the sheet afresh, checks each sample at every rounding, and stops at any of them.
+fn Technician.come_back(edit self, saved: Str, jobs: [Job]) -> (Desk, List<Listed>) {
+  var desk = Desk.with_sheet(saved, @supplied(), cramped)
+
+  // No file is removed here, so the latest has the highest number.
+  var batch = jobs.map(job => Listed { job, certificates: @folder })
+  for _ in 0..@rng.between(3, 5) {
+    expect_list(edit desk, batch)
+    for at, member in batch {
+      screen = desk.press("{home}{down.repeat(at)}\r")
+      expect rest_of_line(screen, "Certificate written to ")
+        == path_for(member.job, member.certificates)
+      _ = desk.press("s")
+    }
+
+    _ = desk.press("\rrs")
+    for edit member in batch { member.job.change_rounding() }
   }
 
-  expect listed(desk.roomy_screen()) == batch.map(member => member.job.listed(member.is_certified))
   (desk, batch)
 }
 

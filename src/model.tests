@@ -228,6 +228,21 @@ pub fn Job.expect_screen(self, screen: Str) {
   expect rows.size == at
 }
 
+pub fn Job.change_rounding(edit self) {
+  @step = match @step {
+    1 => 5
+    5 => 10
+    else => 1
+  }
+}
+
+pub fn Job.has_same_entries(self, other: Job) -> Bool { self == Job { ..other, step: @step } }
+
+// One with no ranges has nothing to round.
+pub fn Job.has_same_certificate(self, other: Job) -> Bool {
+  @has_same_entries(other) and (@step == other.step or @reported(0.954).is_empty())
+}
+
 pub fn Job.state(self, is_certified: Bool) -> Text {
   if @used().is_empty() { return "EMPTY" }
   if not @has_result() { return "DISAGREE" }

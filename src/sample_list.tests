@@ -316,10 +316,10 @@ test "a row far down a long list has its whole state and all its warnings" {
 }
 
 // The tests from here on come back to a sheet that has been certified together.
-fn certify_and_quit(sheet: Str = samples.pits_file) {
+fn certify_and_quit(sheet: Str = samples.pits_file, rounding_keys: Str = "") {
   run_as_written()
   var desk = opened(sheet)
-  _ = desk.press("w\rqy")
+  _ = desk.press("\r{rounding_keys}sw\rqy")
   expect desk.session.has_quit()
 }
 
@@ -448,7 +448,7 @@ test "the folder is looked at only as a sheet opens" {
   expect listed(desk.press("\rn\rs")) == rows_picked_up
 }
 
-test "whatever the samples are called, certifying together a second time writes nothing" (
+test "whatever the names and the rounding, certifying together a second time writes nothing" (
   choices: List<(u8, Text)>,
 ) {
   // Many of these share a stem, or look like a number or another line of a certificate.
@@ -459,9 +459,10 @@ test "whatever the samples are called, certifying together a second time writes 
     sheet.add("\"{name}\",L-{at},2000,30\n")
   }
 
-  certify_and_quit(sheet)
+  rounding_keys = each("", "r", "rr")
+  certify_and_quit(sheet, rounding_keys)
   changes = Fs.changes_tried
-  certify_and_quit(sheet)
+  certify_and_quit(sheet, rounding_keys)
   expect not Fs.files.is_empty() and Fs.changes_tried == changes
 }
 
