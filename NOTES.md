@@ -5,7 +5,7 @@
   the file's name and the sample's name inside. But then a corrected age would start out CERTIFIED,
   with a certificate for the wrong dates, and `w` would pass it by. That breaks rule 6. So here a
   file counts only if it's the certificate that the form would get now, apart from its day of issue.
-  One that was written with other rounding, an override or typed changes doesn't count, since the
+  One that was written with an override or typed changes doesn't count, since the
   sheet brings none of those back. Should its form mention such a certificate?
 
 ## Rules that must always hold
@@ -24,8 +24,8 @@
 9. No measurement in a sheet is lost, counted twice or given to the wrong sample.
 10. Certifying together never writes for a sample that failed the test, is incomplete or is already
     certified.
-11. If I open a sheet, certify together and quit, and then do just the same again, the second time
-    writes nothing.
+11. If I open a sheet, choose any rounding, certify together and quit, and then do just the same
+    again, the second time writes nothing.
 12. Opening a sheet never creates, changes or removes a file or a folder.
 13. Invisible characters never split a sample, or let a measurement count twice.
 
@@ -63,8 +63,10 @@
 - A certificate needs a sample name, and is dated in UTC when it's written. Its file is named after
   the sample, with .2, .3 and so on if that's taken, even by a sample such as "Pit/2" for "Pit 2".
 - Each sample has its own measurements, exclusions, override and curve. Rounding is shared.
-- A sample stays certified until it or the rounding changes. Accepting the name, curve or figures
-  that it already has isn't a change, unless that makes an override lapse.
+- A change to a sample's entries drops its certificates at every rounding, even if it's then undone.
+  Accepting the name, curve or figures that it already has isn't a change, unless that makes an
+  override lapse.
+- A certificate with no ranges is the same at every rounding, so it counts for all three.
 - Those that `w` says it leaves include samples with no measurements. Those that `q` counts don't,
   though an excluded measurement counts.
 - Certificates that are written together all have the day on which Enter was pressed. The first

@@ -71,7 +71,7 @@ Each row has its warnings (INCOMPLETE, FAILED TEST, MADE-UP CURVE), and the firs
 | EMPTY | No measurements are in use |
 | DISAGREE | The repeats failed the test, and that hasn't been overridden |
 | UNNAMED | It needs a name |
-| CERTIFIED | Its certificate was written or found, and neither it nor the rounding has changed since |
+| CERTIFIED | Its certificate for this rounding has been written or found since its entries last changed |
 | CHECK | It's incomplete or overridden, so it can be certified only from its own preview |
 | READY | `w` in the list will certify it |
 
@@ -86,7 +86,8 @@ When a sheet opens, a sample whose certificate is already in `certificates/` sta
 - **It has to be the certificate that the sample would get now,** apart from its day of issue. If
   you've changed the sample's rows, its spelling or its curve since, it needs a new one.
 - A run isn't saved, and the sheet is never changed. So a certificate that was written with typed
-  changes, an override or rounding other than 5 years doesn't fit the sheet, and doesn't count.
+  changes or an override doesn't fit the sheet, and doesn't count.
+- A sheet opens at 5 years. A certificate with other rounding counts once you choose that rounding.
 - The folder is looked at only as a sheet opens, and never without `--run`.
 
 ## Curves

@@ -51,7 +51,7 @@ pub type App {
 
 // The form starts with the first supplied curve, if there is one.
 pub fn App.new(supplied: [Curve]) -> App {
-  claim every member in result.run.samples { member.certified is none }
+  claim every member in result.run.samples { member.certificates.is_empty() }
 
   curves = on_offer(supplied)
   App { run: Run.new([Form.new(curves[0])]), curves }
@@ -62,7 +62,7 @@ pub fn App.new(supplied: [Curve]) -> App {
 pub fn App.from_sheet(supplied: [Curve], contents: [u8]) -> App {
   claim never uses files except [files.read]
   claim if succeeds {
-    every member in result.run.samples { member.certified is none or run.is_picked_up(member) }
+    every member in result.run.samples { run.is_picked_up(member) }
   }
 
   claim if succeeds {
@@ -211,12 +211,12 @@ pub fn App.write_certificate(edit self, today: Date) {
   claim before archive.save(_, page) { certificate.is_for(page, old @form(), today) }
 
   // The form counts as certified only once its file has been written.
-  claim if old @sample().certified is none and @sample().certified is some(written) {
+  claim if (old @sample()).certified() is none and @sample().certified() is some(written) {
     any archive.save(_, _) returned path { path == written.path }
   }
 
   claim archive.save called
-  claim if archive.save returned _ { @sample().certified is not none }
+  claim if archive.save returned _ { @sample().certified() is not none }
   claim identical(@form(), old @form()) and run.keeps_others(old @run, @current, @run)
 
   // The preview may have been left open overnight.

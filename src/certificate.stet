@@ -3,6 +3,7 @@ part certificate_contents
 
 import time { Date }
 import ./agreement { Agreement }
+import ./calendar { Step }
 import ./calibration { Dates }
 import ./curve { Curve }
 import ./form { Form }
@@ -13,6 +14,13 @@ import ./wording
 const incomplete_warning = "*** INCOMPLETE: this result runs off the end of the curve ***"
 const disagreement_warning = "*** FAILED AGREEMENT TEST: the measurements were averaged anyway ***"
 const made_up_warning = "*** MADE-UP CURVE: these are not real dates ***"
+
+const no_range = "No range can be given."
+
+// No range's line is longer, and nor are a certificate's warnings and notes on an incomplete
+// result.
+const max_range_bytes = 64
+const max_caution_bytes = 1024
 
 pub table Refusal | message: Str {
   no_measurements | "There are no measurements in use."
@@ -72,13 +80,26 @@ pub fn lines(filled: Form, issued: Date) -> List<Text> {
 pub fn is_current(page: [Text], filled: Form) -> Bool {
   claim result == any issued: Date { is_for(page, filled, issued) }
 
-  // This is much quicker than wording the certificate.
-  if field(page, "Sample: ") != filled.sample { return false }
-
   day = field(page, "Issued: ") else return false
   issued = Date.parse(day.trim_suffix(" (UTC)")) else return false
   wanted = lines(filled, issued) catch _ { return false }
   page == wanted
+}
+
+// This is much quicker than working out a form's certificate at that rounding.
+pub fn may_be_rounded_to(page: [Text], step: Step) -> Bool {
+  claim every filled: Form {
+    every issued: Date {
+      if filled.step == step and is_for(page, filled, issued) { result }
+    }
+  }
+
+  page.has("  {rounding_line(step)}") or page.has("  {no_range}")
+}
+
+// Returns the visible spelling of the sample's name on this page.
+pub fn sample_named(page: [Text]) -> Text? {
+  measurement.visible_spelling(try field(page, "Sample: "))
 }
 
 // Returns the rest of the first line that starts with this label.
@@ -86,12 +107,17 @@ fn field(page: [Text], label: Str) -> Str? {
   (try page.first_where(line => line.starts_with(label))).strip_prefix(label)
 }
 
-// No larger file can hold the form's certificate, even with CR LF and a byte-order mark. Returns
-// none if the form can't be certified.
+// No larger file can hold the form's certificate, at any rounding, even with CR LF and a byte-order
+// mark. Returns none if the form can't be certified.
 pub fn max_file_bytes(filled: Form) -> Int? {
   any_day = Date.from_day_number(0)
   page = lines(filled, any_day) catch _ { return none }
-  "\u{feff}".size + page.sum(line => line.size + "\r\n".size)
+
+  // At another rounding the result could be incomplete, and each year could be a range.
+  years = filled.outcome.calibration?.dates?.distribution.weights.size else 0
+  page.sum(line => line.size + "\r\n".size)
+    + max_caution_bytes
+    + Level.all.size * years * max_range_bytes
 }
 
 fn warnings(filled: Form) -> List<Text> {
@@ -119,7 +145,7 @@ fn calendar_lines(filled: Form) -> List<Text> {
   found = filled.outcome.calibration else panic("a form without a result is refused")
   var body = List<Text>()
   if wording.overrun(found, filled.curve.value) is some(why) { body.push("INCOMPLETE. {why}") }
-  dates = found.dates else return body + ["No range can be given."]
+  dates = found.dates else return body + [Text(no_range)]
 
   if found.is_incomplete() {
     body.push("The percentages count only the years on the curve.")
@@ -130,8 +156,12 @@ fn calendar_lines(filled: Form) -> List<Text> {
     body.append(indented(range_lines(dates, level, filled.curve.value)))
   }
 
-  body.push("Ranges are rounded outward to {filled.step.years.with_noun("year", "years")}.")
+  body.push(rounding_line(filled.step))
   body
+}
+
+fn rounding_line(step: Step) -> Text {
+  "Ranges are rounded outward to {step.years.with_noun("year", "years")}."
 }
 
 fn range_lines(dates: Dates, level: Level, reference: Curve) -> List<Text> {

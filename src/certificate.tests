@@ -153,15 +153,35 @@ test "from a curve's file and measurements to a certificate, it agrees with the 
   }
 }
 
-test "a certificate is current whatever its day, and fits its limit" (seed: u64, issued: Date) {
-  filled = form_for(drawn_job(seed), :five)
+test "a certificate is current whatever its day, and fits the limit from any rounding" (
+  seed: u64,
+  issued: Date,
+) {
+  filled = form_for(drawn_job(seed), each(Step.all))
   page = lines(filled, issued) catch _ {
     expect max_file_bytes(filled) is none
     return
   }
 
-  expect is_current(page, filled)
-  expect max_file_bytes(filled) == "\u{feff}{page.join("\r\n")}\r\n".size
+  expect is_current(page, filled) and may_be_rounded_to(page, filled.step)
+  expect_room_for(page, filled)
+}
+
+fn expect_room_for(page: [Text], filled: Form) {
+  for step in Step.all {
+    expect max_file_bytes(filled.rounded_to(step)) is some(limit)
+      and "\u{feff}{page.join("\r\n")}\r\n".size <= limit
+  }
+}
+
+test "a certificate fits the limit though every other year is a range, and rounding joins them" {
+  var spikes = ""
+  for years_ago in 100_000..101_000 { spikes.add("{years_ago},{5000 * (years_ago % 2)},10\n") }
+  var filled = form_with([(5000, 30)]).rounded_to(:one)
+  filled.apply(:choose_curve(Frozen.of(curve_file.parse("spikes", spikes))))
+  page = lines(filled, last_year)
+  expect page.size > 1000
+  expect_room_for(page, filled)
 }
 
 // Otherwise the tests above could pass without having tried them.

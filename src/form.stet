@@ -99,10 +99,19 @@ pub fn Form.apply(edit self, take change: Change) {
   @outcome = Frozen.of(evaluate(included(@measurements), @override, @curve.value, @step))
 }
 
+pub fn Form.rounded_to(self, step: Step) -> Form {
+  claim is_applied(self, :round_to(step), result)
+
+  var rounded = self
+  if step != @step { rounded.apply(:round_to(step)) }
+  rounded
+}
+
+// The rounding isn't an entry.
 pub fn Form.has_same_entries(self, other: Form) -> Bool {
   claim result == are_alike(self, other)
 
-  (@sample, @override, @step) == (other.sample, other.override, other.step)
+  (@sample, @override) == (other.sample, other.override)
     and @measurements == other.measurements
     and @curve == other.curve
 }
@@ -111,7 +120,6 @@ pub spec fn are_alike(one: Form, other: Form) -> Bool {
   one.sample == other.sample
     and one.measurements == other.measurements
     and one.override == other.override
-    and one.step == other.step
     and one.curve == other.curve
 }
 
@@ -131,6 +139,8 @@ pub fn Form.deviation(self, at: Size) -> F64? {
 pub fn Form.is_incomplete(self) -> Bool {
   @outcome.calibration is some(found) and found.is_incomplete()
 }
+
+pub fn Form.has_ranges(self) -> Bool { @outcome.calibration?.dates is not none }
 
 pub spec fn in_use(measurements: [Measurement]) -> [Measurement] {
   measurements.flat_map(entry => if entry.exclusion is not none { [] } else { [entry] })

@@ -35,9 +35,11 @@ pub fn parse_remark(text: Str) -> Remark? {
 
 // Remarks have the same key if they differ only in case, spacing or characters that can't be seen.
 // A remark itself keeps those that are safe to print, since some scripts are spelled with them.
-pub fn visible_key(remark: Str) -> Text {
+pub fn visible_key(remark: Str) -> Text { unicode.name_key(visible_spelling(remark)) }
+
+pub fn visible_spelling(remark: Str) -> Text {
   visible = unicode.split_where(remark, is_invisible).join("")
-  unicode.name_key(unicode.words(visible).join(" "))
+  unicode.words(visible).join(" ")
 }
 
 fn is_invisible(char: Char) -> Bool {

@@ -27,7 +27,7 @@ pub fn Run.new(forms: [Form]) -> Run {
 
   claim result.samples.size == forms.size
   claim every at, member in result.samples {
-    identical(member.form, forms[at]) and member.certified is none
+    identical(member.form, forms[at]) and member.certificates.is_empty()
   }
 
   Run { samples: forms.map(filled => Sample.new(filled)), step: forms[0].step }
@@ -81,9 +81,13 @@ pub fn Run.certify(edit self, at: Size, today: Date) {
   @samples[at].certify(today)
 }
 
-// The sample names a file that was read, and that's its certificate.
+// Each of the sample's certificates is a file that was read, and that fits it.
 pub spec fn is_picked_up(member: Sample) -> Bool {
-  any archive.read(_, _) returned some(file) { sample.is_certified_by(member, file) }
+  every step, found in member.certificates {
+    any archive.read(_, _) returned some(file) {
+      file.path == found.path and sample.fits(file, member.form, step)
+    }
+  }
 }
 
 // The forms are unchanged, and any sample that has become certified has its certificate on file.
@@ -94,8 +98,8 @@ spec fn only_picks_up(earlier: Run, later: Run) -> Bool {
   }
 }
 
-// Certifies each sample whose certificate is already in the folder, by the one with the highest
-// number. Samples that share a stem are taken together, so that no file is read twice.
+// Gives each sample the certificates in the folder that have its stem, and its name inside. Samples
+// that share a stem are taken together, so that no file is read twice.
 pub fn Run.pick_up_certificates(edit self) {
   claim only_picks_up(old self, self)
 
@@ -104,9 +108,11 @@ pub fn Run.pick_up_certificates(edit self) {
     names = names_by_stem.get(stem) else continue
     limits = sharing.filter_map(at => certificate.max_file_bytes(@samples[at].form))
     max_bytes = limits.max() else continue
-    for name in names {
-      file = archive.read(name, max_bytes) else continue
-      for at in sharing { @samples[at].pick_up(file) }
+    files = names.filter_map(name => archive.read(name, max_bytes))
+    by_sample = files.group_by(file => certificate.sample_named(file.page))
+    for at in sharing {
+      spelling = @samples[at].form.sample.map(name => measurement.visible_spelling(name))
+      @samples[at].pick_up(by_sample.get(spelling) else continue)
     }
   }
 }
@@ -128,14 +134,14 @@ spec fn is_routine(member: Sample) -> Bool {
     and member.form.outcome.calibration is some(found)
     and not found.may_be_older
     and not found.may_be_younger
-    and member.certified is none
+    and member.certified() is none
 }
 
 // The routine samples before `end` have been certified, and nothing else has changed.
 spec fn is_certified_up_to(earlier: Run, end: Int, later: Run) -> Bool {
   later.samples.size == earlier.samples.size and every at, member in earlier.samples {
     if at < end and is_routine(member) {
-      identical(later.samples[at].form, member.form) and later.samples[at].certified is not none
+      identical(later.samples[at].form, member.form) and later.samples[at].certified() is not none
     } else {
       identical(later.samples[at], member)
     }
@@ -179,9 +185,9 @@ pub fn Run.count_ready(self) -> Size {
 
 // How many samples would still have no certificate after `certify_ready`.
 pub fn Run.count_left(self) -> Size {
-  claim result == @samples.count(member => member.certified is none and not is_routine(member))
+  claim result == @samples.count(member => member.certified() is none and not is_routine(member))
 
-  @samples.count(member => member.certified is none and member.state() is not :ready)
+  @samples.count(member => member.certified() is none and member.state() is not :ready)
 }
 
 pub fn Run.taken(self, apart_from: Size?) -> Taken {

@@ -30,7 +30,7 @@ test "a change to one sample leaves another as it was, and certified" {
   earlier = batch.samples.map(member => member.form)
 
   batch.apply(1, each(Change.remove(0), Change.set_override("why"), Change.name_sample("Pit")))
-  expect batch.samples[0].form == earlier[0] and batch.samples[0].certified is not none
+  expect batch.samples[0].form == earlier[0] and batch.samples[0].certified() is not none
   expect batch.samples[1].form != earlier[1]
 }
 
@@ -40,7 +40,7 @@ test "rounding is shared, even with a sample that's added later" {
   batch.certify(0, today)
   batch.apply(1, :round_to(:ten))
   batch.add_sample("Ditch", samples.zigzag())
-  expect batch.samples.all(member => member.form.step is :ten and member.certified is none)
+  expect batch.samples.all(member => member.form.step is :ten and member.certified() is none)
 }
 
 test "certifying together passes by all but the READY samples, and writes those in order" {
@@ -60,7 +60,7 @@ test "whatever the disk does, it stops at the first failure, and what's certifie
   Disk.restart(Sim.below(9))
   for at, member in batch.samples {
     path = "certificates/S{at}.txt"
-    expect (member.certified is not none) == (at < stopped_at)
+    expect (member.certified() is not none) == (at < stopped_at)
     if at < stopped_at { expect Fs.files[path].contains("Sample: S{at}\n") }
     if at > stopped_at { expect not Fs.files.has(path) }
   }
@@ -73,9 +73,9 @@ test "whatever the disk does, a sample is picked up only by its own certificate"
 
   var later = run_with([[900], [1001], [1100]])
   simulate(() => later.pick_up_certificates())
-  expect Fs.files == files and later.samples[1].certified is none
+  expect Fs.files == files and later.samples[1].certified() is none
   for at, member in later.samples {
-    path = member.certified?.path else continue
+    path = member.certified()?.path else continue
     expect path == "certificates/S{at}.txt" and Fs.files[path].contains("Sample: S{at}\n")
   }
 }

@@ -1,24 +1,32 @@
 // One sample: its form, and whether that has been certified.
 import time { Date }
 import ./archive { Filed }
+import ./calendar { Step }
 import ./certificate
 import ./form { Change, Form }
 
 // A certificate that has been written, and the form that it was written for.
 pub data Certified { path: Text, form: ProofOnly<Form> }
 
-pub type Sample { pub readonly form: Form, pub readonly certified: Certified? = none }
-  // The certificate is always for the form as it stands.
-  claim if @certified is some(written) {
-    identical(written.form, @form) or form.are_alike(written.form, @form)
-  }
+pub type Sample {
+  pub readonly form: Form,
+  // For each rounding, the latest that has been found or written since the entries last changed.
+  pub readonly certificates: Map<Step, Certified> = Map(),
+}
+  claim every step, written in @certificates { serves(written.form, @form, step) }
   // Only a write that succeeds, or finding its certificate, makes a sample certified.
   claim every method {
-    @certified is none
-      or identical(@certified, old @certified)
+    @certificates.is_empty()
+      or identical(@certificates, old @certificates)
       or archive.save returned _
       or certificate.is_current returned true
   }
+
+// A certificate for the earlier form is for the entries as they stand, at this rounding.
+spec fn serves(earlier: Form, filled: Form, step: Step) -> Bool {
+  (form.are_alike(earlier, filled) or form.is_applied(filled, :round_to(earlier.step), earlier))
+    and (earlier.step == step or not earlier.has_ranges())
+}
 
 pub table State | title: Str {
   empty         | "EMPTY"
@@ -30,15 +38,22 @@ pub table State | title: Str {
 }
 
 pub fn Sample.new(take filled: Form) -> Sample {
-  claim identical(result.form, old filled) and result.certified is none
+  claim identical(result.form, old filled) and result.certificates.is_empty()
 
   Sample { form: filled }
 }
 
+// Returns its certificate at the current rounding.
+pub fn Sample.certified(self) -> read Certified? { @certificates.get(@form.step) }
+
 // A change that leaves the entries as they were doesn't call for a second certificate.
 pub spec fn is_applied(earlier: Sample, change: Change, later: Sample) -> Bool {
-  kept = if form.are_alike(later.form, earlier.form) { earlier.certified } else { none }
-  form.is_applied(earlier.form, change, later.form) and identical(later.certified, kept)
+  form.is_applied(earlier.form, change, later.form)
+    and if form.are_alike(later.form, earlier.form) {
+      identical(later.certificates, earlier.certificates)
+    } else {
+      later.certificates.is_empty()
+    }
 }
 
 pub fn Sample.apply(edit self, take change: Change) {
@@ -46,7 +61,7 @@ pub fn Sample.apply(edit self, take change: Change) {
 
   earlier = @form
   @form.apply(change)
-  if not @form.has_same_entries(earlier) { @certified = none }
+  if not @form.has_same_entries(earlier) { @certificates.clear() }
 }
 
 // Writes the certificate, or fails with the disk's reason.
@@ -57,7 +72,14 @@ pub fn Sample.certify(edit self, today: Date) {
   // The sample counts as certified only once its file has been written.
   claim succeeds == (archive.save returned _) and fails == (archive.save failed)
   claim if succeeds {
-    @certified is some(written) and any archive.save(_, _) returned path { path == written.path }
+    @certified() is some(written) and any archive.save(_, _) returned path { path == written.path }
+  }
+
+  // Its certificates at other roundings stay, and it gains none that would have other ranges.
+  claim every step: Step {
+    if step != @form.step and @form.has_ranges() {
+      identical(@certificates.get(step), (old @certificates).get(step))
+    }
   }
 
   claim if fails { identical(self, old self) }
@@ -68,26 +90,34 @@ pub fn Sample.certify(edit self, today: Date) {
   }
 
   name = @form.sample else panic("a certificate's sample has a name")
-  @certified = Certified { path: archive.save(name, page), form: proof_only(@form) }
+  written = Certified { path: archive.save(name, page), form: proof_only(@form) }
+
+  // With no ranges to round, the certificate is the same at every rounding.
+  for step in Step.all {
+    if step == @form.step or not @form.has_ranges() { @certificates[step] = written }
+  }
 }
 
-// Whether this file is the sample's certificate, and the one that it names.
-pub spec fn is_certified_by(member: Sample, file: Filed) -> Bool {
-  member.certified is some(written)
-    and written.path == file.path
-    and any issued: Date { certificate.is_for(file.page, member.form, issued) }
+// Whether this file is the certificate that the form would get at this rounding, on some day.
+pub spec fn fits(file: Filed, filled: Form, step: Step) -> Bool {
+  any issued: Date {
+    certificate.is_for(file.page, filled.rounded_to(step), issued)
+  }
 }
 
-// Takes this file as the sample's certificate, if it is one and the sample has none yet.
-pub fn Sample.pick_up(edit self, file: Filed) {
+// Takes these files, the latest first, as all the certificates that the sample has had.
+pub fn Sample.pick_up(edit self, files: [Filed]) {
   claim identical(@form, old @form)
-  claim identical(self, old self) or old @certified is none and is_certified_by(self, file)
-  claim every issued: Date {
-    if certificate.is_for(file.page, @form, issued) { @certified is not none }
+  claim every step: Step {
+    @certificates.get(step)?.path == files.first_where(file => fits(file, @form, step))?.path
   }
 
-  if @certified is none and certificate.is_current(file.page, @form) {
-    @certified = Certified { path: file.path, form: proof_only(@form) }
+  @certificates.clear()
+  for step in Step.all {
+    if not files.any(file => certificate.may_be_rounded_to(file.page, step)) { continue }
+    rounded = @form.rounded_to(step)
+    at = files.find_where(file => certificate.is_current(file.page, rounded)) else continue
+    @certificates[step] = Certified { path: files[at].path, form: proof_only(rounded) }
   }
 }
 
@@ -97,10 +127,10 @@ pub fn Sample.state(self) -> State {
   if found is :no_measurements { return :empty }
   if found is :failed(_) { return :disagree }
   if @form.sample is none { return :unnamed }
-  if @certified is not none { return :certified }
+  if @certified() is not none { return :certified }
   if @form.is_incomplete() or found is :overridden(_, _, _) { :check } else { :ready }
 }
 
 pub fn Sample.has_uncertified_work(self) -> Bool {
-  @certified is none and not @form.measurements.is_empty()
+  @certified() is none and not @form.measurements.is_empty()
 }

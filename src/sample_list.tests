@@ -439,13 +439,13 @@ test "the folder is looked at only as a sheet opens" {
   var typed = Desk.new(supplied: [curve_file.parse("line.14c", samples.line_file)])
   expect listed(typed.press("nPit\raL-1\r2650\r30\raL-2\r2600\r30\rs")) == ["Pit 2 READY"]
 
-  // Three presses bring the rounding back to where it started.
   var desk = opened(samples.pits_file)
-  expect listed(desk.press("\rrrrs")).count(row => row.ends_with("READY")) == 3
+  certify_and_quit(rounding_keys: "r")
+  expect desk.next_rounding().count(row => row.ends_with("READY")) == 3
 
   desk = opened(samples.pits_file)
   io.remove_tree("certificates")
-  expect listed(desk.press("\rn\rs")) == rows_picked_up
+  expect listed(desk.press("\rn\rs")) == rows_picked_up and desk.next_rounding() == rows_picked_up
 }
 
 test "whatever the names and the rounding, certifying together a second time writes nothing" (
@@ -504,4 +504,15 @@ test "three presses of r leave a certified sample as it was" {
   run_as_written()
   var desk = opened(samples.ditch_file)
   expect listed(desk.press("w\r\rrrrs")) == both_certified
+}
+
+test "a certificate with no ranges serves for every rounding" {
+  run_as_written()
+  sheet = "sample,code,age,uncertainty\nBog,L-1,9000,30"
+  var desk = opened(sheet)
+  _ = desk.press("\rrw\rs")
+  if each(false, true) { desk = opened(sheet) }
+  for _ in 0..3 {
+    expect desk.next_rounding() == ["Bog 1 CERTIFIED INCOMPLETE"]
+  }
 }

@@ -48,7 +48,7 @@ fn show_form(edit state: App, today: Date) {
     plot_panel(state.form())
   })
 
-  if state.sample().certified?.path is some(path) {
+  if state.sample().certified()?.path is some(path) {
     ui.text("Certificate written to {path}", style: styles.good)
   }
 
