@@ -516,3 +516,69 @@ test "a certificate with no ranges serves for every rounding" {
     expect desk.next_rounding() == ["Bog 1 CERTIFIED INCOMPLETE"]
   }
 }
+
+// The tests from here on come back to a sheet whose latest certificate for Pit differs.
+const pit_changed: List<Text> = ["Pit 2 CHECK CHANGED", "Ditch 1 READY"]
+
+// Checks the first row's form and its preview, from the list.
+fn expect_differing(edit desk: Desk, name: Str) {
+  for keys in [opening(0), "w"] {
+    expect desk.press(keys).contains("CHANGED  certificates/{name} differs")
+  }
+
+  _ = desk.press("{escape}s")
+}
+
+test "coming back doesn't undo a typed exclusion" {
+  run_as_written()
+  var desk = opened(samples.ditch_file)
+  _ = desk.press("\rxrootlets\rw\r")
+  expect_file("Pit.txt", ["715–585 cal BC"])
+
+  desk = opened(samples.ditch_file)
+  expect listed(desk.press("")) == pit_changed
+  expect_differing(edit desk, "Pit.txt")
+  expect desk.press("w").contains("Write 1 certificate, and leave 1 uncertified sample?")
+  _ = desk.press(escape)
+  expect desk.newly_written() == ["Ditch.txt"]
+  expect desk.next_rounding() == pit_changed
+  expect listed(desk.press("\rxrootlets\rs"))[0] == "Pit 1 CHECK CHANGED"
+
+  desk = opened(samples.ditch_file.replace("2650,30,", "2650,30,rootlets"))
+  expect listed(desk.press("")) == ["Pit 1 CERTIFIED", "Ditch 1 CERTIFIED"]
+}
+
+test "an older certificate that fits doesn't hide the latest, and the preview settles it" {
+  run_as_written()
+  var desk = opened(samples.ditch_file)
+  _ = desk.press("w\r\rxrootlets\rs")
+  expect desk.newly_written() == ["Pit.2.txt"]
+
+  desk = opened(samples.ditch_file)
+  expect listed(desk.press("")) == ["Pit 2 CHECK CHANGED", "Ditch 1 CERTIFIED"]
+  expect_differing(edit desk, "Pit.2.txt")
+  expect desk.press("q").contains("1 sample has uncertified measurements")
+
+  expect not desk.press("n\rw\r").contains("CHANGED")
+  expect_file("Pit.3.txt", ["96.9%  725–625 cal BC"])
+  expect Fs.files["certificates/Pit.3.txt"] == Fs.files["certificates/Pit.txt"]
+  expect listed(desk.press("s")) == both_certified
+
+  desk = opened(samples.ditch_file)
+  expect listed(desk.press("")) == both_certified
+  expect_named(edit desk, 0, "Pit.3.txt")
+}
+
+test "a sample that can't be certified is CHANGED too, but not by a file that isn't its own" {
+  run_as_written()
+  sheet = samples.ditch_file.replace("2600", "2900")
+  var desk = opened(sheet)
+  _ = desk.press("\rowhy\rw\r")
+  if each(false, true) {
+    io.save("certificates/Ditch.txt", "")
+    io.copy_file("certificates/Pit.txt", "certificates/Ditch.2.txt")
+  }
+
+  desk = opened(sheet)
+  expect listed(desk.press("")) == ["Pit 2 DISAGREE FAILED TEST, CHANGED", "Ditch 1 READY"]
+}
