@@ -25,9 +25,26 @@ table Action   | weight: F64 {
 // A certificate, and the job that it was written for.
 type Issued { path: Text, job: Job }
 
-// Of these certificates, returns the path of the last that's the one for this job.
-fn path_for(job: Job, certificates: [Issued]) -> Text? {
-  certificates.last_where(written => written.job.has_same_certificate(job))?.path
+type History {
+  // Those found or written for a sample since its entries last changed.
+  certificates: List<Issued> = [],
+  // The latest when the sheet opened, if that differed and none has been written since.
+  differing: Text? = none,
+}
+
+// Returns the path of the certificate that makes this job certified.
+fn History.path_for(self, job: Job) -> Text? {
+  if @differing is not none { return none }
+  @certificates.last_where(written => written.job.has_same_certificate(job))?.path
+}
+
+fn History.expect_form(self, job: Job, screen: Str) {
+  expect word_after(screen, "Certificate written to ") == @path_for(job)
+  expect word_after(screen, "CHANGED") == @differing
+}
+
+fn word_after(screen: Str, start: Str) -> Text? {
+  Text(try (try screen.cut_text(start).1).words().first())
 }
 
 type Technician {
@@ -37,9 +54,8 @@ type Technician {
   blanks: List<Job>,
   true_age: Int,
   words_used: Int = 0,
-  // Those found or written for the job since its entries last changed.
-  certificates: List<Issued> = [],
-  // Every one that has been written.
+  history: History = History {},
+  // Every certificate that has been written.
   folder: List<Issued> = [],
 }
 
@@ -151,7 +167,9 @@ fn Technician.certify(edit self, edit desk: Desk) {
   expect text.contains("Issued: 2027-01-08")
   expect text.contains("*** MADE-UP") == @job.curve_name.starts_with("MADE-UP")
   expect desk.roomy_screen().contains("Certificate written to {path}")
-  @certificates.push(Issued { path, job: @job })
+  expect not text.contains("CHANGED")
+  @history.differing = none
+  @history.certificates.push(Issued { path, job: @job })
   @folder.push(Issued { path, job: @job })
 }
 
@@ -169,15 +187,11 @@ fn Technician.work_on_form(edit self, edit desk: Desk) {
 
   earlier = @job
   if @change(action) is some(keys) { _ = desk.press(keys) }
-  if not @job.has_same_entries(earlier) { @certificates.clear() }
+  if not @job.has_same_entries(earlier) { @history.certificates.clear() }
 
   screen = desk.roomy_screen()
   @job.expect_screen(screen)
-  expect rest_of_line(screen, "Certificate written to ") == path_for(@job, @certificates)
-}
-
-fn rest_of_line(screen: Str, start: Str) -> Text? {
-  Text((try screen.cut_text(start).1).cut('\n').0)
+  @history.expect_form(@job, screen)
 }
 
 test "whatever a technician does, the screen and the files agree with the model" (seed: u64) {
@@ -189,18 +203,20 @@ test "whatever a technician does, the screen and the files agree with the model"
   for _ in 0..25 { technician.work_on_form(edit desk) }
 
   _ = desk.press("q")
-  is_certified = path_for(technician.job, technician.certificates) is not none
+  is_certified = technician.history.path_for(technician.job) is not none
   expect desk.session.has_quit() == (is_certified or technician.job.entries.is_empty())
 }
 
 // The model of a run is a list of these. Each job is worked out alone.
-type Listed { job: Job, certificates: List<Issued> = [] }
+type Listed { job: Job, history: History = History {} }
 
-fn Listed.is_certified(self) -> Bool { path_for(@job, @certificates) is not none }
+fn Listed.is_certified(self) -> Bool { @history.path_for(@job) is not none }
+
+fn Listed.is_changed(self) -> Bool { @history.differing is not none }
 
 fn expect_list(edit desk: Desk, batch: [Listed]) {
   expect listed(desk.roomy_screen())
-    == batch.map(member => member.job.listed(member.is_certified()))
+    == batch.map(member => member.job.listed(member.is_certified(), member.is_changed()))
 }
 
 fn Technician.new_job(edit self, stem: Str, step: Int) -> Job {
@@ -246,9 +262,9 @@ fn Technician.visit(edit self, edit desk: Desk, edit batch: List<Listed>) {
     _ = desk.press("{home}{down.repeat(at)}\r")
   }
 
-  (@job, @certificates) = (batch[at].job, batch[at].certificates)
+  (@job, @history) = (batch[at].job, batch[at].history)
   for _ in 0..@rng.below(5) { @work_on_form(edit desk) }
-  batch[at] = Listed { job: @job, certificates: @certificates }
+  batch[at] = Listed { job: @job, history: @history }
   for edit other in batch { other.job.step = @job.step }
   _ = desk.press("s")
 }
@@ -257,7 +273,7 @@ fn Technician.certify_all(edit self, edit desk: Desk, edit batch: List<Listed>) 
   earlier = copy Fs.files
   var ready = List<Size>()
   for at, member in batch {
-    if member.job.state(member.is_certified()) == "READY" { ready.push(at) }
+    if member.job.state(member.is_certified(), member.is_changed()) == "READY" { ready.push(at) }
   }
 
   offer = desk.press("w")
@@ -272,7 +288,7 @@ fn Technician.certify_all(edit self, edit desk: Desk, edit batch: List<Listed>) 
   for order, at in ready {
     written = Issued { path: added[order], job: batch[at].job }
     written.job.expect_certificate(Fs.files[written.path].utf8_lossy())
-    batch[at].certificates.push(written)
+    batch[at].history.certificates.push(written)
     @folder.push(written)
   }
 }
@@ -299,18 +315,21 @@ test "whatever is done to a sheet's samples, each is as it would be alone" (seed
   if unsaved > 0 { expect screen.contains("│ {unsaved} sample") }
 }
 
+// No file is removed here, so the last that was written has the highest number.
+fn Technician.found_history(self, job: Job) -> History {
+  own = @folder.filter(written => written.job.sample == job.sample)
+  is_changed = own.last() is some(latest) and not latest.job.has_same_entries(job)
+  History { certificates: own, differing: if is_changed { own.last()?.path } else { none } }
+}
+
 // Opens the sheet afresh, checks each sample at every rounding, and stops at any of them.
 fn Technician.come_back(edit self, saved: Str, jobs: [Job]) -> (Desk, List<Listed>) {
   var desk = Desk.with_sheet(saved, @supplied(), cramped)
-
-  // No file is removed here, so the latest has the highest number.
-  var batch = jobs.map(job => Listed { job, certificates: @folder })
+  var batch = jobs.map(job => Listed { job, history: @found_history(job) })
   for _ in 0..@rng.between(3, 5) {
     expect_list(edit desk, batch)
     for at, member in batch {
-      screen = desk.press("{home}{down.repeat(at)}\r")
-      expect rest_of_line(screen, "Certificate written to ")
-        == path_for(member.job, member.certificates)
+      member.history.expect_form(member.job, desk.press("{home}{down.repeat(at)}\r"))
       _ = desk.press("s")
     }
 
@@ -321,7 +340,7 @@ fn Technician.come_back(edit self, saved: Str, jobs: [Job]) -> (Desk, List<Liste
   (desk, batch)
 }
 
-test "whatever was done before, a sheet opens with the certificates that fit it" (seed: u64) {
+test "whatever was done before, a sheet opens with its latest certificates" (seed: u64) {
   run_as_written()
   var technician = Technician.new(seed), drawn_batch = List<Listed>()
   saved = technician.draw_sheet(edit drawn_batch)

@@ -243,21 +243,23 @@ pub fn Job.has_same_certificate(self, other: Job) -> Bool {
   @has_same_entries(other) and (@step == other.step or @reported(0.954).is_empty())
 }
 
-pub fn Job.state(self, is_certified: Bool) -> Text {
+pub fn Job.state(self, is_certified: Bool, is_changed: Bool) -> Text {
   if @used().is_empty() { return "EMPTY" }
   if not @has_result() { return "DISAGREE" }
+  if is_changed { return "CHECK" }
   if is_certified { return "CERTIFIED" }
   if @is_incomplete() or @override is not none { "CHECK" } else { "READY" }
 }
 
 // Its row in the list of samples, with one space between words.
-pub fn Job.listed(self, is_certified: Bool) -> Text {
+pub fn Job.listed(self, is_certified: Bool, is_changed: Bool) -> Text {
   marks = [
     ("INCOMPLETE", @is_incomplete()),
     ("FAILED TEST", @disagrees()),
     ("MADE-UP CURVE", @curve_name.starts_with("MADE-UP")),
+    ("CHANGED", is_changed),
   ]
 
   shown = marks.filter(mark => mark.1).map(mark => " {mark.0}").join(",")
-  "{@sample} {@used().size} {@state(is_certified)}{shown}"
+  "{@sample} {@used().size} {@state(is_certified, is_changed)}{shown}"
 }

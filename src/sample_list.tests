@@ -582,3 +582,25 @@ test "a sample that can't be certified is CHANGED too, but not by a file that is
   desk = opened(sheet)
   expect listed(desk.press("")) == ["Pit 2 DISAGREE FAILED TEST, CHANGED", "Ditch 1 READY"]
 }
+
+test "however its latest certificate differs, certifying together passes a sample by" (at: u8) {
+  certify_and_quit(samples.ditch_file, each("", "r", "rr"))
+  page = Fs.files["certificates/Pit.txt"].utf8_lossy().lines().map(line => copy line.bytes)
+
+  // The third line has the sample's name, without which the file isn't its own.
+  other = (3 + at % (page.size - 1)) % page.size
+  edited = match each(0..5) {
+    0 => page[..other] + page[other + 1..]
+    1 => page[..other] + [page[other] + "0".bytes] + page[other + 1..]
+    2 => copy page[..max(other, 3)]
+    3 => page + [copy "é".repeat(100_000 + at).bytes]
+    else => page.map(line => line.replace("±", [0xb1]))  // as an editor saves it in Windows-1252
+  }
+
+  Fs.files["certificates/Pit.7.txt"] = edited.join("\n")
+  var desk = opened(samples.ditch_file)
+  for _ in 0..3 {
+    expect desk.next_rounding()[0] == "Pit 2 CHECK CHANGED"
+    expect not desk.newly_written().any(name => name.starts_with("Pit"))
+  }
+}
