@@ -1,12 +1,10 @@
 # Notes
 
 ## Open questions
-- **Should a certificate count if the sample has changed since it was written?** The ticket goes by
-  the file's name and the sample's name inside. But then a corrected age would start out CERTIFIED,
-  with a certificate for the wrong dates, and `w` would pass it by. That breaks rule 6. So here a
-  file counts only if it's the certificate that the form would get now, apart from its day of issue.
-  One that was written with an override or typed changes doesn't count, since the
-  sheet brings none of those back. Should its form mention such a certificate?
+- **Should a new certificate be numbered above the highest?** The highest number counts as the latest,
+  but a new file still takes the first number that's free, as the owner's earlier cases ask. So after
+  a file has been removed, a new one can fill the gap and not count as the latest. Then CHANGED comes
+  back at the next opening, or a typed exclusion goes unnoticed. README.md gives this limit.
 
 ## Rules that must always hold
 1. Measurements that fail the agreement test are never averaged without my say-so, and never
@@ -28,6 +26,8 @@
     again, the second time writes nothing.
 12. Opening a sheet never creates, changes or removes a file or a folder.
 13. Invisible characters never split a sample, or let a measurement count twice.
+14. Certifying together never writes for a sample whose latest certificate, when the sheet opened,
+    differed in more than its day and rounding, until I've certified it from its own preview.
 
 ## Other rules that a user would notice
 - Ages and uncertainties are whole years. An age is from -100000 to 100000, and an uncertainty from
@@ -71,12 +71,15 @@
   though an excluded measurement counts.
 - Certificates that are written together all have the day on which Enter was pressed. The first
   write that fails stops the rest, and those already written stay certified.
-- When a sheet opens, and only then, a sample whose certificate is in the folder starts out
-  certified. Of several that count, its form names the one with the highest number.
-- A certificate doesn't count if its measurements are in another order, or if it has been edited in
-  more than its day of issue, its line endings or a byte-order mark. Nor does one with a name that
-  the program never gives, such as Pit.1.txt or Pit.02.txt, or a link that leaves the folder.
-- Ctrl-C quits at once.
+- A file is a certificate if it has the title or an `Issued:` line, and a `Sample:` line near its top.
+  One with a name that the program never gives, such as Pit.1.txt or Pit.02.txt, is passed over, as
+  is a link that leaves the folder.
+- A certificate differs if its measurements are in another order, if a name or a code has gained or
+  lost an invisible character that's kept, or if it has been cut short or edited in more than its day
+  of issue, its line endings or a byte-order mark.
+- Once a CHANGED sample has been certified, the older certificates that fit it count again at their
+  own roundings, as they would at the next opening.
+- Ctrl-C quits at once, though not in the middle of certifying together.
 - A sheet's faulty line is counted in the file, with any blank lines and line breaks in cells. It's
   the one on which the row starts, or that isn't UTF-8. No measurements is a fault of the header's.
 - After a quote, anything that looks blank counts as spaces in telling a ditto mark. One that's never

@@ -64,30 +64,43 @@ blank. In a run of one, a blank code becomes M1, M2 and so on.
 | `w` | Certify all the READY samples, after saying how many. It stops if a write fails |
 | `q` | Quit, as from the form |
 
-Each row has its warnings (INCOMPLETE, FAILED TEST, MADE-UP CURVE), and the first state that applies:
+Each row has its warnings (INCOMPLETE, FAILED TEST, MADE-UP CURVE, CHANGED), and the first state that
+applies:
 
 | State | What it means |
 |-|-|
 | EMPTY | No measurements are in use |
 | DISAGREE | The repeats failed the test, and that hasn't been overridden |
 | UNNAMED | It needs a name |
-| CERTIFIED | Its certificate for this rounding has been written or found since its entries last changed |
-| CHECK | It's incomplete or overridden, so it can be certified only from its own preview |
+| CERTIFIED | It isn't CHANGED, and its certificate for this rounding has been written or found since its entries last changed |
+| CHECK | It's incomplete, overridden or CHANGED, so it can be certified only from its own preview |
 | READY | `w` in the list will certify it |
 
 A certificate never replaces another: after Pit.txt comes Pit.2.txt.
 
 ### Coming back to a sheet
-When a sheet opens, a sample whose certificate is already in `certificates/` starts out CERTIFIED, so
-`w` doesn't write it again. Its form names the file, or of several, the one with the highest number.
+When a sheet opens, each sample's certificates are looked for in `certificates/`. They go by the file's
+name, such as Pit.txt or Pit.7.txt, and the sample's name inside. The highest number is the latest.
 
-- The file needs the name that the program gives it, such as Pit.txt or Pit.7.txt. Anything that
-  can't be read or isn't a certificate is passed over.
-- **It has to be the certificate that the sample would get now,** apart from its day of issue. If
-  you've changed the sample's rows, its spelling or its curve since, it needs a new one.
-- A run isn't saved, and the sheet is never changed. So a certificate that was written with typed
-  changes or an override doesn't fit the sheet, and doesn't count.
-- A sheet opens at 5 years. A certificate with other rounding counts once you choose that rounding.
+- **If the latest differs** from what the sample would get, in more than its day and rounding, the
+  sample is CHANGED. It isn't certified, even if an older certificate fits, and `w` in the list passes
+  it by. Its form and preview name the file. That lasts, whatever you change, until you certify it
+  from its own preview. No certificate mentions it.
+- **Otherwise it's CERTIFIED at each rounding** for which a certificate fits, so `w` doesn't write that
+  again. Its form names the file, or of several, the one with the highest number. A sheet opens at 5
+  years, so a sample that was certified only at 10 is READY until you press `r`.
+
+That has its limits:
+- A run isn't saved, and the sheet is never changed. CHANGED doesn't bring back what you typed, or say
+  what differs, so read the file. Put an exclusion in the sheet to keep it. An override can't go
+  there, so an overridden sample always comes back CHANGED.
+- A sample under another name, even in another case, has no certificates, and gets no warning. That
+  includes one that you renamed on its form before certifying it. An invisible character that alters
+  the file's name does the same.
+- A file that's been moved or renamed, can't be read, or has lost the sample's name is passed over.
+- A new certificate takes the first free number. If you've removed a file, that may not be the
+  highest, and then it doesn't count as the latest.
+- Another run's sample of the same name, certified in the same folder, makes yours CHANGED.
 - The folder is looked at only as a sheet opens, and never without `--run`.
 
 ## Curves

@@ -46,13 +46,19 @@ pub fn names_by_stem() -> Map<Text, List<Text>> {
   found
 }
 
-// Returns none for anything that can't be read as text, or is larger than `max_bytes`.
-pub fn read(name: Str, max_bytes: Int) -> Filed? {
+// Reads no more than the first `max_bytes`. Returns none for anything that can't be read.
+pub fn read(name: Str, max_bytes: Size) -> Filed? {
   // Reading a named pipe would wait for ever.
   details = io.stat("certificates/{name}") catch _ { return none }
   if details?.kind != :file { return none }
 
-  text = io.read_text("certificates/{name}", max_bytes) catch _ { return none }
+  var start = List<u8>()
+  io.open("certificates/{name}")
+      .read_with(max_bytes: max_bytes, chunk => start.extend(chunk)) catch _ {
+    return none
+  }
+
+  text = start.utf8_lossy()
   Filed { path: "certificates/{name}", page: text.lines().map(line => Text(line)) }
 }
 

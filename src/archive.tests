@@ -80,7 +80,7 @@ test "a folder that's missing or can't be read has no names" {
   expect names_by_stem().is_empty()
 }
 
-test "only a text file that's small enough is read" {
+test "only a file is read, and only as far as the limit" {
   run_as_written()
   for name in ["fits", "denied", "folder/file"] { Fs.write_file("certificates/{name}", "four") }
   Fs.write_file("certificates/large", "five!")
@@ -89,5 +89,6 @@ test "only a text file that's small enough is read" {
   Fs.denied = ["certificates/denied"]
 
   expect read("fits", 4) == Filed { path: "certificates/fits", page: ["four"] }
-  expect read(each("denied", "folder", "large", "binary", "link", "absent"), 4) is none
+  expect read("large", 4)?.page == ["five"] and read("binary", 4)?.page == ["\u{fffd}"]
+  expect read(each("denied", "folder", "link", "absent"), 4) is none
 }

@@ -15,6 +15,7 @@ const incomplete_warning = "*** INCOMPLETE: this result runs off the end of the 
 const disagreement_warning = "*** FAILED AGREEMENT TEST: the measurements were averaged anyway ***"
 const made_up_warning = "*** MADE-UP CURVE: these are not real dates ***"
 
+const first_line = "RADIOCARBON DATING CERTIFICATE"
 const no_range = "No range can be given."
 
 // No range's line is longer, and nor are a certificate's warnings and notes on an incomplete
@@ -61,7 +62,7 @@ pub fn lines(filled: Form, issued: Date) -> List<Text> {
   if refusal(filled) is some(reason) { fail reason }
   name = filled.sample else panic("a sample without a name is refused")
 
-  var page: List<Text> = ["RADIOCARBON DATING CERTIFICATE", ""]
+  var page: List<Text> = [Text(first_line), ""]
   page.append(warnings(filled))
   page.append(["Sample: {name}", "Issued: {issued} (UTC)"])
   page.append(section("Calendar ranges", calendar_lines(filled)))
@@ -97,8 +98,9 @@ pub fn may_be_rounded_to(page: [Text], step: Step) -> Bool {
   page.has("  {rounding_line(step)}") or page.has("  {no_range}")
 }
 
-// Returns the visible spelling of the sample's name on this page.
+// Returns the visible spelling of the sample's name, if this is a certificate, even an edited one.
 pub fn sample_named(page: [Text]) -> Text? {
+  if not page.has(first_line) and field(page, "Issued: ") is none { return none }
   measurement.visible_spelling(try field(page, "Sample: "))
 }
 
@@ -107,11 +109,11 @@ fn field(page: [Text], label: Str) -> Str? {
   (try page.first_where(line => line.starts_with(label))).strip_prefix(label)
 }
 
-// No larger file can hold the form's certificate, at any rounding, even with CR LF and a byte-order
-// mark. Returns none if the form can't be certified.
-pub fn max_file_bytes(filled: Form) -> Int? {
+// This much of a file reaches the sample's name, and is more than the form's certificate at any
+// rounding, even with CR LF and a byte-order mark.
+pub fn bytes_to_read(filled: Form) -> Size {
   any_day = Date.from_day_number(0)
-  page = lines(filled, any_day) catch _ { return none }
+  page = lines(filled, any_day) catch _ { return max_caution_bytes + (filled.sample?.size else 0) }
 
   // At another rounding the result could be incomplete, and each year could be a range.
   years = filled.outcome.calibration?.dates?.distribution.weights.size else 0

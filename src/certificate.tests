@@ -159,7 +159,7 @@ test "a certificate is current whatever its day, and fits the limit from any rou
 ) {
   filled = form_for(drawn_job(seed), each(Step.all))
   page = lines(filled, issued) catch _ {
-    expect max_file_bytes(filled) is none
+    expect not drawn_job(seed).has_result()
     return
   }
 
@@ -169,8 +169,7 @@ test "a certificate is current whatever its day, and fits the limit from any rou
 
 fn expect_room_for(page: [Text], filled: Form) {
   for step in Step.all {
-    expect max_file_bytes(filled.rounded_to(step)) is some(limit)
-      and "\u{feff}{page.join("\r\n")}\r\n".size <= limit
+    expect "\u{feff}{page.join("\r\n")}\r\n".size < bytes_to_read(filled.rounded_to(step))
   }
 }
 

@@ -27,7 +27,9 @@ pub fn Run.new(forms: [Form]) -> Run {
 
   claim result.samples.size == forms.size
   claim every at, member in result.samples {
-    identical(member.form, forms[at]) and member.certificates.is_empty()
+    identical(member.form, forms[at])
+      and member.certificates.is_empty()
+      and member.differing is none
   }
 
   Run { samples: forms.map(filled => Sample.new(filled)), step: forms[0].step }
@@ -106,8 +108,8 @@ pub fn Run.pick_up_certificates(edit self) {
   names_by_stem = archive.names_by_stem()
   for stem, sharing in @positions_by_stem() {
     names = names_by_stem.get(stem) else continue
-    limits = sharing.filter_map(at => certificate.max_file_bytes(@samples[at].form))
-    max_bytes = limits.max() else continue
+    limits = sharing.map(at => certificate.bytes_to_read(@samples[at].form))
+    max_bytes = limits.max() else panic("a stem has a sample")
     files = names.filter_map(name => archive.read(name, max_bytes))
     by_sample = files.group_by(file => certificate.sample_named(file.page))
     for at in sharing {
@@ -127,7 +129,8 @@ fn Run.positions_by_stem(self) -> Map<Text, List<Size>> {
   found
 }
 
-// It has a name and a whole result, hasn't failed the test, and has no certificate yet.
+// It has a name and a whole result, hasn't failed the test, has no certificate yet, and has none
+// that differs.
 spec fn is_routine(member: Sample) -> Bool {
   member.form.sample is not none
     and member.form.outcome.agreement is :single(_) | :passed(_, _)
@@ -135,6 +138,7 @@ spec fn is_routine(member: Sample) -> Bool {
     and not found.may_be_older
     and not found.may_be_younger
     and member.certified() is none
+    and member.differing is none
 }
 
 // The routine samples before `end` have been certified, and nothing else has changed.

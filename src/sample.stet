@@ -12,6 +12,9 @@ pub type Sample {
   pub readonly form: Form,
   // For each rounding, the latest that has been found or written since the entries last changed.
   pub readonly certificates: Map<Step, Certified> = Map(),
+  // The path of its latest certificate when the sheet opened, if that wasn't for its entries. Only
+  // writing another clears this.
+  pub readonly differing: Text? = none,
 }
   claim every step, written in @certificates { serves(written.form, @form, step) }
   // Only a write that succeeds, or finding its certificate, makes a sample certified.
@@ -20,6 +23,9 @@ pub type Sample {
       or identical(@certificates, old @certificates)
       or archive.save returned _
       or certificate.is_current returned true
+  }
+  claim every method {
+    @differing == old @differing or archive.save returned _ or old @differing is none
   }
 
 // A certificate for the earlier form is for the entries as they stand, at this rounding.
@@ -38,17 +44,22 @@ pub table State | title: Str {
 }
 
 pub fn Sample.new(take filled: Form) -> Sample {
-  claim identical(result.form, old filled) and result.certificates.is_empty()
+  claim identical(result.form, old filled)
+    and result.certificates.is_empty()
+    and result.differing is none
 
   Sample { form: filled }
 }
 
-// Returns its certificate at the current rounding.
-pub fn Sample.certified(self) -> read Certified? { @certificates.get(@form.step) }
+// Returns its certificate at the current rounding. None counts while a later one differs.
+pub fn Sample.certified(self) -> read Certified? {
+  if @differing is none { @certificates.get(@form.step) } else { none }
+}
 
 // A change that leaves the entries as they were doesn't call for a second certificate.
 pub spec fn is_applied(earlier: Sample, change: Change, later: Sample) -> Bool {
   form.is_applied(earlier.form, change, later.form)
+    and later.differing == earlier.differing
     and if form.are_alike(later.form, earlier.form) {
       identical(later.certificates, earlier.certificates)
     } else {
@@ -91,6 +102,7 @@ pub fn Sample.certify(edit self, today: Date) {
 
   name = @form.sample else panic("a certificate's sample has a name")
   written = Certified { path: archive.save(name, page), form: proof_only(@form) }
+  @differing = none
 
   // With no ranges to round, the certificate is the same at every rounding.
   for step in Step.all {
@@ -107,17 +119,27 @@ pub spec fn fits(file: Filed, filled: Form, step: Step) -> Bool {
 
 // Takes these files, the latest first, as all the certificates that the sample has had.
 pub fn Sample.pick_up(edit self, files: [Filed]) {
+  require @certificates.is_empty() and @differing is none
+
   claim identical(@form, old @form)
   claim every step: Step {
     @certificates.get(step)?.path == files.first_where(file => fits(file, @form, step))?.path
   }
 
-  @certificates.clear()
+  claim @differing
+    == if files.first() is some(latest) and every step: Step { not fits(latest, @form, step) } {
+      latest.path
+    } else {
+      none
+    }
+
+  @differing = files.first()?.path
   for step in Step.all {
     if not files.any(file => certificate.may_be_rounded_to(file.page, step)) { continue }
     rounded = @form.rounded_to(step)
     at = files.find_where(file => certificate.is_current(file.page, rounded)) else continue
     @certificates[step] = Certified { path: files[at].path, form: proof_only(rounded) }
+    if at == 0 { @differing = none }
   }
 }
 
@@ -128,6 +150,7 @@ pub fn Sample.state(self) -> State {
   if found is :failed(_) { return :disagree }
   if @form.sample is none { return :unnamed }
   if @certified() is not none { return :certified }
+  if @differing is not none { return :check }
   if @form.is_incomplete() or found is :overridden(_, _, _) { :check } else { :ready }
 }
 

@@ -25,9 +25,8 @@ pub fn show(edit state: App) {
 
   ui.with_size((width, height) => {
     ignored_note(state.ignored_columns, height)
-    separator = if width < width_for_one_line { "\n" } else { ", " }
     chosen = ui.table_list("samples", sample_columns, count, state.current, (row, column) => {
-      cell(state.run.samples[row], column, separator)
+      cell(state.run.samples[row], column, width)
     })
 
     state.select_sample(chosen)
@@ -60,7 +59,7 @@ fn notice(latest: Notice) {
 
 fn written_text(count: Size) -> Text { "{count.with_noun("certificate", "certificates")} written" }
 
-fn cell(member: Sample, column: Size, separator: Str) {
+fn cell(member: Sample, column: Size, width: Size) {
   match column {
     0 => ui.label(member.form.sample else "not named yet")
     1 => ui.label(
@@ -68,8 +67,18 @@ fn cell(member: Sample, column: Size, separator: Str) {
       align: :right,
     )
     2 => ui.label(member.state().title, style: state_style(member.state()))
-    else => ui.text(wording.warnings(member.form).join(separator), style: styles.alarm)
+    else => ui.text(warnings(member, width), style: styles.alarm)
   }
+}
+
+fn warnings(member: Sample, width: Size) -> Text {
+  var marks = wording.warnings(member.form), needed = width_for_one_line
+  if member.differing is not none {
+    marks.push("CHANGED")
+    needed += ", CHANGED".size
+  }
+
+  marks.join(if width < needed { "\n" } else { ", " })
 }
 
 table state_style(state: State) -> Style {

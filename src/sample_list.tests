@@ -395,11 +395,11 @@ test "the form names the highest number, and a change then calls for a new certi
   expect desk.newly_written() == ["Pit.2.txt"]
 }
 
-test "an empty file or a folder isn't a certificate, nor is one under another name" {
+test "an empty file, a note or a folder isn't a certificate, nor is one under another name" {
   certify_and_quit()
   io.rename("certificates/Pit.txt", "certificates/{each("Pit.txt.bak", "Bog.txt", "pit.txt")}")
   if each(true, false) {
-    io.save("certificates/Pit.txt", "")
+    io.save("certificates/Pit.txt", each("", "Sample: Pit\nAsk about the rootlets.\n"))
   } else {
     io.make_folders("certificates/Pit.txt")
   }
@@ -409,29 +409,33 @@ test "an empty file or a folder isn't a certificate, nor is one under another na
   expect desk.newly_written() == ["Pit.2.txt"]
 }
 
-test "a certificate for other entries than the sheet's doesn't count" {
+test "a certificate for other entries than the sheet's doesn't count, and warns if it's the sample's" {
   certify_and_quit()
   (earlier, later, row) = each(
-    ("2600", "2610", "Pit 2 READY"),
-    ("2600", "2900", "Pit 2 DISAGREE FAILED TEST"),
-    ("2600,30,", "2600,30,rootlets", "Pit 1 READY"),
+    ("2600", "2610", "Pit 2 CHECK CHANGED"),
+    ("2600", "2900", "Pit 2 DISAGREE FAILED TEST, CHANGED"),
+    ("2600,30,", "2600,30,rootlets", "Pit 1 CHECK CHANGED"),
+    ("30,\nPit,L-2,2600,30,", "30,lost\nPit,L-2,2600,30,lost", "Pit 0 EMPTY CHANGED"),
+    ("Pit,L-1", "Pit\u{200b},L-1", "Pit 2 CHECK CHANGED"),
     ("Pit,L-1", "PIT,L-1", "PIT 2 READY"),
   )
   var desk = opened(samples.pits_file.replace(earlier, later))
-  expect listed(desk.press("")) == [Text(row)] + rows_picked_up[1..]
+  expect listed(desk.press("").replace("\u{200b}", "")) == [Text(row)] + rows_picked_up[1..]
   expect desk.press("q").contains("2 samples have uncertified measurements")
-  expect not desk.press("n\r").contains("certificates/")
+  expect not desk.press("n\r").contains("Certificate written")
 }
 
-test "a later certificate for other entries doesn't hide the one that counts" {
-  certify_and_quit()
-  corrected = samples.pits_file.replace("2600", "2610")
-  certify_and_quit(corrected)
-  expect file_names() == first_files + [Text("Pit.2.txt")]
+test "an older certificate counts again once the latest is for the same entries" {
+  certify_and_quit(samples.ditch_file, "r")
+  var desk = opened(samples.ditch_file)
+  _ = desk.press("\rxrootlets\rw\r")
 
-  (sheet, name) = each((Text(samples.pits_file), "Pit.txt"), (corrected, "Pit.2.txt"))
-  var desk = opened(sheet)
-  expect desk.press("\r").contains("certificates/{name}")
+  desk = opened(samples.ditch_file)
+  _ = desk.press("\rw\rs")
+  if each(false, true) { desk = opened(samples.ditch_file) }
+  expect_named(edit desk, 0, "Pit.3.txt")
+  expect desk.next_rounding() == both_certified
+  expect_named(edit desk, 0, "Pit.txt")
 }
 
 test "the folder is looked at only as a sheet opens" {
@@ -602,5 +606,31 @@ test "however its latest certificate differs, certifying together passes a sampl
   for _ in 0..3 {
     expect desk.next_rounding()[0] == "Pit 2 CHECK CHANGED"
     expect not desk.newly_written().any(name => name.starts_with("Pit"))
+  }
+}
+
+test "a sample stays CHANGED through a new name, an unused preview and a write that fails" {
+  certify_and_quit(samples.ditch_file)
+  var desk = opened(samples.ditch_file.replace("2600", "2610"))
+  Fs.free_bytes = 0
+  expect desk.press("\rn 3\rw{escape}w\r").contains("Not written")
+  expect listed(desk.press("{escape}s"))[0] == "Pit 3 2 CHECK CHANGED"
+  expect_differing(edit desk, "Pit.txt")
+}
+
+test "CHANGED is shown beside every other warning, whatever the screen's size" {
+  run_as_written()
+  size = each((120, 12), (80, 24), (78, 24), (70, 14), (40, 8))
+  name = "Pit {"遺跡 deep ".repeat(each(0, 200))}"
+  sheet = "sample,code,age,uncertainty\n{name},A,5,10\n{name},B,200,10"
+  var desk = Desk.with_sheet(sheet, [], size)
+  _ = desk.press("\rowhy\rw\r")
+
+  desk = Desk.with_sheet(sheet, [], size)
+  for keys in ["\rowhy\r", "w", "{escape}s"] {
+    screen = desk.press(keys)
+    for wanted in ["Pit", "INCOMPLETE", "FAILED", "MADE-UP", "CHANGED"] {
+      expect screen.contains(wanted)
+    }
   }
 }

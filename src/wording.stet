@@ -94,5 +94,8 @@ pub fn warnings(filled: Form) -> List<Text> {
   marks
 }
 
+// This is only for the screen. It stays true whatever is typed after the sheet opens.
+pub fn changed(path: Str) -> Text { "CHANGED  {path} differs from what the sheet gives" }
+
 // Rounding first keeps a small negative age from being written as -0.
 fn one_place(years: F64) -> Text { years.round_to(1).to_fixed(1).trim_suffix(".0") }
