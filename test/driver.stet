@@ -48,9 +48,9 @@ fn Driver.wait_for(edit self, text: Str) {
   }
 }
 
-pub fn Driver.quit(take self) {
+pub fn Driver.quit(take self, key: Str = "q") {
   terminal = Exec.stream(@child, :input) else panic("it has no terminal")
-  terminal.add("q".bytes)
+  terminal.add(key.bytes)
 
   // Read to the end, since it can't end while the terminal's buffer is full.
   while tasks.limit_waits(patience, () => terminal.next()) is not none {}

@@ -1,5 +1,6 @@
-// Comes back to a sheet of 500 samples, with 5,000 files in the folder. It's the worst case, in
-// which the names are so long that every sample's files have the same stem.
+// Comes back to a sheet of 500 samples, with 5,000 files in the folder, and again with every age
+// changed. It's the worst case, in which the names are so long that every sample's files have the
+// same stem.
 import file_details
 import io
 import ./driver { Driver }
@@ -8,35 +9,55 @@ const count = 500
 const file_count = 5000
 const curve = "55000,55000,10\n0,0,10\n"
 
-fn main() {
-  stem = "P".repeat(100)
-  var sheet = "sample,code,age,uncertainty\n"
-  for number in 1..=count { sheet.add("{stem} {number},L-{number},{100 * number},30\n") }
+const stem = "P".repeat(100)
 
-  var list = Driver.new(curve, sheet)
+fn sheet(years_added: Int) -> Text {
+  var rows = "sample,code,age,uncertainty\n"
+  for number in 1..=count {
+    rows.add("{stem} {number},L-{number},{100 * number + years_added},30\n")
+  }
+
+  rows
+}
+
+fn come_back(years_added: Int) -> Driver {
+  started = Clock.monotonic()
+  list = Driver.new(curve, sheet(years_added))
+  waited = Clock.monotonic() - started
+  if waited > 10s { panic("the sheet took {waited} to open") }
+  list
+}
+
+fn main() {
+  var list = Driver.new(curve, sheet(0))
   list.press("w\r", "{count} certificates written")
   list.quit()
 
-  // The higher numbers are read first, so they go to certificates for other measurements.
+  // Each sample's latest is its own certificate, above several for other measurements.
   pages = io.list_names("certificates").map(name => io.read_text("certificates/{name}"))
   for number in count + 1..=file_count {
-    outdated = pages[number % count].replace("± 30", "± 31")
-    io.save("certificates/{stem}.{number}.txt", outdated, durable: false)
+    page = pages[number % count]
+    saved = if number > file_count - count { page } else { page.replace("± 30", "± 31") }
+    io.save("certificates/{stem}.{number}.txt", saved, durable: false)
   }
 
   // Reading either of these to its end would stop the sheet from opening.
   file_details.make_pipe("certificates/{stem}.{file_count + 1}.txt", 0x180)
   huge: Path = "certificates/{stem}.{file_count + 2}.txt"
   io.open_to_write(huge).resize(1 << 36)  // It's sparse, so it takes no room.
+  folder = io.list("certificates")
 
-  started = Clock.monotonic()
-  list = Driver.new(curve, sheet)
-  waited = Clock.monotonic() - started
-  io.remove(huge)
-  if waited > 10s { panic("the sheet took {waited} to open") }
-
+  list = come_back(years_added: 0)
   list.press("w", "nothing to write. That leaves 0 uncertified")
   list.press("\r\r", ".txt")
   list.quit()
-  if io.list_names("certificates").size != file_count + 1 { panic("the folder has changed") }
+
+  list = come_back(years_added: 1)
+  list.press("", "CHECK     CHANGED")
+  list.press("w", "nothing to write. That leaves {count} uncertified")
+  list.press("\rq", "{count} samples have")
+  list.quit("y")
+
+  if io.list("certificates") != folder { panic("the folder has changed") }
+  io.remove(huge)
 }
