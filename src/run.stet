@@ -1,6 +1,6 @@
 // The samples of one run. They share their rounding, and nothing else.
 import time { Date }
-import ./archive
+import ./archive { Filed }
 import ./calendar { Step }
 import ./certificate
 import ./curve { Curve }
@@ -107,16 +107,37 @@ pub fn Run.pick_up_certificates(edit self) {
 
   names_by_stem = archive.names_by_stem()
   for stem, sharing in @positions_by_stem() {
+    invariant only_picks_up(old self, self)
+
     names = names_by_stem.get(stem) else continue
     limits = sharing.map(at => certificate.bytes_to_read(@samples[at].form))
     max_bytes = limits.max() else panic("a stem has a sample")
-    files = names.filter_map(name => archive.read(name, max_bytes))
-    by_sample = files.group_by(file => certificate.sample_named(file.page))
+    by_sample = read_by_sample(names, max_bytes)
     for at in sharing {
-      spelling = @samples[at].form.sample.map(name => measurement.visible_spelling(name))
-      @samples[at].pick_up(by_sample.get(spelling) else continue)
+      invariant only_picks_up(old self, self)
+
+      name = @samples[at].form.sample else panic("a sample with a stem has a name")
+      @samples[at].pick_up(by_sample.get(measurement.visible_spelling(name)) else continue)
     }
   }
+}
+
+// Returns the certificates among these files, in the same order, under the name inside each.
+fn read_by_sample(names: [Text], max_bytes: Size) -> Map<Text, List<Filed>> {
+  claim every _, files in result {
+    every file in files {
+      any archive.read(_, _) returned some(found) { found == file }
+    }
+  }
+
+  var by_sample = Map<Text, List<Filed>>()
+  for name in names {
+    file = archive.read(name, max_bytes) else continue
+    spelling = certificate.sample_named(file.page) else continue
+    by_sample.get_or_insert(spelling, []).push(file)
+  }
+
+  by_sample
 }
 
 fn Run.positions_by_stem(self) -> Map<Text, List<Size>> {

@@ -112,8 +112,31 @@ pub fn Sample.certify(edit self, today: Date) {
 
 // Whether this file is the certificate that the form would get at this rounding, on some day.
 pub spec fn fits(file: Filed, filled: Form, step: Step) -> Bool {
-  any issued: Date {
-    certificate.is_for(file.page, filled.rounded_to(step), issued)
+  opaque
+  rounded = filled.rounded_to(step)
+  rounded.step == step and any issued: Date { certificate.is_for(file.page, rounded, issued) }
+}
+
+// Returns the position of the first file that's the form's certificate at this rounding.
+fn find_fitting(files: [Filed], filled: Form, step: Step) -> Size? {
+  claim if result is some(at) { at < files.size and fits(files[at], filled, step) }
+  claim every at, file in files {
+    if at < (result else files.size) { not fits(file, filled, step) }
+  }
+
+  if not files.any(file => certificate.may_be_rounded_to(file.page, step)) { return none }
+  rounded = filled.rounded_to(step)
+  files.find_where(file => certificate.is_current(file.page, rounded))
+}
+
+// At this rounding the sample has the first of these files that fits, or none if none does.
+pub spec fn has_first_fitting(member: Sample, files: [Filed], step: Step) -> Bool {
+  found = member.certificates.get(step)
+    else return every file in files { not fits(file, member.form, step) }
+  any at, file in files {
+    file.path == found.path
+      and fits(file, member.form, step)
+      and every later in 0..at { not fits(files[later], member.form, step) }
   }
 }
 
@@ -122,23 +145,37 @@ pub fn Sample.pick_up(edit self, files: [Filed]) {
   require @certificates.is_empty() and @differing is none
 
   claim identical(@form, old @form)
-  claim every step: Step {
-    @certificates.get(step)?.path == files.first_where(file => fits(file, @form, step))?.path
+  claim every step: Step { has_first_fitting(self, files, step) }
+  claim if files.first() is some(latest) and every step: Step { not fits(latest, @form, step) } {
+    @differing == latest.path
+  } else {
+    @differing is none
   }
 
-  claim @differing
-    == if files.first() is some(latest) and every step: Step { not fits(latest, @form, step) } {
-      latest.path
-    } else {
-      none
+  @differing = files.first()?.path
+  for done, step in Step.all {
+    invariant identical(@form, old @form)
+    invariant every other: Step {
+      if Int(other) < done {
+        has_first_fitting(self, files, other)
+      } else {
+        not @certificates.has(other)
+      }
     }
 
-  @differing = files.first()?.path
-  for step in Step.all {
-    if not files.any(file => certificate.may_be_rounded_to(file.page, step)) { continue }
-    rounded = @form.rounded_to(step)
-    at = files.find_where(file => certificate.is_current(file.page, rounded)) else continue
-    @certificates[step] = Certified { path: files[at].path, form: proof_only(rounded) }
+    invariant if files.first() is some(latest)
+        and every other in Step.all[..done] { not fits(latest, @form, other) } {
+      @differing == latest.path
+    } else {
+      @differing is none
+    }
+
+    at = find_fitting(files, @form, step) else continue
+    @certificates[step] = Certified {
+      path: files[at].path,
+      form: proof_only(@form.rounded_to(step)),
+    }
+
     if at == 0 { @differing = none }
   }
 }
