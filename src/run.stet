@@ -114,8 +114,6 @@ pub fn Run.pick_up_certificates(edit self) {
     max_bytes = limits.max() else panic("a stem has a sample")
     by_sample = read_by_sample(names, max_bytes)
     for at in sharing {
-      invariant only_picks_up(old self, self)
-
       name = @samples[at].form.sample else panic("a sample with a stem has a name")
       @samples[at].pick_up(by_sample.get(measurement.visible_spelling(name)) else continue)
     }

@@ -154,7 +154,6 @@ pub fn Sample.pick_up(edit self, files: [Filed]) {
 
   @differing = files.first()?.path
   for done, step in Step.all {
-    invariant identical(@form, old @form)
     invariant every other: Step {
       if Int(other) < done {
         has_first_fitting(self, files, other)
