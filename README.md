@@ -44,7 +44,7 @@ The sheet is a UTF-8 CSV file, with a row for each measurement:
   No code can repeat.
 - `excluded` is blank, or a reason to exclude that row. A cell that says only `no`, `n`, `none`,
   `n/a`, `false`, `0` or `-`, in any case, is a mistake. Only those seven are caught: anything else,
-  even `no.` or `keep`, is a reason, and excludes the row.
+  even `no.`, `keep`, `NA` or a long dash, is a reason, and excludes the row.
 - `curve` is blank or a curve's exact name, which for a file is its name without the folder. A sample
   can name only one. If it names none, it gets the first on the command line, or else Wiggles.
 - A `"` that's typed as a ditto mark would swallow the rows below. So a quoted cell that runs over
@@ -121,6 +121,16 @@ INCOMPLETE if the age is within three standard deviations of an end of the curve
 range reaches an end. That can't foresee a curve that turns back just past its end, so use one that
 goes on well beyond the sample.
 
+## Other limits
+- Names and codes that merely look alike are different, such as `Pit-1` with a non-breaking hyphen.
+  So are the Turkish `IŞIK` and `Işık`. Their repeats aren't tested together.
+- Long names that differ only at the end look the same in the list, and their files differ only in
+  number. The name inside tells them apart.
+- A curve that leaps past an age within one year loses that date, or gives a narrow range that fits no
+  year, with no warning.
+- Unquoted decimal commas in a curve are read as more columns, so the uncertainty is wrong. Use points.
+- Ctrl-C doesn't stop certifying together. The program quits once the rest are written.
+
 ## What's proved
 The proofs take the calculated figures as given, such as the test's statistic and each year's
 probability. They don't cover which key does what, or what the screen shows, including the states in
@@ -149,24 +159,26 @@ the list. Those are only tested. The proofs don't rule out a panic, either.
   samples, no code is supplied for a blank one. Which other entries are refused, such as a repeated
   lab code, is only tested, as are what looks blank and tidying spaces.
 - **Writing.** What's written is the certificate for the form as it stands. That its date is today's
-  is only tested. A sample counts as certified only once its certificate has been written or found,
-  and only until its entries or the rounding change. The program changes the disk only by making
-  folders and creating new certificates.
-- **Coming back to a sheet.** Opening one changes nothing on the disk. A file's text is accepted
-  exactly when it's the certificate that the sample would get now, apart from its day of issue, and
-  nothing else makes a sample start out certified. Finding and reading the files, and choosing the
-  highest number, are only tested. So it's only tested that certifying together a second time writes
-  nothing.
+  is only tested. A sample counts as certified at a rounding only once its certificate for that
+  rounding has been written or found, and stays so just until its entries change. One with no ranges
+  may count at the other roundings too, and that it's the same there is only tested. The program
+  changes the disk only by making folders and creating new certificates.
+- **Coming back to a sheet.** Opening one changes nothing on the disk. Given a sample's files, the
+  latest first, it takes at each rounding the first whose text is the certificate that it would get,
+  apart from the day of issue. Nothing else makes a sample start out certified. It's CHANGED exactly
+  when the latest fits at no rounding, and then only writing its certificate clears that. Finding and
+  reading the files, telling whose they are, and putting them in order are only tested. So it's only
+  tested that certifying together a second time writes nothing, and that a certificate in the folder
+  that differs is noticed.
 - **Samples.** A sample's result and certificate follow from its own entries, whether they were typed
   or read. Changing, adding or certifying one leaves the others as they were, except that a change of
   rounding reaches them all.
 - **A sheet's rows,** once they've been read, each go to just one sample, whose name matches. It has
   those rows in order and no others, under their first spelling. Reading the rows from the file,
   which names match, and the order of the samples are only tested.
-- **Certifying together** writes only for samples that are named, complete and uncertified, and
-  haven't failed the test. It writes once for each of those, unless a write fails. Then it writes no
-  more, those before it are certified, and the rest are unchanged. "Uncertified" includes a sample
-  whose earlier certificate no longer fits, such as one written yesterday with a typed exclusion.
+- **Certifying together** writes only for samples that are named, complete and uncertified, haven't
+  failed the test and aren't CHANGED. It writes once for each of those, unless a write fails. Then it
+  writes no more, those before it are certified, and the rest are unchanged.
 
 ## What's only tested
 - **The floating-point arithmetic:** the test's statistic and limit, the mean and its uncertainty,
@@ -180,12 +192,13 @@ the list. Those are only tested. The proofs don't rule out a panic, either.
   warning. Others scroll through the ranges, and check that keys do the same at any speed.
 - **Sheets and the list.** Drawn sheets are opened and worked through, and the model, which works out
   each sample alone, checks the list, the counts and each certificate. They're also opened again,
-  to check which certificates are found. Examples cover each kind of mistake in a sheet, and that a
-  code or a name is in the run only once.
+  to check at every rounding which certificates are found and which samples are CHANGED. Examples
+  cover each kind of mistake in a sheet, and that a code or a name is in the run only once. Every
+  invisible character is tried in a name and a code, and headings and ditto marks are drawn.
 - **Reading curves, making them up, the plot, and a certificate's file name.** Saving is also tried
   several times at once, and both saving and finding certificates on a failing disk.
 - The scripts in test/ drive the built program on the longest curve that it allows, and on a sheet of
-  500 samples, with and without 5,000 files in the folder.
+  500 samples, with and without 5,000 files in the folder, and with every sample CHANGED.
 
 ## What's checked as it runs
 Ages, uncertainties and years are checked against their limits as they're read. An index or a sum

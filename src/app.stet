@@ -57,8 +57,8 @@ pub fn App.new(supplied: [Curve]) -> App {
   App { run: Run.new([Form.new(curves[0])]), curves }
 }
 
-// Opens on the list of the sheet's samples, or fails with the sheet's first mistake. Those whose
-// certificates are already in the folder start out certified.
+// Opens on the list of the sheet's samples, or fails with the sheet's first mistake. Each starts
+// out with the certificates that it already has in the folder.
 pub fn App.from_sheet(supplied: [Curve], contents: [u8]) -> App {
   claim never uses files except [files.read]
   claim if succeeds {

@@ -18,9 +18,10 @@ const made_up_warning = "*** MADE-UP CURVE: these are not real dates ***"
 const first_line = "RADIOCARBON DATING CERTIFICATE"
 const no_range = "No range can be given."
 
-// No range's line is longer, and nor are a certificate's warnings and notes on an incomplete
-// result.
+// No range's line is longer than this.
 const max_range_bytes = 64
+
+// This is room for a certificate's title and day, all its warnings, and why it's incomplete.
 const max_caution_bytes = 1024
 
 pub table Refusal | message: Str {

@@ -1,4 +1,4 @@
-// One sample: its form, and whether that has been certified.
+// One sample: its form, its certificates, and whether the latest of them differs.
 import time { Date }
 import ./archive { Filed }
 import ./calendar { Step }
@@ -12,8 +12,7 @@ pub type Sample {
   pub readonly form: Form,
   // For each rounding, the latest that has been found or written since the entries last changed.
   pub readonly certificates: Map<Step, Certified> = Map(),
-  // The path of its latest certificate when the sheet opened, if that wasn't for its entries. Only
-  // writing another clears this.
+  // The path of its latest certificate when the sheet opened, if that wasn't for its entries.
   pub readonly differing: Text? = none,
 }
   claim every step, written in @certificates { serves(written.form, @form, step) }
@@ -24,6 +23,7 @@ pub type Sample {
       or archive.save returned _
       or certificate.is_current returned true
   }
+  // Only a write that succeeds clears the warning.
   claim every method {
     @differing == old @differing or archive.save returned _ or old @differing is none
   }
