@@ -197,6 +197,9 @@ pub fn Run.certify_ready(edit self, today: Date) {
 
     if @samples[at].state() is not :ready { continue }
     @samples[at].certify(today) catch e { fail Unwritten { at, reason: "{e}" } }
+
+    // This step makes the proof quicker and steadier.
+    prove @samples[at].certified() is not none and is_routine((old @samples)[at])
   }
 }
 
