@@ -19,11 +19,11 @@ certificate.
 | `o` | Average repeats that disagree, for a stated reason, or undo that |
 | `n` | Name the sample |
 | `c` | Choose a curve. There, `m` makes one up |
-| `r` | Round outward to 1, 5 or 10 years, for every sample |
+| `r` | Round outward to 1, 5 or 10 years, for every sample. It starts at 5 |
 | `p` | Enlarge the plot, with the curve above it |
 | `w` | Preview the certificate. There, Enter writes it to `certificates/` in the working folder |
 | `s` | Show the list of samples |
-| `q` | Quit. It asks first if any samples have uncertified measurements |
+| `q` | Quit. It asks first if any samples have uncertified measurements. Ctrl-C doesn't ask |
 
 ## A run of samples
     tmp/main intcal20.14c --run run.csv
@@ -54,8 +54,9 @@ The sheet is a UTF-8 CSV file, with a row for each measurement:
   spreadsheet saved, as `""""`, or one like `''` or `〃`, is text, and so can be a name or a reason.
 - Any mistake refuses the whole sheet. The program exits with 2, and names the first faulty line.
 
-A sheet opens on the list of samples. Once a run has several, a lab code that you type can't be
-blank. In a run of one, a blank code becomes M1, M2 and so on.
+A sheet opens on the list of samples. A lab code or a sample name can be in the run only once. In a
+run of one, a code that you leave blank becomes M1, M2 and so on, passing over those in use. Once
+there's a second sample, even an empty or unnamed one, a code can't be blank.
 
 | Key | What it does in the list |
 |-|-|
