@@ -1,10 +1,8 @@
 import ./calendar
 import ./curve_file
+import ./fixtures { straight }
 import ./made_up { Recipe }
 import ./measurement { Age, Uncertainty }
-
-// AD 950 to AD 1950, on which an age is just the years before 1950.
-fn straight() -> Curve { curve_file.parse("straight", "1000,1000,30\n0,0,30") }
 
 fn calibrate_age(age: Int, sigma: Int, curve: Curve, step: Step = :one) -> Calibration {
   calibrate(Estimate { age: F64(age), sigma: F64(sigma) }, curve, step)

@@ -6,11 +6,9 @@ import ./form { Change }
 import ./made_up
 import ./measurement { Age, Uncertainty }
 import ./model { Job }
-import ./samples { exclude, form_with }
+import ./fixtures { exclude, form_with }
 
-fn text_of(filled: Form) -> Text {
-  lines(filled, Date.of(2027, 1, 8) else panic("that's a date")).join("\n")
-}
+fn text_of(filled: Form) -> Text { lines(filled, fixtures.today).join("\n") }
 
 // These ranges and percentages were also worked out separately, in Python.
 test "a certificate has the ranges, the exclusions and the curve" {
@@ -57,7 +55,7 @@ test "there's no certificate without a result and a name" {
   expect text_of(form_with([])) fails Refusal.no_measurements
   expect text_of(form_with([(2500, 20), (2900, 20)])) fails Refusal.disagreement
 
-  var unnamed = Form.new(samples.zigzag())
+  var unnamed = Form.new(fixtures.zigzag())
   unnamed.apply(:add(Measurement { code: "A", age: 2500, uncertainty: 20 }))
   expect text_of(unnamed) fails Refusal.unnamed
 }
@@ -229,7 +227,7 @@ test "a certificate isn't current once anything on the form has changed" {
       Change.correct(0, Measurement { ..first, age: 2491 }),
       Change.correct(0, Measurement { ..first, exclusion: "rootlets" }),
       Change.remove(0),
-      Change.choose_curve(Frozen.of(curve_file.parse("zigzag.14c", samples.zigzag_file + "#"))),
+      Change.choose_curve(Frozen.of(curve_file.parse("zigzag.14c", fixtures.zigzag_file + "#"))),
       Change.round_to(:ten),
     )
   )

@@ -1,6 +1,6 @@
 import ./curve_file
 import ./measurement { Age, Uncertainty }
-import ./samples { exclude, form_with }
+import ./fixtures { exclude, form_with }
 
 test "repeats that disagree give no dates" {
   outcome = form_with([(2500, 20), (2900, 20)]).outcome

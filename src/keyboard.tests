@@ -1,9 +1,8 @@
 // Runs the view with no terminal, for tests to type into.
-import time { Date }
 import extra/term_ui as ui
 import ./app { App }
 import ./curve { Curve }
-import ./samples
+import ./fixtures { today }
 import ./view
 
 pub const up = "\x1b[A"
@@ -16,7 +15,7 @@ pub const clear_field = "\x15"
 pub data Desk { state: App, session: ui.Session }
 
 pub fn Desk.new(size: (Int, Int) = (80, 24), supplied: [Curve]? = none) -> Desk {
-  Desk { state: App.new(supplied else [samples.zigzag().value]), session: ui.Session.new(size) }
+  Desk { state: App.new(supplied else [fixtures.zigzag().value]), session: ui.Session.new(size) }
 }
 
 pub fn Desk.with_sheet(sheet: Str, supplied: [Curve], size: (Int, Int) = (80, 24)) -> Desk {
@@ -27,7 +26,6 @@ pub fn Desk.with_sheet(sheet: Str, supplied: [Curve], size: (Int, Int) = (80, 24
 pub fn Desk.press(edit self, typed: Str) -> Text {
   @session.send_keys(typed, uses_alt: false)
   edit state = @state
-  today = Date.of(2027, 1, 8) else panic("that's a date")
   @session
     .render((edit provider) => with ui.View = edit provider { view.show(edit state, today) })
     .text()

@@ -5,7 +5,7 @@ import system { FakeDisk, FakeEnv, FakeLog, FakeStdin, FakeStdout }
 import tasks
 import unix { FakeTerminal }
 import ./keyboard { down, escape, up }
-import ./samples
+import ./fixtures
 
 with Env = FakeEnv.new(),
   Fs, Disk, FileInfo, FileControl = FakeDisk.new(),
@@ -43,7 +43,7 @@ test "it says so if there's no terminal" {
 
 test "a curve that's named on the command line is the one in use" {
   run_as_written()
-  Fs.files["zigzag.14c"] = copy samples.zigzag_file.bytes
+  Fs.files["zigzag.14c"] = copy fixtures.zigzag_file.bytes
   Env.arguments = ["zigzag.14c"]
   Stdin.after(1s, "q")
   expect main() == 0 and Stdout.out.contains("zigzag.14c") and not Stdout.out.contains("MADE-UP")
@@ -51,7 +51,7 @@ test "a curve that's named on the command line is the one in use" {
 
 test "a certificate has the first curve that's named, and the day that it's issued" {
   run_as_written()
-  Fs.files["zigzag.14c"] = copy samples.zigzag_file.bytes
+  Fs.files["zigzag.14c"] = copy fixtures.zigzag_file.bytes
   Fs.files["line.14c"] = copy "3000,3000,10\n0,0,10\n".bytes
   Env.arguments = ["zigzag.14c", "line.14c"]
 
@@ -114,14 +114,14 @@ test "keys do the same however quickly they arrive" (choices: List<(u8, Bool)>) 
 }
 
 fn give_sheet(sheet: Str) {
-  Fs.files["line.14c"] = copy samples.line_file.bytes
+  Fs.files["line.14c"] = copy fixtures.line_file.bytes
   Fs.files["run.csv"] = copy sheet.bytes
   Env.arguments = ["line.14c", "--run", "run.csv"]
 }
 
 test "a sheet opens on its list, and its READY samples are issued on the day of Enter" {
   run_as_written()
-  give_sheet(samples.run_file)
+  give_sheet(fixtures.mixed_sheet)
   Stdin.after(1s, "w")
   Stdin.after(16h, "\rqy")
   expect main() == 0 and Stdout.out.contains("d13C")
@@ -130,7 +130,7 @@ test "a sheet opens on its list, and its READY samples are issued on the day of 
 
 test "doing just the same again the next day changes nothing on the disk" {
   run_as_written()
-  give_sheet(samples.pits_file)
+  give_sheet(fixtures.shared_stem_sheet)
   Stdin.after(1s, "w\rqy")
   expect main() == 0 and io.list_names("certificates").size == 3
 
@@ -143,7 +143,7 @@ test "doing just the same again the next day changes nothing on the disk" {
 
 test "opening a sheet changes nothing, whatever has the folder's name" {
   run_as_written()
-  give_sheet(samples.pits_file)
+  give_sheet(fixtures.shared_stem_sheet)
   path = each("other", "certificates", "certificates/Pit.txt", "certificates/Pit.txt/inner")
   Fs.write_file(path, "")
   (changes, had_folder) = (Fs.changes_tried, Fs.is_folder("certificates"))
@@ -162,7 +162,7 @@ test "a faulty sheet stops the program, which names the file, the line and why" 
     ("-27.5,", "", "line 8: the header has 7 cells, but this row has 6"),
     ("Wiggles", "intcal20.14c", "line 9: no curve on offer is named intcal20.14c"),
   )
-  give_sheet(samples.run_file.replace(right, wrong))
+  give_sheet(fixtures.mixed_sheet.replace(right, wrong))
   expect main() == 2 and Stdout.out.is_empty()
   expect Log.lines == ["radiocarbon: run.csv: {message}"]
 }
@@ -170,7 +170,7 @@ test "a faulty sheet stops the program, which names the file, the line and why" 
 test "a sheet that says No under excluded stops the program, which says what to put there" {
   run_as_written()
   cell = each("No", "FALSE", "0")
-  give_sheet(samples.pits_file.replace("2600,30,", "2600,30,{cell}"))
+  give_sheet(fixtures.shared_stem_sheet.replace("2600,30,", "2600,30,{cell}"))
   expect main() == 2 and Stdout.out.is_empty()
   advice = "leave it blank or give a reason"
   expect Log.lines == ["radiocarbon: run.csv: line 3: excluded can't be just {cell}: {advice}"]
@@ -178,7 +178,7 @@ test "a sheet that says No under excluded stops the program, which says what to 
 
 test "a code that's repeated with a direction mark in it stops the program" {
   run_as_written()
-  give_sheet(samples.ditch_file.replace("L-2", "L-{each(samples.direction_marks)}1"))
+  give_sheet(fixtures.plain_sheet.replace("L-2", "L-{each(fixtures.direction_marks)}1"))
   Stdin.after(1s, "qy")
   expect main() == 2
   expect Log.lines == ["radiocarbon: run.csv: line 3: the code L-1 is already on line 2"]
@@ -192,7 +192,7 @@ test "a heading that's nearly excluded stops the program, which says what to cal
     ("Reason for exclusion", `"Reason for exclusion"`),
   )
   give_sheet(
-    samples.ditch_file.replace("Excluded", heading).replace("2650,30,", "2650,30,rootlets")
+    fixtures.plain_sheet.replace("Excluded", heading).replace("2650,30,", "2650,30,rootlets")
   )
   Stdin.after(1s, "qy")
   expect main() == 2 and Stdout.out.is_empty()
@@ -213,7 +213,7 @@ test "ditto marks stop the program, which names the first one's line" {
 
 test "a sheet that's missing, or a second one, stops the program" {
   run_as_written()
-  give_sheet(samples.run_file)
+  give_sheet(fixtures.mixed_sheet)
   Env.arguments = ["line.14c", "--run", "absent.csv"]
   expect main() == 2 and Log.lines.any(line => line.contains("absent.csv"))
   Env.arguments = ["line.14c", "--run", "run.csv", "--run", "run.csv"]
@@ -222,11 +222,11 @@ test "a sheet that's missing, or a second one, stops the program" {
 
 const run_keys = ["s", "\r", "s\r", "\t", up, down, down, "dy", "w\r", "r", "nPit 3\r", escape]
 
-// Presses these keys on the owner's sheet, certifies what's READY, and returns all that was
+// Presses these keys on a sheet, certifies what's READY, and returns all that was
 // written.
 fn run_files_after(pressed: [Str], pause: Duration) -> Map<Text, List<u8>> {
   Fs.files.clear()
-  give_sheet(samples.run_file)
+  give_sheet(fixtures.mixed_sheet)
   for at, key in pressed { Stdin.after(1s + pause * at, key) }
   Stdin.after(1m, escape)
   Stdin.after(2m, "sw\rqy")

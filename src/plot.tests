@@ -2,7 +2,7 @@ import ./calendar { Step }
 import ./form { Form }
 import ./measurement { Uncertainty }
 import ./ranges { Distribution }
-import ./samples { form_with }
+import ./fixtures { form_with }
 
 fn picture(filled: Form, size: (Int, Int)) -> Text {
   dates = filled.outcome.calibration?.dates else return ""
@@ -40,7 +40,7 @@ test "a peak that's one year wide is drawn at its full height" {
   draw(
     edit frame,
     Dates { distribution, two_sigma: spans, one_sigma: spans },
-    samples.zigzag().value,
+    fixtures.zigzag().value,
     0.0,
   )
   expect frame.text().lines()[0].count("█") == 1
@@ -53,7 +53,7 @@ test "with a column for each year, a range's bar covers just its own years" {
   // The window is these four years, and five more on each side.
   var frame = Frame.new((gutter + 14, 4))
   dates = Dates { distribution, two_sigma: spans, one_sigma: spans }
-  draw(edit frame, dates, samples.zigzag().value, 0.0)
+  draw(edit frame, dates, fixtures.zigzag().value, 0.0)
   expect frame.text().lines()[0].ends_with("%      ██ █")
   expect frame.text().lines()[1] == "   95.4%      ━━ ━"
 }

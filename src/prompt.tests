@@ -1,4 +1,4 @@
-import ./samples { form_with }
+import ./fixtures { form_with }
 
 fn Prompt.with_values(take self, values: [Str]) -> Prompt {
   for at, value in values { @fields[at].value = value }
@@ -44,7 +44,7 @@ test "a mistake in a recipe is put down to its own field" {
 
 test "no invisible character makes a remark, or a new lab code or name" {
   filled = form_with([(2400, 20), (2600, 20)])
-  for hidden in samples.invisible_characters() {
+  for hidden in fixtures.invisible_characters() {
     for purpose in [Purpose.override, Purpose.exclude(0), Purpose.name_sample(false)] {
       asked = Prompt.new(purpose, filled).with_values(["{hidden} {hidden}"])
       expect asked.change(filled) fails Mistake { field: 0, .. }

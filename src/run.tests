@@ -1,17 +1,15 @@
 import sim
 import system { FakeDisk }
 import ./measurement { Age, Measurement }
-import ./samples
+import ./fixtures { today }
 
 with Fs, Disk, FileInfo, FileControl = FakeDisk.new()
-
-const today = Date.of(2027, 1, 8) else panic("that's a date")
 
 // The samples are named S0, S1 and so on, and each uncertainty is 20.
 fn run_with(ages: [List<Age>]) -> Run {
   var forms = List<Form>()
   for at, repeats in ages {
-    var filled = Form.new(samples.zigzag())
+    var filled = Form.new(fixtures.zigzag())
     filled.apply(:name_sample("S{at}"))
     for row, age in repeats {
       filled.apply(:add(Measurement { code: "L-{at}-{row}", age, uncertainty: 20 }))
@@ -39,7 +37,7 @@ test "rounding is shared, even with a sample that's added later" {
   var batch = run_with([[2500], [1000]])
   batch.certify(0, today)
   batch.apply(1, :round_to(:ten))
-  batch.add_sample("Ditch", samples.zigzag())
+  batch.add_sample("Ditch", fixtures.zigzag())
   expect batch.samples.all(member => member.form.step is :ten and member.certified() is none)
 }
 

@@ -2,7 +2,7 @@ import io
 import system { FakeDisk }
 import ./curve_file
 import ./keyboard { Desk, clear_field, down, escape, home, listed, up }
-import ./samples
+import ./fixtures
 
 with Fs, Disk, FileInfo, FileControl = FakeDisk.new()
 
@@ -129,8 +129,8 @@ test "w has nothing to write for an unnamed sample" {
 }
 
 // The tests from here on start from the owner's sheet.
-fn opened(sheet: Str = samples.run_file) -> Desk {
-  Desk.with_sheet(sheet, [curve_file.parse("line.14c", samples.line_file)])
+fn opened(sheet: Str = fixtures.mixed_sheet) -> Desk {
+  Desk.with_sheet(sheet, [curve_file.parse("line.14c", fixtures.line_file)])
 }
 
 const first_rows: List<Text> = [
@@ -142,23 +142,23 @@ const first_rows: List<Text> = [
 ]
 
 test "a sheet's samples are listed in order of first appearance, under their first spelling" {
-  saved = "\u{feff}{samples.run_file}\n,,,,,,\n".replace("\n", "\r\n")
-  var desk = opened(each(Text(samples.run_file), saved))
+  saved = "\u{feff}{fixtures.mixed_sheet}\n,,,,,,\n".replace("\n", "\r\n")
+  var desk = opened(each(Text(fixtures.mixed_sheet), saved))
   screen = desk.press("")
   expect listed(screen) == first_rows and screen.contains("Columns ignored: d13C\n")
 }
 
 test "a reason in a sheet can start with no, and a typed one can be just that" {
-  var desk = opened(samples.pits_file.replace("2600,30,", "2600,30,no collagen"))
+  var desk = opened(fixtures.shared_stem_sheet.replace("2600,30,", "2600,30,no collagen"))
   expect listed(desk.press(""))[0] == "Pit 1 READY"
   expect desk.press("\rxno\r").contains("Excluded: no ")
 }
 
 test "any other heading is still ignored, as is a near one beside Excluded" {
   (sheet, heading) = each(
-    (samples.ditch_file.replace("Excluded", "Omit"), "Omit"),
+    (fixtures.plain_sheet.replace("Excluded", "Omit"), "Omit"),
     (
-      "{samples.ditch_file}\n".replace(",\n", ",,\n").replace("Excluded", "Excluded,Excluded by"),
+      "{fixtures.plain_sheet}\n".replace(",\n", ",,\n").replace("Excluded", "Excluded,Excluded by"),
       "Excluded by",
     ),
   )
@@ -176,7 +176,7 @@ test "a ditto mark that a spreadsheet saved, or a note of two lines, loses no ro
 }
 
 test "hundreds of ignored columns don't hide the samples" {
-  var desk = opened("{samples.run_file}\n".replace("\n", "{",".repeat(500)}\n"))
+  var desk = opened("{fixtures.mixed_sheet}\n".replace("\n", "{",".repeat(500)}\n"))
   screen = desk.press("")
   expect listed(screen) == first_rows and screen.contains("Columns ignored: d13C, column 8, ")
 }
@@ -252,7 +252,7 @@ test "the sheet's codes and names can't be typed again, and a new sample comes l
 }
 
 test "a direction mark doesn't split a sample" {
-  mark = each(samples.direction_marks)
+  mark = each(fixtures.direction_marks)
   var desk =
     opened("Sample,Code,Age,Uncertainty,Excluded\nPit/2,L-1,2650,30,\nPit{mark}/2,L-2,2900,30,")
   expect listed(desk.press("")) == ["Pit/2 2 DISAGREE FAILED TEST"]
@@ -260,21 +260,21 @@ test "a direction mark doesn't split a sample" {
 }
 
 test "a code can't be typed or pasted again with a direction mark in it" {
-  code = "L-{each(samples.direction_marks)}1"
+  code = "L-{each(fixtures.direction_marks)}1"
   entered = each(code, "\x1b[200~{code}\x1b[201~")
-  var desk = opened(samples.ditch_file)
+  var desk = opened(fixtures.plain_sheet)
   expect desk.press("{opening(1)}a{entered}\r1500\r25\r")
     .contains("L-1 is already in the run, under Pit.")
 }
 
 test "nor can it be pasted again with a control character in it" {
   code = "L-{each("\x00", "\x01", "\x1f", "\x7f", "\u{9f}")}1"
-  var desk = opened(samples.ditch_file)
+  var desk = opened(fixtures.plain_sheet)
   expect desk.press("{opening(1)}a\x1b[200~{code}\x1b[201~\r1500\r25\r").contains("L-1 is already")
 }
 
 test "among a sheet's samples, a code can't be left blank or be blanked" {
-  var desk = opened(samples.pits_file)
+  var desk = opened(fixtures.shared_stem_sheet)
   pit = desk.press(opening(0))
   typed = each(Text("a\r2630\r30\r"), "a \u{ad}\r2630\r30\r", "e{clear_field}\r\r\r")
   expect desk.press(typed).contains("A code can't be blank in a run of several samples.")
@@ -316,7 +316,7 @@ test "a row far down a long list has its whole state and all its warnings" {
 }
 
 // The tests from here on come back to a sheet that has been certified together.
-fn certify_and_quit(sheet: Str = samples.pits_file, rounding_keys: Str = "") {
+fn certify_and_quit(sheet: Str = fixtures.shared_stem_sheet, rounding_keys: Str = "") {
   run_as_written()
   var desk = opened(sheet)
   _ = desk.press("\r{rounding_keys}sw\rqy")
@@ -350,7 +350,7 @@ test "a sheet's samples start out certified, whatever the day of issue or the li
   )
   for path in Fs.files.keys() { Fs.files[path] = Fs.files[path].replace(written, kept) }
 
-  var desk = opened(samples.pits_file)
+  var desk = opened(fixtures.shared_stem_sheet)
   expect listed(desk.press("")) == rows_picked_up
   expect desk.press("w").contains("nothing to write. That leaves 1 uncertified sample.")
   expect desk.press("\rq").contains("1 sample has uncertified measurements")
@@ -360,7 +360,7 @@ test "a sheet's samples start out certified, whatever the day of issue or the li
 
 test "a sample that's new to the sheet is the only one written, and a CHECK one is picked up too" {
   certify_and_quit()
-  longer = "{samples.pits_file}\nDitch,L-6,1500,25,"
+  longer = "{fixtures.shared_stem_sheet}\nDitch,L-6,1500,25,"
   var desk = opened(longer)
   expect desk.press("w").contains("Write 1 certificate, and leave 1 uncertified sample?")
   _ = desk.press(escape)
@@ -377,7 +377,7 @@ test "a sample that's new to the sheet is the only one written, and a CHECK one 
 test "a sample isn't certified by another's file, and a gap in the numbers hides nothing" {
   certify_and_quit()
   io.remove("certificates/Pit-2.txt")
-  var desk = opened(samples.pits_file)
+  var desk = opened(fixtures.shared_stem_sheet)
   expect listed(desk.press(""))[1..3] == ["Pit 2 1 READY", "Pit/2 1 CERTIFIED"]
   expect desk.newly_written() == ["Pit-2.txt"]
   expect_file("Pit-2.txt", ["Sample: Pit 2\n"])
@@ -389,7 +389,7 @@ test "the form names the highest number, and a change then calls for a new certi
     io.copy_file("certificates/Pit.txt", "certificates/Pit.{number}.txt")
   }
 
-  var desk = opened(samples.pits_file)
+  var desk = opened(fixtures.shared_stem_sheet)
   expect desk.press("\r").contains("certificates/Pit.10.txt")
   expect listed(desk.press("aL-7\r2630\r30\rs"))[0] == "Pit 3 READY"
   expect desk.newly_written() == ["Pit.2.txt"]
@@ -404,7 +404,7 @@ test "an empty file, a note or a folder isn't a certificate, nor is one under an
     io.make_folders("certificates/Pit.txt")
   }
 
-  var desk = opened(samples.pits_file)
+  var desk = opened(fixtures.shared_stem_sheet)
   expect listed(desk.press("")) == [Text("Pit 2 READY")] + rows_picked_up[1..]
   expect desk.newly_written() == ["Pit.2.txt"]
 }
@@ -419,20 +419,20 @@ test "a certificate for other entries than the sheet's doesn't count, and warns 
     ("Pit,L-1", "Pit\u{200b},L-1", "Pit 2 CHECK CHANGED"),
     ("Pit,L-1", "PIT,L-1", "PIT 2 READY"),
   )
-  var desk = opened(samples.pits_file.replace(earlier, later))
+  var desk = opened(fixtures.shared_stem_sheet.replace(earlier, later))
   expect listed(desk.press("").replace("\u{200b}", "")) == [Text(row)] + rows_picked_up[1..]
   expect desk.press("q").contains("2 samples have uncertified measurements")
   expect not desk.press("n\r").contains("Certificate written")
 }
 
 test "an older certificate counts again once the latest is for the same entries" {
-  certify_and_quit(samples.ditch_file, "r")
-  var desk = opened(samples.ditch_file)
+  certify_and_quit(fixtures.plain_sheet, "r")
+  var desk = opened(fixtures.plain_sheet)
   _ = desk.press("\rxrootlets\rw\r")
 
-  desk = opened(samples.ditch_file)
+  desk = opened(fixtures.plain_sheet)
   _ = desk.press("\rw\rs")
-  if each(false, true) { desk = opened(samples.ditch_file) }
+  if each(false, true) { desk = opened(fixtures.plain_sheet) }
   expect_named(edit desk, 0, "Pit.3.txt")
   expect desk.next_rounding() == both_certified
   expect_named(edit desk, 0, "Pit.txt")
@@ -440,14 +440,14 @@ test "an older certificate counts again once the latest is for the same entries"
 
 test "the folder is looked at only as a sheet opens" {
   certify_and_quit()
-  var typed = Desk.new(supplied: [curve_file.parse("line.14c", samples.line_file)])
+  var typed = Desk.new(supplied: [curve_file.parse("line.14c", fixtures.line_file)])
   expect listed(typed.press("nPit\raL-1\r2650\r30\raL-2\r2600\r30\rs")) == ["Pit 2 READY"]
 
-  var desk = opened(samples.pits_file)
+  var desk = opened(fixtures.shared_stem_sheet)
   certify_and_quit(rounding_keys: "r")
   expect desk.next_rounding().count(row => row.ends_with("READY")) == 3
 
-  desk = opened(samples.pits_file)
+  desk = opened(fixtures.shared_stem_sheet)
   io.remove_tree("certificates")
   expect listed(desk.press("\rn\rs")) == rows_picked_up and desk.next_rounding() == rows_picked_up
 }
@@ -483,18 +483,18 @@ const both_certified: List<Text> = ["Pit 2 CERTIFIED", "Ditch 1 CERTIFIED"]
 
 test "a sample is certified at each rounding that it has a certificate for" {
   run_as_written()
-  var desk = opened(samples.ditch_file)
+  var desk = opened(fixtures.plain_sheet)
   _ = desk.next_rounding()
   expect desk.newly_written() == ["Pit.txt", "Ditch.txt"]
   expect_file("Pit.txt", ["98.2%  730–620 cal BC"])
 
-  desk = opened(samples.ditch_file)
+  desk = opened(fixtures.plain_sheet)
   expect listed(desk.press("")) == both_ready and desk.next_rounding() == both_certified
   expect desk.press("w").contains("nothing to write")
   _ = desk.press("\r\rrrs")
   expect desk.newly_written() == ["Pit.2.txt", "Ditch.2.txt"]
 
-  if each(false, true) { desk = opened(samples.ditch_file) }
+  if each(false, true) { desk = opened(fixtures.plain_sheet) }
   expect desk.next_rounding() == both_certified
   expect_named(edit desk, 0, "Pit.txt")
   expect desk.next_rounding() == both_ready and desk.next_rounding() == both_certified
@@ -506,7 +506,7 @@ test "a sample is certified at each rounding that it has a certificate for" {
 
 test "three presses of r leave a certified sample as it was" {
   run_as_written()
-  var desk = opened(samples.ditch_file)
+  var desk = opened(fixtures.plain_sheet)
   expect listed(desk.press("w\r\rrrrs")) == both_certified
 }
 
@@ -535,11 +535,11 @@ fn expect_differing(edit desk: Desk, name: Str) {
 
 test "coming back doesn't undo a typed exclusion" {
   run_as_written()
-  var desk = opened(samples.ditch_file)
+  var desk = opened(fixtures.plain_sheet)
   _ = desk.press("\rxrootlets\rw\r")
   expect_file("Pit.txt", ["715–585 cal BC"])
 
-  desk = opened(samples.ditch_file)
+  desk = opened(fixtures.plain_sheet)
   expect listed(desk.press("")) == pit_changed
   expect_differing(edit desk, "Pit.txt")
   expect desk.press("w").contains("Write 1 certificate, and leave 1 uncertified sample?")
@@ -548,17 +548,17 @@ test "coming back doesn't undo a typed exclusion" {
   expect desk.next_rounding() == pit_changed
   expect listed(desk.press("\rxrootlets\rs"))[0] == "Pit 1 CHECK CHANGED"
 
-  desk = opened(samples.ditch_file.replace("2650,30,", "2650,30,rootlets"))
+  desk = opened(fixtures.plain_sheet.replace("2650,30,", "2650,30,rootlets"))
   expect listed(desk.press("")) == ["Pit 1 CERTIFIED", "Ditch 1 CERTIFIED"]
 }
 
 test "an older certificate that fits doesn't hide the latest, and the preview settles it" {
   run_as_written()
-  var desk = opened(samples.ditch_file)
+  var desk = opened(fixtures.plain_sheet)
   _ = desk.press("w\r\rxrootlets\rs")
   expect desk.newly_written() == ["Pit.2.txt"]
 
-  desk = opened(samples.ditch_file)
+  desk = opened(fixtures.plain_sheet)
   expect listed(desk.press("")) == ["Pit 2 CHECK CHANGED", "Ditch 1 CERTIFIED"]
   expect_differing(edit desk, "Pit.2.txt")
   expect desk.press("q").contains("1 sample has uncertified measurements")
@@ -568,14 +568,14 @@ test "an older certificate that fits doesn't hide the latest, and the preview se
   expect Fs.files["certificates/Pit.3.txt"] == Fs.files["certificates/Pit.txt"]
   expect listed(desk.press("s")) == both_certified
 
-  desk = opened(samples.ditch_file)
+  desk = opened(fixtures.plain_sheet)
   expect listed(desk.press("")) == both_certified
   expect_named(edit desk, 0, "Pit.3.txt")
 }
 
 test "a sample that can't be certified is CHANGED too, but not by a file that isn't its own" {
   run_as_written()
-  sheet = samples.ditch_file.replace("2600", "2900")
+  sheet = fixtures.plain_sheet.replace("2600", "2900")
   var desk = opened(sheet)
   _ = desk.press("\rowhy\rw\r")
   if each(false, true) {
@@ -588,7 +588,7 @@ test "a sample that can't be certified is CHANGED too, but not by a file that is
 }
 
 test "however its latest certificate differs, certifying together passes a sample by" (at: u8) {
-  certify_and_quit(samples.ditch_file, each("", "r", "rr"))
+  certify_and_quit(fixtures.plain_sheet, each("", "r", "rr"))
   page = Fs.files["certificates/Pit.txt"].utf8_lossy().lines().map(line => copy line.bytes)
 
   // The third line has the sample's name, without which the file isn't its own.
@@ -602,7 +602,7 @@ test "however its latest certificate differs, certifying together passes a sampl
   }
 
   Fs.files["certificates/Pit.7.txt"] = edited.join("\n")
-  var desk = opened(samples.ditch_file)
+  var desk = opened(fixtures.plain_sheet)
   for _ in 0..3 {
     expect desk.next_rounding()[0] == "Pit 2 CHECK CHANGED"
     expect not desk.newly_written().any(name => name.starts_with("Pit"))
@@ -610,8 +610,8 @@ test "however its latest certificate differs, certifying together passes a sampl
 }
 
 test "a sample stays CHANGED through a new name, an unused preview and a write that fails" {
-  certify_and_quit(samples.ditch_file)
-  var desk = opened(samples.ditch_file.replace("2600", "2610"))
+  certify_and_quit(fixtures.plain_sheet)
+  var desk = opened(fixtures.plain_sheet.replace("2600", "2610"))
   Fs.free_bytes = 0
   expect desk.press("\rn 3\rw{escape}w\r").contains("Not written")
   expect listed(desk.press("{escape}s"))[0] == "Pit 3 2 CHECK CHANGED"

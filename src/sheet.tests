@@ -1,10 +1,10 @@
-import ./samples { run_file }
+import ./fixtures { mixed_sheet }
 
 const on_offer: List<Text> = ["line.14c", "Wiggles", "Plateaus", "twin.14c", "twin.14c"]
 const top = "sample,code,age,uncertainty,excluded,curve\n"
 
 test "each row is read by its headings, and the other columns are named" {
-  found = parse(run_file, on_offer)
+  found = parse(mixed_sheet, on_offer)
   expect found.ignored == ["d13C"] and found.rows.size == 8
   expect found.rows[1].sample == "Hearth, east" and found.rows[1].curve is none
   expect found.rows[7] == Row {
@@ -16,11 +16,11 @@ test "each row is read by its headings, and the other columns are named" {
 
 test "a byte-order mark, CRLF and blank rows make no difference" {
   saved = each(
-    "\u{feff}{run_file.replace("\n", "\r\n")}\r\n,,,,,,\r\n",
-    "\u{feff}{run_file.replace("Sample", `"Sample"`)}",
-    "\n,,\n{run_file.replace("\n", "\n \n\"\", ,\u{a0}\n")}",
+    "\u{feff}{mixed_sheet.replace("\n", "\r\n")}\r\n,,,,,,\r\n",
+    "\u{feff}{mixed_sheet.replace("Sample", `"Sample"`)}",
+    "\n,,\n{mixed_sheet.replace("\n", "\n \n\"\", ,\u{a0}\n")}",
   )
-  expect parse(saved, on_offer) == parse(run_file, on_offer)
+  expect parse(saved, on_offer) == parse(mixed_sheet, on_offer)
 }
 
 test "columns come in any order or case, and those that are ignored may repeat or be unnamed" {
@@ -95,7 +95,7 @@ test "a column of the six can't be repeated, and only two can be missing" {
 }
 
 test "a row isn't blank if an ignored cell is filled" {
-  expect parse("{run_file}\n,,-25.0,,,,", on_offer) fails Error { line: 10, .. }
+  expect parse("{mixed_sheet}\n,,-25.0,,,,", on_offer) fails Error { line: 10, .. }
 }
 
 test "a sheet needs a measurement" {
@@ -109,7 +109,7 @@ test "a sheet in another encoding is refused, since different names could read a
 }
 
 test "a damaged sheet is never refused at a line before the damage" (at: u16, byte: u8) {
-  var contents = copy run_file.bytes
+  var contents = copy mixed_sheet.bytes
   position = at % contents.size
   contents[position] = each(byte, '"', ',', '\n', '\r')
   _ = parse(contents, on_offer) catch e {
@@ -118,12 +118,12 @@ test "a damaged sheet is never refused at a line before the damage" (at: u16, by
 }
 
 test "a quote that's left open is put down to its own line, though a later cell is quoted" {
-  expect parse(run_file.replace(`east",L-2`, "east,L-2"), on_offer) fails Error { line: 3, .. }
+  expect parse(mixed_sheet.replace(`east",L-2`, "east,L-2"), on_offer) fails Error { line: 3, .. }
 }
 
 test "no invisible character, wherever it is, makes a second sample or a second code" {
-  curves = [samples.zigzag()]
-  for hidden in samples.invisible_characters() {
+  curves = [fixtures.zigzag()]
+  for hidden in fixtures.invisible_characters() {
     for at in 0..=4 {
       marked = "{"Pi 2"[..at]}{hidden}{"Pi 2"[at..]}"
 

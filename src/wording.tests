@@ -1,8 +1,5 @@
 import ./chi_square
-import ./curve_file
-
-// AD 950 to AD 1950.
-fn straight() -> Curve { curve_file.parse("straight", "1000,1000,30\n0,0,30") }
+import ./fixtures { straight }
 
 test "a range is open at each end of the curve that it reaches" {
   (first, last, words) = each(

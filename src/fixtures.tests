@@ -1,9 +1,13 @@
-// Forms that several modules' tests start from.
+// The curves, forms, sheets and characters that several modules' tests start from.
+import time { Date }
 import unicode
 import ./curve { Curve }
 import ./curve_file
 import ./form { Form }
 import ./measurement { Age, Measurement, Uncertainty }
+
+// The day on which tests issue their certificates.
+pub const today = Date.of(2027, 1, 8) else panic("that's a date")
 
 // It runs from 1051 BC to AD 1950, and crosses the ages from 2400 to 2600 three times.
 pub const zigzag_file = "# Zigzag\n3000,3000,10\n2600,2400,10\n2400,2600,10\n2200,2200,10\n0,0,10\n"
@@ -11,6 +15,9 @@ pub const zigzag_file = "# Zigzag\n3000,3000,10\n2600,2400,10\n2400,2600,10\n220
 pub fn zigzag() -> Frozen<Curve> {
   Frozen.of(curve_file.parse("zigzag.14c", zigzag_file) catch _ { panic("that's a curve") })
 }
+
+// AD 950 to AD 1950, on which an age is just the years before 1950.
+pub fn straight() -> Curve { curve_file.parse("straight", "1000,1000,30\n0,0,30") }
 
 // The measurements' codes are Lab-1, Lab-2 and so on.
 pub fn form_with(values: [(Age, Uncertainty)]) -> Form {
@@ -27,9 +34,12 @@ pub fn exclude(edit filled: Form, at: Size, reason: Str) {
   filled.apply(:correct(at, Measurement { ..filled.measurements[at], exclusion: Text(reason) }))
 }
 
-// The curve and the sheet in the owner's cases for a run.
+// The sheets below are for this curve, as line.14c. It's straight, from 3051 BC to AD 1950.
 pub const line_file = "5000,5000,10\n0,0,10\n"
-pub const run_file = """
+
+// It has every column and one that's ignored, and its samples' rows are mixed together. Two samples
+// are READY, and the others are DISAGREE, CHECK and EMPTY.
+pub const mixed_sheet = """
   Sample,Code,d13C,Age,Uncertainty,Excluded,Curve
   Pit,L-1,-25.1,2650,30,,
   "Hearth, east",L-2,-24.0,2500,20,,
@@ -41,8 +51,8 @@ pub const run_file = """
   Post,L-8,-26.0,3000,30,low yield,Wiggles
   """
 
-// The sheet in the owner's cases for picking up a run. Two of its samples' files are named alike.
-pub const pits_file = """
+// The files of Pit 2 and Pit/2 have the same stem. Bog is incomplete, and the others are READY.
+pub const shared_stem_sheet = """
   Sample,Code,Age,Uncertainty,Excluded
   Pit,L-1,2650,30,
   Pit,L-2,2600,30,
@@ -51,8 +61,8 @@ pub const pits_file = """
   Bog,L-5,4990,30,
   """
 
-// The sheet in the owner's cases for certificates that differ, and for rounding.
-pub const ditch_file = """
+// Both samples are READY, so a test can change Pit and see that Ditch is left alone.
+pub const plain_sheet = """
   Sample,Code,Age,Uncertainty,Excluded
   Pit,L-1,2650,30,
   Pit,L-2,2600,30,
