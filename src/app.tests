@@ -3,7 +3,8 @@ import random { Rng }
 import system { FakeDisk }
 import ./curve_file
 import ./drawn
-import ./keyboard { Desk, clear_field, down, escape, home, listed, up }
+import ./folder { file_text, newly_written }
+import ./keyboard { Desk, clear_field, down, escape, home, listed, opening, up }
 import ./model { Entry, Job, Knot }
 
 with Fs, Disk, FileInfo, FileControl = FakeDisk.new()
@@ -155,14 +156,10 @@ fn Technician.change_entries(edit self, action: Action) -> Text? {
 }
 
 fn Technician.certify(edit self, edit desk: Desk) {
-  earlier = copy Fs.files
-  _ = desk.press("w\r")
-  for path, contents in earlier { expect Fs.files[path] == contents }
-
-  added = Fs.files.keys().filter(path => not earlier.has(path))
+  added = newly_written(edit desk)
   expect added.size == if @job.has_result() { 1 } else { 0 }
-  path = added.first() else return
-  text = Fs.files[path].utf8_lossy()
+  name = added.first() else return
+  (path, text) = ("certificates/{name}", file_text(name))
   @job.expect_certificate(text)
   expect text.contains("Issued: 2027-01-08")
   expect text.contains("*** MADE-UP") == @job.curve_name.starts_with("MADE-UP")
@@ -259,7 +256,7 @@ fn Technician.visit(edit self, edit desk: Desk, edit batch: List<Listed>) {
     _ = desk.press("n{job.sample}\r")
     batch.push(Listed { job })
   } else {
-    _ = desk.press("{home}{down.repeat(at)}\r")
+    _ = desk.press(opening(at))
   }
 
   (@job, @history) = (batch[at].job, batch[at].history)
@@ -270,7 +267,6 @@ fn Technician.visit(edit self, edit desk: Desk, edit batch: List<Listed>) {
 }
 
 fn Technician.certify_all(edit self, edit desk: Desk, edit batch: List<Listed>) {
-  earlier = copy Fs.files
   var ready = List<Size>()
   for at, member in batch {
     if member.job.state(member.is_certified(), member.is_changed()) == "READY" { ready.push(at) }
@@ -281,13 +277,11 @@ fn Technician.certify_all(edit self, edit desk: Desk, edit batch: List<Listed>) 
   left = batch.count(member => not member.is_certified()) - ready.size
   expect offer.contains(" {left} uncertified")
 
-  _ = desk.press("\r")
-  for path, contents in earlier { expect Fs.files[path] == contents }
-  added = Fs.files.keys().filter(path => not earlier.has(path))
+  added = newly_written(edit desk, "\r")
   expect added.size == ready.size
   for order, at in ready {
-    written = Issued { path: added[order], job: batch[at].job }
-    written.job.expect_certificate(Fs.files[written.path].utf8_lossy())
+    written = Issued { path: "certificates/{added[order]}", job: batch[at].job }
+    written.job.expect_certificate(file_text(added[order]))
     batch[at].history.certificates.push(written)
     @folder.push(written)
   }
@@ -329,7 +323,7 @@ fn Technician.come_back(edit self, saved: Str, jobs: [Job]) -> (Desk, List<Liste
   for _ in 0..@rng.between(3, 5) {
     expect_list(edit desk, batch)
     for at, member in batch {
-      member.history.expect_form(member.job, desk.press("{home}{down.repeat(at)}\r"))
+      member.history.expect_form(member.job, desk.press(opening(at)))
       _ = desk.press("s")
     }
 

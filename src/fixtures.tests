@@ -37,6 +37,8 @@ pub fn exclude(edit filled: Form, at: Size, reason: Str) {
 // The sheets below are for this curve, as line.14c. It's straight, from 3051 BC to AD 1950.
 pub const line_file = "5000,5000,10\n0,0,10\n"
 
+pub fn line() -> Curve { curve_file.parse("line.14c", line_file) }
+
 // It has every column and one that's ignored, and its samples' rows are mixed together. Two samples
 // are READY, and the others are DISAGREE, CHECK and EMPTY.
 pub const mixed_sheet = """

@@ -12,6 +12,9 @@ pub const page_down = "\x1b[6~"
 pub const escape = "\x1b"
 pub const clear_field = "\x15"
 
+// Returns the keys that open a row's form from the list.
+pub fn opening(row: Size) -> Text { "{home}{down.repeat(row)}\r" }
+
 pub data Desk { state: App, session: ui.Session }
 
 pub fn Desk.new(size: (Int, Int) = (80, 24), supplied: [Curve]? = none) -> Desk {
@@ -21,6 +24,9 @@ pub fn Desk.new(size: (Int, Int) = (80, 24), supplied: [Curve]? = none) -> Desk 
 pub fn Desk.with_sheet(sheet: Str, supplied: [Curve], size: (Int, Int) = (80, 24)) -> Desk {
   Desk { state: App.from_sheet(supplied, sheet), session: ui.Session.new(size) }
 }
+
+// Starts on this sheet's list, as `line.14c --run` does.
+pub fn opened(sheet: Str) -> Desk { Desk.with_sheet(sheet, [fixtures.line()]) }
 
 // Types these keys, and returns the text on the screen.
 pub fn Desk.press(edit self, typed: Str) -> Text {

@@ -15,6 +15,12 @@ with Env = FakeEnv.new(),
   Stdout, Console = FakeStdout.new(),
   Terminal = FakeTerminal.new()
 
+fn give_sheet(sheet: Str) {
+  Fs.files["line.14c"] = copy fixtures.line_file.bytes
+  Fs.files["run.csv"] = copy sheet.bytes
+  Env.arguments = ["line.14c", "--run", "run.csv"]
+}
+
 test "q quits, and the terminal is put back" {
   // If the q were lost, the program would rightly keep running.
   run_as_written()
@@ -85,38 +91,6 @@ test "Esc leaves the preview, even if the next key arrives with it" {
   Stdin.after(2s, "\x1ba\r")
   Stdin.after(3s, "\x03")
   expect main() == 130 and Fs.files.is_empty()
-}
-
-const keys = ["a", "e", "x", "d", "y", "n", "c", "r", "w", "5", "\r", "\t", up, down]
-
-// Presses these keys on a form with two rows, certifies it, and returns all that was written.
-fn files_after(pressed: [Str], pause: Duration) -> Map<Text, List<u8>> {
-  Fs.files.clear()
-  Fs.files["line.14c"] = copy "2700,2700,10\n2300,2300,10\n".bytes
-  Env.arguments = ["line.14c"]
-  Stdin.after(1s, "a\r2490\r20\ra\r2510\r20\rnPit\r")
-  for at, key in pressed { Stdin.after(2s + pause * at, key) }
-  Stdin.after(1m, escape)
-  Stdin.after(2m, "w\rq")
-  expect main() == 0
-  Fs.files
-}
-
-test "keys do the same however quickly they arrive" (choices: List<(u8, Bool)>) {
-  run_as_written()
-  var pressed = List<Str>()
-  for (choice, is_canceled) in choices.first_items(12) {
-    pressed.push(keys[choice % keys.size])
-    if is_canceled { pressed.push(escape) }
-  }
-
-  expect files_after(pressed, 1ms) == files_after(pressed, 1s)
-}
-
-fn give_sheet(sheet: Str) {
-  Fs.files["line.14c"] = copy fixtures.line_file.bytes
-  Fs.files["run.csv"] = copy sheet.bytes
-  Env.arguments = ["line.14c", "--run", "run.csv"]
 }
 
 test "a sheet opens on its list, and its READY samples are issued on the day of Enter" {
@@ -220,22 +194,43 @@ test "a sheet that's missing, or a second one, stops the program" {
   expect main() == 2
 }
 
-const run_keys = ["s", "\r", "s\r", "\t", up, down, down, "dy", "w\r", "r", "nPit 3\r", escape]
-
-// Presses these keys on a sheet, certifies what's READY, and returns all that was
-// written.
-fn run_files_after(pressed: [Str], pause: Duration) -> Map<Text, List<u8>> {
-  Fs.files.clear()
-  give_sheet(fixtures.mixed_sheet)
-  for at, key in pressed { Stdin.after(1s + pause * at, key) }
+// Runs the program with no certificates, and returns all the files afterward. It types `first`,
+// then `pressed` with a pause between each two, then Esc to close any dialog, and `last` to quit.
+fn files_after(first: Str, pressed: [Str], pause: Duration, last: Str) -> Map<Text, List<u8>> {
+  Fs.files.retain((path, _) => not path.starts_with("certificates/"))
+  if not first.is_empty() { Stdin.after(1s, first) }
+  for at, key in pressed { Stdin.after(2s + pause * at, key) }
   Stdin.after(1m, escape)
-  Stdin.after(2m, "sw\rqy")
+  Stdin.after(2m, last)
   expect main() == 0
   Fs.files
 }
 
+const form_keys = ["a", "e", "x", "d", "y", "n", "c", "r", "w", "5", "\r", "\t", up, down]
+
+test "keys do the same however quickly they arrive" (choices: List<(u8, Bool)>) {
+  run_as_written()
+  var pressed = List<Str>()
+  for (choice, is_canceled) in choices.first_items(12) {
+    pressed.push(form_keys[choice % form_keys.size])
+    if is_canceled { pressed.push(escape) }
+  }
+
+  // They're pressed on a form with two rows, which is then certified.
+  Fs.files["line.14c"] = copy "2700,2700,10\n2300,2300,10\n".bytes
+  Env.arguments = ["line.14c"]
+  (first, last) = ("a\r2490\r20\ra\r2510\r20\rnPit\r", "w\rq")
+  expect files_after(first, pressed, 1ms, last) == files_after(first, pressed, 1s, last)
+}
+
+const run_keys = ["s", "\r", "s\r", "\t", up, down, down, "dy", "w\r", "r", "nPit 3\r", escape]
+
 test "keys reach the same sample however quickly they arrive" (choices: List<u8>) {
   run_as_written()
   pressed = choices.first_items(16).map(choice => run_keys[choice % run_keys.size])
-  expect run_files_after(pressed, 1us) == run_files_after(pressed, 1s)
+
+  // They're pressed on a sheet, whose READY samples are then certified.
+  give_sheet(fixtures.mixed_sheet)
+  last = "sw\rqy"
+  expect files_after("", pressed, 1us, last) == files_after("", pressed, 1s, last)
 }

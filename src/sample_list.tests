@@ -1,7 +1,7 @@
 import io
 import system { FakeDisk }
-import ./curve_file
-import ./keyboard { Desk, clear_field, down, escape, home, listed, up }
+import ./folder { expect_file, file_names, newly_written }
+import ./keyboard { Desk, clear_field, down, escape, listed, opened, opening, up }
 import ./fixtures
 
 with Fs, Disk, FileInfo, FileControl = FakeDisk.new()
@@ -128,11 +128,6 @@ test "w has nothing to write for an unnamed sample" {
   expect not desk.press("\r").contains("writ") and Fs.files.is_empty()
 }
 
-// The tests from here on start from the owner's sheet.
-fn opened(sheet: Str = fixtures.mixed_sheet) -> Desk {
-  Desk.with_sheet(sheet, [curve_file.parse("line.14c", fixtures.line_file)])
-}
-
 const first_rows: List<Text> = [
   "Pit 2 READY",
   "Hearth, east 2 DISAGREE FAILED TEST",
@@ -181,21 +176,9 @@ test "hundreds of ignored columns don't hide the samples" {
   expect listed(screen) == first_rows and screen.contains("Columns ignored: d13C, column 8, ")
 }
 
-// Returns the keys that open a row's form from the list.
-fn opening(row: Size) -> Text { "{home}{down.repeat(row)}\r" }
-
-fn file_names() -> List<Text> {
-  Fs.files.keys().map(path => Text(path.trim_prefix("certificates/")))
-}
-
-fn expect_file(name: Str, wanted: [Str]) {
-  page = Fs.files["certificates/{name}"].utf8_lossy()
-  for words in wanted { expect page.contains(words) }
-}
-
 test "certifying together writes just the READY samples, and only once" {
   run_as_written()
-  var desk = opened()
+  var desk = opened(fixtures.mixed_sheet)
   expect desk.press("w").contains("Write 2 certificates, and leave 3 uncertified samples?")
   expect listed(desk.press(escape)) == first_rows and Fs.files.is_empty()
 
@@ -216,7 +199,7 @@ test "certifying together writes just the READY samples, and only once" {
 
 test "an override outlasts work on another sample, and is certified only from its own preview" {
   run_as_written()
-  var desk = opened()
+  var desk = opened(fixtures.mixed_sheet)
   screen = desk.press("{opening(1)}oone twig\rs{opening(2)}aL-9\r1960\r20\rsw\r")
   expect listed(screen)[1..3] == ["Hearth, east 2 CHECK FAILED TEST", "Pit 2 2 CERTIFIED"]
   expect file_names() == ["Pit.txt", "Pit-2.txt"]
@@ -227,7 +210,7 @@ test "an override outlasts work on another sample, and is certified only from it
 
 test "after a change of rounding, new certificates go beside the first" {
   run_as_written()
-  var desk = opened()
+  var desk = opened(fixtures.mixed_sheet)
   expect listed(desk.press("w\r{opening(3)}rs")) == first_rows
   earlier = copy Fs.files
 
@@ -239,7 +222,7 @@ test "after a change of rounding, new certificates go beside the first" {
 }
 
 test "the sheet's codes and names can't be typed again, and a new sample comes last" {
-  var desk = opened()
+  var desk = opened(fixtures.mixed_sheet)
   bog = desk.press(opening(3))
   for typed in [Text("al-1\r4990\r30\r"), "al-5\r4990\r30\r", "n{clear_field}PIT\r"] {
     expect desk.press(typed).contains("is already in the run") and desk.press(escape) == bog
@@ -283,7 +266,7 @@ test "among a sheet's samples, a code can't be left blank or be blanked" {
 
 test "if the first write fails, it says which and why, and nothing is certified" {
   run_as_written()
-  var desk = opened()
+  var desk = opened(fixtures.mixed_sheet)
   Fs.files["certificates"] = []
   screen = desk.press("w\r")
   expect screen.contains(`Pit wasn't written: "certificates": it isn't a folder`)
@@ -292,7 +275,7 @@ test "if the first write fails, it says which and why, and nothing is certified"
 
 test "if a later write fails, trying again writes only the rest" {
   run_as_written()
-  var desk = opened()
+  var desk = opened(fixtures.mixed_sheet)
   Fs.free_bytes = 800  // There's room for one certificate.
   screen = desk.press("w\r")
   expect screen.contains("Pit 2 wasn't written") and screen.contains("1 certificate written")
@@ -332,13 +315,6 @@ const rows_picked_up: List<Text> = [
   "Bog 1 CHECK INCOMPLETE",
 ]
 
-// Certifies together from the list, and returns the names of the files that this adds.
-fn Desk.newly_written(edit self) -> List<Text> {
-  earlier = file_names()
-  _ = @press("w\r")
-  file_names().filter(name => not earlier.has(name))
-}
-
 test "a sheet's samples start out certified, whatever the day of issue or the line endings" {
   certify_and_quit()
   expect file_names() == first_files
@@ -364,7 +340,7 @@ test "a sample that's new to the sheet is the only one written, and a CHECK one 
   var desk = opened(longer)
   expect desk.press("w").contains("Write 1 certificate, and leave 1 uncertified sample?")
   _ = desk.press(escape)
-  expect desk.newly_written() == ["Ditch.txt"]
+  expect newly_written(edit desk) == ["Ditch.txt"]
   _ = desk.press("{opening(3)}w\rq")
 
   desk = opened(longer)
@@ -379,7 +355,7 @@ test "a sample isn't certified by another's file, and a gap in the numbers hides
   io.remove("certificates/Pit-2.txt")
   var desk = opened(fixtures.shared_stem_sheet)
   expect listed(desk.press(""))[1..3] == ["Pit 2 1 READY", "Pit/2 1 CERTIFIED"]
-  expect desk.newly_written() == ["Pit-2.txt"]
+  expect newly_written(edit desk) == ["Pit-2.txt"]
   expect_file("Pit-2.txt", ["Sample: Pit 2\n"])
 }
 
@@ -392,7 +368,7 @@ test "the form names the highest number, and a change then calls for a new certi
   var desk = opened(fixtures.shared_stem_sheet)
   expect desk.press("\r").contains("certificates/Pit.10.txt")
   expect listed(desk.press("aL-7\r2630\r30\rs"))[0] == "Pit 3 READY"
-  expect desk.newly_written() == ["Pit.2.txt"]
+  expect newly_written(edit desk) == ["Pit.2.txt"]
 }
 
 test "an empty file, a note or a folder isn't a certificate, nor is one under another name" {
@@ -406,7 +382,7 @@ test "an empty file, a note or a folder isn't a certificate, nor is one under an
 
   var desk = opened(fixtures.shared_stem_sheet)
   expect listed(desk.press("")) == [Text("Pit 2 READY")] + rows_picked_up[1..]
-  expect desk.newly_written() == ["Pit.2.txt"]
+  expect newly_written(edit desk) == ["Pit.2.txt"]
 }
 
 test "a certificate for other entries than the sheet's doesn't count, and warns if it's the sample's" {
@@ -440,7 +416,7 @@ test "an older certificate counts again once the latest is for the same entries"
 
 test "the folder is looked at only as a sheet opens" {
   certify_and_quit()
-  var typed = Desk.new(supplied: [curve_file.parse("line.14c", fixtures.line_file)])
+  var typed = Desk.new(supplied: [fixtures.line()])
   expect listed(typed.press("nPit\raL-1\r2650\r30\raL-2\r2600\r30\rs")) == ["Pit 2 READY"]
 
   var desk = opened(fixtures.shared_stem_sheet)
@@ -485,14 +461,14 @@ test "a sample is certified at each rounding that it has a certificate for" {
   run_as_written()
   var desk = opened(fixtures.plain_sheet)
   _ = desk.next_rounding()
-  expect desk.newly_written() == ["Pit.txt", "Ditch.txt"]
+  expect newly_written(edit desk) == ["Pit.txt", "Ditch.txt"]
   expect_file("Pit.txt", ["98.2%  730–620 cal BC"])
 
   desk = opened(fixtures.plain_sheet)
   expect listed(desk.press("")) == both_ready and desk.next_rounding() == both_certified
   expect desk.press("w").contains("nothing to write")
   _ = desk.press("\r\rrrs")
-  expect desk.newly_written() == ["Pit.2.txt", "Ditch.2.txt"]
+  expect newly_written(edit desk) == ["Pit.2.txt", "Ditch.2.txt"]
 
   if each(false, true) { desk = opened(fixtures.plain_sheet) }
   expect desk.next_rounding() == both_certified
@@ -544,7 +520,7 @@ test "coming back doesn't undo a typed exclusion" {
   expect_differing(edit desk, "Pit.txt")
   expect desk.press("w").contains("Write 1 certificate, and leave 1 uncertified sample?")
   _ = desk.press(escape)
-  expect desk.newly_written() == ["Ditch.txt"]
+  expect newly_written(edit desk) == ["Ditch.txt"]
   expect desk.next_rounding() == pit_changed
   expect listed(desk.press("\rxrootlets\rs"))[0] == "Pit 1 CHECK CHANGED"
 
@@ -556,7 +532,7 @@ test "an older certificate that fits doesn't hide the latest, and the preview se
   run_as_written()
   var desk = opened(fixtures.plain_sheet)
   _ = desk.press("w\r\rxrootlets\rs")
-  expect desk.newly_written() == ["Pit.2.txt"]
+  expect newly_written(edit desk) == ["Pit.2.txt"]
 
   desk = opened(fixtures.plain_sheet)
   expect listed(desk.press("")) == ["Pit 2 CHECK CHANGED", "Ditch 1 CERTIFIED"]
@@ -605,7 +581,7 @@ test "however its latest certificate differs, certifying together passes a sampl
   var desk = opened(fixtures.plain_sheet)
   for _ in 0..3 {
     expect desk.next_rounding()[0] == "Pit 2 CHECK CHANGED"
-    expect not desk.newly_written().any(name => name.starts_with("Pit"))
+    expect not newly_written(edit desk).any(name => name.starts_with("Pit"))
   }
 }
 

@@ -5,6 +5,7 @@ import tasks
 import extra/tui
 
 const patience = 30s
+const time_to_open = 10s
 
 pub type Driver { child: exec.Child, screen: tui.Pane }
 
@@ -31,6 +32,15 @@ pub fn Driver.new(curve: Str, sheet: Str? = none) -> Driver {
   var driver = Driver { child, screen: tui.Pane.new(80, 24, 0) }
   driver.wait_for(if sheet is none { "Press a to add" } else { "In use" })
   driver
+}
+
+// Starts the program on a sheet, which mustn't take long to open.
+pub fn Driver.open_promptly(curve: Str, sheet: Str) -> Driver {
+  started = Clock.monotonic()
+  list = Driver.new(curve, sheet)
+  waited = Clock.monotonic() - started
+  if waited > time_to_open { panic("the sheet took {waited} to open") }
+  list
 }
 
 // Types these keys, and waits until the screen shows `text`.

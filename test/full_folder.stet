@@ -20,16 +20,8 @@ fn sheet(years_added: Int) -> Text {
   rows
 }
 
-fn come_back(years_added: Int) -> Driver {
-  started = Clock.monotonic()
-  list = Driver.new(curve, sheet(years_added))
-  waited = Clock.monotonic() - started
-  if waited > 10s { panic("the sheet took {waited} to open") }
-  list
-}
-
 fn main() {
-  var list = Driver.new(curve, sheet(0))
+  var list = Driver.new(curve, sheet(years_added: 0))
   list.press("w\r", "{count} certificates written")
   list.quit()
 
@@ -47,12 +39,12 @@ fn main() {
   io.open_to_write(huge).resize(1 << 36)  // It's sparse, so it takes no room.
   folder = io.list("certificates")
 
-  list = come_back(years_added: 0)
+  list = Driver.open_promptly(curve, sheet(years_added: 0))
   list.press("w", "nothing to write. That leaves 0 uncertified")
   list.press("\r\r", ".txt")
   list.quit()
 
-  list = come_back(years_added: 1)
+  list = Driver.open_promptly(curve, sheet(years_added: 1))
   list.press("", "CHECK     CHANGED")
   list.press("w", "nothing to write. That leaves {count} uncertified")
   list.press("\rq", "{count} samples have")

@@ -12,11 +12,7 @@ fn main() {
     }
   }
 
-  started = Clock.monotonic()
-  var list = Driver.new("55000,55000,10\n0,0,10\n", sheet)
-  waited = Clock.monotonic() - started
-  if waited > 10s { panic("the sheet took {waited} to open") }
-
+  var list = Driver.open_promptly("55000,55000,10\n0,0,10\n", sheet)
   list.press("w\r", "{count} certificates written")
   list.quit()
 
