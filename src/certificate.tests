@@ -2,11 +2,11 @@ import random
 import ./calendar { Step }
 import ./curve_file
 import ./drawn
+import ./fixtures { exclude, form_with }
 import ./form { Change }
 import ./made_up
 import ./measurement { Age, Uncertainty }
 import ./model { Job }
-import ./fixtures { exclude, form_with }
 
 fn text_of(filled: Form) -> Text { lines(filled, fixtures.today).join("\n") }
 

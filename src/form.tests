@@ -1,6 +1,6 @@
 import ./curve_file
-import ./measurement { Age, Uncertainty }
 import ./fixtures { exclude, form_with }
+import ./measurement { Age, Uncertainty }
 
 test "repeats that disagree give no dates" {
   outcome = form_with([(2500, 20), (2900, 20)]).outcome

@@ -1,8 +1,8 @@
 import ./calendar { Step }
+import ./fixtures { form_with }
 import ./form { Form }
 import ./measurement { Uncertainty }
 import ./ranges { Distribution }
-import ./fixtures { form_with }
 
 fn picture(filled: Form, size: (Int, Int)) -> Text {
   dates = filled.outcome.calibration?.dates else return ""

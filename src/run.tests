@@ -1,7 +1,7 @@
 import sim
 import system { FakeDisk }
-import ./measurement { Age, Measurement }
 import ./fixtures { today }
+import ./measurement { Age, Measurement }
 
 with Fs, Disk, FileInfo, FileControl = FakeDisk.new()
 
