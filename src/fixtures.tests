@@ -53,6 +53,15 @@ pub const mixed_sheet = """
   Post,L-8,-26.0,3000,30,low yield,Wiggles
   """
 
+// Its list, as it first opens.
+pub const mixed_rows: List<Text> = [
+  "Pit 2 READY",
+  "Hearth, east 2 DISAGREE FAILED TEST",
+  "Pit 2 1 READY",
+  "Bog 1 CHECK INCOMPLETE",
+  "Post 0 EMPTY MADE-UP CURVE",
+]
+
 // The files of Pit 2 and Pit/2 have the same stem. Bog is incomplete, and the others are READY.
 pub const shared_stem_sheet = """
   Sample,Code,Age,Uncertainty,Excluded

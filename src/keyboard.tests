@@ -12,6 +12,9 @@ pub const page_down = "\x1b[6~"
 pub const escape = "\x1b"
 pub const clear_field = "\x15"
 
+// From a blank form, these keys make two READY samples, Pit with L-1 and Bog with L-2.
+pub const pit_and_bog = "nPit\raL-1\r1000\r20\rsnBog\raL-2\r1500\r20\r"
+
 // Returns the keys that open a row's form from the list.
 pub fn opening(row: Size) -> Text { "{home}{down.repeat(row)}\r" }
 

@@ -1,4 +1,8 @@
+import system { FakeDisk }
 import ./fixtures { mixed_sheet }
+import ./keyboard { down, listed, opened }
+
+with Fs, Disk, FileInfo, FileControl = FakeDisk.new()
 
 const on_offer: List<Text> = ["line.14c", "Wiggles", "Plateaus", "twin.14c", "twin.14c"]
 const top = "sample,code,age,uncertainty,excluded,curve\n"
@@ -79,6 +83,12 @@ test "anything else under excluded is a reason" {
   expect parse("{top}Pit,A,1,1,{reason},", on_offer).rows[0].entry.exclusion == Text(reason)
 }
 
+test "a reason in a sheet can start with no, and a typed one can be just that" {
+  var desk = opened(fixtures.shared_stem_sheet.replace("2600,30,", "2600,30,no collagen"))
+  expect listed(desk.press(""))[0] == "Pit 1 READY"
+  expect desk.press("\rxno\r").contains("Excluded: no ")
+}
+
 test "a column of the six can't be repeated, and only two can be missing" {
   column = each(Column.all)
   doubled = "{column.name.upper_ascii()},{top}"
@@ -121,6 +131,14 @@ test "a quote that's left open is put down to its own line, though a later cell 
   expect parse(mixed_sheet.replace(`east",L-2`, "east,L-2"), on_offer) fails Error { line: 3, .. }
 }
 
+test "a direction mark doesn't split a sample" {
+  mark = each(fixtures.direction_marks)
+  var desk =
+    opened("Sample,Code,Age,Uncertainty,Excluded\nPit/2,L-1,2650,30,\nPit{mark}/2,L-2,2900,30,")
+  expect listed(desk.press("")) == ["Pit/2 2 DISAGREE FAILED TEST"]
+  expect desk.press("w").contains("nothing to write")
+}
+
 test "no invisible character, wherever it is, makes a second sample or a second code" {
   curves = [fixtures.zigzag()]
   for hidden in fixtures.invisible_characters() {
@@ -158,6 +176,20 @@ test "a row that's marked under any heading about excluding is never put to use"
   expect found.rows[0].entry.exclusion == "rootlets"
 }
 
+test "any other heading is still ignored, as is a near one beside Excluded" {
+  (sheet, heading) = each(
+    (fixtures.plain_sheet.replace("Excluded", "Omit"), "Omit"),
+    (
+      "{fixtures.plain_sheet}\n".replace(",\n", ",,\n").replace("Excluded", "Excluded,Excluded by"),
+      "Excluded by",
+    ),
+  )
+  var desk = opened(sheet)
+  screen = desk.press("")
+  expect listed(screen) == ["Pit 2 READY", "Ditch 1 READY"]
+  expect screen.contains("Columns ignored: {heading}\n")
+}
+
 test "wherever ditto marks are typed, a sheet that opens has every row" (marks: List<(u8, u8)>) {
   ending = each("\n", "\r\n")
   var rows: List<List<Text>> = [
@@ -181,6 +213,13 @@ test "wherever ditto marks are typed, a sheet that opens has every row" (marks: 
   }
 
   expect found.rows.map(row => row.entry.code) == ["L-1", "L-2", "L-3", "L-4"]
+}
+
+test "a ditto mark that a spreadsheet saved, or a note of two lines, loses no row" {
+  (second, third) = each((`""""`, `""""`), ("\"oak,\nash\"", ""))
+  start = "Sample,Code,Age,Uncertainty,Notes\nPit,L-1,2650,30,charcoal\n"
+  var desk = opened("{start}Pit,L-2,2600,30,{second}\nPit,L-3,2900,30,{third}\n")
+  expect listed(desk.press("")) == ["Pit 3 DISAGREE FAILED TEST"]
 }
 
 test "any other quoted cell is read as it stands" {
