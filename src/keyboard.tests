@@ -12,6 +12,9 @@ pub const page_down = "\x1b[6~"
 pub const escape = "\x1b"
 pub const clear_field = "\x15"
 
+// These keys add two measurements that agree, and fit the zigzag curve in three places.
+pub const two_repeats = "a\r2490\r20\ra\r2510\r20\r"
+
 // From a blank form, these keys make two READY samples, Pit with L-1 and Bog with L-2.
 pub const pit_and_bog = "nPit\raL-1\r1000\r20\rsnBog\raL-2\r1500\r20\r"
 
@@ -38,6 +41,12 @@ pub fn Desk.press(edit self, typed: Str) -> Text {
   @session
     .render((edit provider) => with ui.View = edit provider { view.show(edit state, today) })
     .text()
+}
+
+// Types these keys on a blank form.
+pub fn screen_after(typed: Str) -> Text {
+  var desk = Desk.new()
+  desk.press(typed)
 }
 
 // Returns the rows of the list of samples on this screen, with one space between words.

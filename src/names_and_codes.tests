@@ -1,9 +1,21 @@
 // Typing a sample's name or a lab code, each of which can be in the run only once.
 import system { FakeDisk }
 import ./fixtures { mixed_rows }
-import ./keyboard { Desk, clear_field, down, escape, listed, opened, opening, pit_and_bog, up }
+import ./keyboard {
+  Desk, clear_field, down, escape, listed, opened, opening, pit_and_bog, screen_after, up,
+}
 
 with Fs, Disk, FileInfo, FileControl = FakeDisk.new()
+
+test "a lab code can't be entered twice" {
+  expect screen_after("aOxA-1\r2450\r20\raoxa-1\r2450\r20\r")
+    .contains("oxa-1 is already on the form.")
+}
+
+test "a lab code can't be entered twice by pasting it with a zero-width space" {
+  expect screen_after("aOxA-1\r2450\r20\raOxA-1\u{200b}\r2450\r20\r")
+    .contains("is already on the form.")
+}
 
 test "another sample's code or name can't be typed" {
   (typed, refusal) = each(

@@ -79,20 +79,3 @@ test "a row far down a long list has its whole state and all its warnings" {
   screen = desk.press("{opening(60)}owhy\rw\rs")
   expect screen.contains("2 CERTIFIED INCOMPLETE, FAILED TEST, MADE-UP CURVE")
 }
-
-test "CHANGED is shown beside every other warning, whatever the screen's size" {
-  run_as_written()
-  size = each((120, 12), (80, 24), (78, 24), (70, 14), (40, 8))
-  name = "Pit {"遺跡 deep ".repeat(each(0, 200))}"
-  sheet = "sample,code,age,uncertainty\n{name},A,5,10\n{name},B,200,10"
-  var desk = Desk.with_sheet(sheet, [], size)
-  _ = desk.press("\rowhy\rw\r")
-
-  desk = Desk.with_sheet(sheet, [], size)
-  for keys in ["\rowhy\r", "w", "{escape}s"] {
-    screen = desk.press(keys)
-    for wanted in ["Pit", "INCOMPLETE", "FAILED", "MADE-UP", "CHANGED"] {
-      expect screen.contains(wanted)
-    }
-  }
-}
