@@ -105,6 +105,17 @@ test "the form names the highest number, and a change then calls for a new certi
   expect newly_written(edit desk) == ["Pit.2.txt"]
 }
 
+test "a long certificate is read to its end, though a sample with the same stem needs far less" {
+  var sheet = "Sample,Code,Age,Uncertainty,Excluded\n"
+  for number in 1..=100 { sheet.add("Pit 2,A-{number},2650,30,\n") }
+  sheet.add("Pit/2,L-1,2650,30,\nPit/2,L-2,2900,30,\n")
+  certify_and_quit(sheet)
+  expect file_names() == ["Pit-2.txt"]
+
+  var desk = opened(sheet)
+  expect listed(desk.press("")) == ["Pit 2 100 CERTIFIED", "Pit/2 2 DISAGREE FAILED TEST"]
+}
+
 test "an empty file, a note or a folder isn't a certificate, nor is one under another name" {
   certify_and_quit()
   io.rename("certificates/Pit.txt", "certificates/{each("Pit.txt.bak", "Bog.txt", "pit.txt")}")
@@ -262,6 +273,36 @@ test "an older certificate counts again once the latest is for the same entries"
   expect_named(edit desk, 0, "Pit.3.txt")
   expect desk.next_rounding() == both_certified
   expect_named(edit desk, 0, "Pit.txt")
+}
+
+test "the samples can come in another order, but a sample's own rows can't" {
+  certify_and_quit(fixtures.plain_sheet)
+  lines = fixtures.plain_sheet.lines()
+  (order, rows) = each(
+    ([0, 1, 3, 2], ["Pit 2 CERTIFIED", "Ditch 1 CERTIFIED"]),
+    ([0, 3, 2, 1], ["Ditch 1 CERTIFIED", "Pit 2 CHECK CHANGED"]),
+  )
+  var desk = opened(order.map(at => lines[at]).join("\n"))
+  expect listed(desk.press("")) == rows.map(row => Text(row))
+}
+
+test "a certificate that fills a gap in the numbers isn't the latest, so CHANGED comes back" {
+  run_as_written()
+  var desk = opened(fixtures.plain_sheet)
+  _ = desk.press("w\r\rxrootlets\rs")
+  expect newly_written(edit desk) == ["Pit.2.txt"]
+  io.remove("certificates/Pit.txt")
+
+  for name in ["Pit.txt", "Pit.3.txt"] {
+    desk = opened(fixtures.plain_sheet)
+    expect listed(desk.press("")) == ["Pit 2 CHECK CHANGED", "Ditch 1 CERTIFIED"]
+    expect_differing(edit desk, "Pit.2.txt")
+    expect newly_written(edit desk, "\rw\r") == [Text(name)]
+    expect listed(desk.press("s")) == both_certified
+  }
+
+  desk = opened(fixtures.plain_sheet)
+  expect listed(desk.press("")) == both_certified
 }
 
 test "a sample that can't be certified is CHANGED too, but not by a file that isn't its own" {

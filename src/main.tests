@@ -4,8 +4,9 @@ import sockets { FakeSignals }
 import system { FakeDisk, FakeEnv, FakeLog, FakeStdin, FakeStdout }
 import tasks
 import unix { FakeTerminal }
+import extra/tui
 import ./fixtures
-import ./keyboard { down, escape, up }
+import ./keyboard { down, escape, listed, up }
 
 with Env = FakeEnv.new(),
   Fs, Disk, FileInfo, FileControl = FakeDisk.new(),
@@ -14,6 +15,8 @@ with Env = FakeEnv.new(),
   Stdin = FakeStdin { input: [], stays_open: true },
   Stdout, Console = FakeStdout.new(),
   Terminal = FakeTerminal.new()
+
+const leave_full_screen = "\x1b[?1049l"
 
 fn give_sheet(sheet: Str) {
   Fs.files["line.14c"] = copy fixtures.line_file.bytes
@@ -115,6 +118,26 @@ test "doing just the same again the next day changes nothing on the disk" {
   expect main() == 0 and Stdout.out.contains("nothing") and Fs.changes_tried == changes
 }
 
+test "a certificate still fits once its curve has moved, but not once the curve is edited" {
+  run_as_written()
+  give_sheet(fixtures.plain_sheet)
+  Stdin.after(1s, "w\rq")
+  expect main() == 0
+
+  (added, state) = each(("", "CERTIFIED"), ("# checked\n", "CHECK CHANGED"))
+  io.remove("line.14c")
+  Fs.write_file("curves/line.14c", fixtures.line_file + added)
+  Env.arguments = ["curves/line.14c", "--run", "run.csv"]
+  drawn_before = Stdout.out.size
+  Stdin.after(1s, "\x03")
+  expect main() == 130
+
+  var pane = tui.Pane.new(80, 24, 0)
+  (shown, _) = Stdout.out[drawn_before..].cut_bytes(leave_full_screen)
+  _ = pane.push(shown)
+  expect listed(pane.frame(0).text()) == ["Pit 2 {state}", "Ditch 1 {state}"]
+}
+
 test "opening a sheet changes nothing, whatever has the folder's name" {
   run_as_written()
   give_sheet(fixtures.shared_stem_sheet)
@@ -139,6 +162,19 @@ test "a faulty sheet stops the program, which names the file, the line and why" 
   give_sheet(fixtures.mixed_sheet.replace(right, wrong))
   expect main() == 2 and Stdout.out.is_empty()
   expect Log.lines == ["radiocarbon: run.csv: {message}"]
+}
+
+test "of several mistakes on a line, the message is about the first that's checked" {
+  run_as_written()
+  (at, faulty, message) = each(
+    (0, "Sample,Code,Years,Uncertainty,Exclude", "the header has no age column"),
+    (2, "Pit,L-1,26OO,0,no", "the age must be whole years, from -100000 to 100000"),
+    (2, "Pit,L-1,2600,0,no", "the uncertainty must be whole years, from 1 to 100000"),
+    (2, "Pit,L-1,2600,30,no", "excluded can't be just no: leave it blank or give a reason"),
+    (2, "Pit,L-1,2600,30,", "the code L-1 is already on line 2"),
+  )
+  give_sheet(fixtures.plain_sheet.replace(fixtures.plain_sheet.lines()[at], faulty))
+  expect main() == 2 and Log.lines == ["radiocarbon: run.csv: line {at + 1}: {message}"]
 }
 
 test "a sheet that says No under excluded stops the program, which says what to put there" {

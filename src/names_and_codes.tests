@@ -31,6 +31,13 @@ test "another sample's code or name can't be typed" {
   expect desk.press("{escape}s") == earlier
 }
 
+test "a spare code is taken too, and that's said before any mistake in the age" {
+  var desk = Desk.new(supplied: [fixtures.line()])
+  expect desk.press("a\r2650\r30\rsnDitch\ram1\rold\r25\r")
+    .contains("m1 is already in the run, under the unnamed sample.")
+  expect listed(desk.press("{escape}s")) == ["not named yet 1 UNNAMED", "Ditch 0 EMPTY"]
+}
+
 test "a name that's asked for by w can't be another sample's" {
   var desk = Desk.new()
   expect desk.press("a\r1000\r20\rsnBog\rs{up}\rwbog\r").contains("bog is already in the run.")

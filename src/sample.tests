@@ -1,5 +1,7 @@
 import system { FakeDisk }
-import ./keyboard { Desk, down, escape, screen_after, two_repeats }
+import ./fixtures
+import ./folder { expect_file, file_text, newly_written }
+import ./keyboard { Desk, down, escape, listed, opened, screen_after, two_repeats }
 
 with Fs, Disk, FileInfo, FileControl = FakeDisk.new()
 
@@ -28,4 +30,13 @@ test "accepting the same figures is a change if an override lapses" {
   var desk = Desk.new()
   expect desk.press("a\r1000\r10\ra\r1200\r10\rowhy\rwPit\r\r").contains("Certificate written")
   expect not desk.press("e\r\r\r").contains("Certificate written")
+}
+
+test "a change that's undone still calls for a new certificate, though its text is the same" {
+  run_as_written()
+  var desk = opened(fixtures.plain_sheet)
+  expect listed(desk.press("w\r\rxrootlets\rxs")) == ["Pit 2 READY", "Ditch 1 CERTIFIED"]
+  expect newly_written(edit desk) == ["Pit.2.txt"]
+  expect file_text("Pit.2.txt") == file_text("Pit.txt")
+  expect_file("Pit.2.txt", ["72.3%  700–650 cal BC"])
 }

@@ -1,6 +1,7 @@
 // Whatever is on the screen, the warnings are too.
 import system { FakeDisk }
-import ./keyboard { Desk, down, escape, page_down, screen_after, two_repeats, up }
+import ./fixtures
+import ./keyboard { Desk, down, escape, listed, opened, page_down, screen_after, two_repeats, up }
 import ./measurement { Measurement }
 
 with Fs, Disk, FileInfo, FileControl = FakeDisk.new()
@@ -35,6 +36,14 @@ const actions = [
 // Two that are six standard deviations apart fail the test, among up to twenty repeats.
 fn are_far_apart(one: Measurement, other: Measurement) -> Bool {
   (one.age - other.age).pow(2) > 36 * (one.uncertainty.pow(2) + other.uncertainty.pow(2))
+}
+
+// Opens the plain sheet with Pit certified, and since changed so that it fails the test.
+fn failed_and_changed(columns: Int) -> Desk {
+  run_as_written()
+  var earlier = opened(fixtures.plain_sheet)
+  _ = earlier.press("w\r")
+  Desk.with_sheet(fixtures.plain_sheet.replace("2600", "2900"), [fixtures.line()], (columns, 24))
 }
 
 test "a result at the end of the curve is marked" {
@@ -112,4 +121,25 @@ test "CHANGED is shown beside every other warning, whatever the screen's size" {
       expect screen.contains(wanted)
     }
   }
+}
+
+test "a CHANGED row's warnings share a line from 79 columns" {
+  (columns, separator) = each((79, ", "), (78, "\n"))
+  var desk = failed_and_changed(columns)
+  expect listed(desk.press("")).join("\n")
+    == "Pit 2 DISAGREE FAILED TEST{separator}CHANGED\nDitch 1 CERTIFIED"
+}
+
+test "any other row's warnings share a line from 70 columns" {
+  (columns, separator) = each((70, ", "), (69, "\n"))
+  var desk = Desk.new((columns, 24), [])
+  expect listed(desk.press("nPit\ra\r1000\r10\ra\r1200\r10\rs")).join("\n")
+    == "Pit 2 DISAGREE FAILED TEST{separator}MADE-UP CURVE"
+}
+
+test "under a dialog, CHANGED keeps its own line, and isn't repeated on the last row" {
+  var desk = failed_and_changed(79)
+  rows = desk.press("\ra").lines().map(row => Text(row.trim()))
+  expect rows[22..]
+    == ["CHANGED  certificates/Pit.txt differs from what the sheet gives", "FAILED TEST"]
 }
