@@ -62,7 +62,7 @@ pub fn App.new(supplied: [Curve]) -> App {
 pub fn App.from_sheet(supplied: [Curve], contents: [u8]) -> App {
   claim never uses files except [files.read]
   claim if succeeds {
-    every member in result.run.samples { run.is_picked_up(member) }
+    every member in result.run.samples { sample.is_picked_up(member) }
   }
 
   claim if succeeds {

@@ -15,14 +15,8 @@ const incomplete_warning = "*** INCOMPLETE: this result runs off the end of the 
 const disagreement_warning = "*** FAILED AGREEMENT TEST: the measurements were averaged anyway ***"
 const made_up_warning = "*** MADE-UP CURVE: these are not real dates ***"
 
-const first_line = "RADIOCARBON DATING CERTIFICATE"
-const no_range = "No range can be given."
-
-// No range's line is longer than this.
-const max_range_bytes = 64
-
-// This is room for a certificate's title and day, all its warnings, and why it's incomplete.
-const max_caution_bytes = 1024
+pub const first_line = "RADIOCARBON DATING CERTIFICATE"
+pub const no_range = "No range can be given."
 
 pub table Refusal | message: Str {
   no_measurements | "There are no measurements in use."
@@ -77,52 +71,6 @@ pub fn lines(filled: Form, issued: Date) -> List<Text> {
   page
 }
 
-// Whether this page is the certificate that the form would get now, apart from its day of issue.
-// The sample's name isn't enough, since its entries may have changed since the page was written.
-pub fn is_current(page: [Text], filled: Form) -> Bool {
-  claim result == any issued: Date { is_for(page, filled, issued) }
-
-  day = field(page, "Issued: ") else return false
-  issued = Date.parse(day.trim_suffix(" (UTC)")) else return false
-  wanted = lines(filled, issued) catch _ { return false }
-  page == wanted
-}
-
-// This is much quicker than working out a form's certificate at that rounding.
-pub fn may_be_rounded_to(page: [Text], step: Step) -> Bool {
-  claim every filled: Form {
-    every issued: Date {
-      if filled.step == step and is_for(page, filled, issued) { result }
-    }
-  }
-
-  page.has("  {rounding_line(step)}") or page.has("  {no_range}")
-}
-
-// Returns the visible spelling of the sample's name, if this is a certificate, even an edited one.
-pub fn sample_named(page: [Text]) -> Text? {
-  if not page.has(first_line) and field(page, "Issued: ") is none { return none }
-  measurement.visible_spelling(try field(page, "Sample: "))
-}
-
-// Returns the rest of the first line that starts with this label.
-fn field(page: [Text], label: Str) -> Str? {
-  (try page.first_where(line => line.starts_with(label))).strip_prefix(label)
-}
-
-// This much of a file reaches the sample's name, and is more than the form's certificate at any
-// rounding, even with CR LF and a byte-order mark.
-pub fn bytes_to_read(filled: Form) -> Size {
-  any_day = Date.from_day_number(0)
-  page = lines(filled, any_day) catch _ { return max_caution_bytes + (filled.sample?.size else 0) }
-
-  // At another rounding the result could be incomplete, and each year could be a range.
-  years = filled.outcome.calibration?.dates?.distribution.weights.size else 0
-  page.sum(line => line.size + "\r\n".size)
-    + max_caution_bytes
-    + Level.all.size * years * max_range_bytes
-}
-
 fn warnings(filled: Form) -> List<Text> {
   claim result == warning_rows(filled)
 
@@ -163,7 +111,7 @@ fn calendar_lines(filled: Form) -> List<Text> {
   body
 }
 
-fn rounding_line(step: Step) -> Text {
+pub fn rounding_line(step: Step) -> Text {
   "Ranges are rounded outward to {step.years.with_noun("year", "years")}."
 }
 

@@ -1,9 +1,7 @@
-import random
 import ./calendar { Step }
 import ./curve_file
 import ./drawn
-import ./fixtures { exclude, form_with }
-import ./form { Change }
+import ./fixtures { exclude, form_for, form_with }
 import ./made_up
 import ./measurement { Age, Uncertainty }
 import ./model { Job }
@@ -109,39 +107,9 @@ test "no range around the turn of the era names a year zero" {
   expect not [" 0 cal", "–0 cal", " 0–", "AD 0", "–0\n"].any(zero => text.contains(zero))
 }
 
-fn drawn_job(seed: u64) -> Job {
-  var rng = random.new(seed)
-  var job = Job { sample: "Hearth 3", curve_name: "drawn.14c", knots: drawn.knots(edit rng) }
-  age = drawn.true_age(edit rng, job.knots)
-  for number in 1..=rng.between(1, model.max_entries) {
-    var entry = drawn.entry(edit rng, "Lab-{number}", age)
-    if rng.chance(0.25) { entry.excluded_for = "reason {number}" }
-    job.entries.push(entry)
-  }
-
-  if rng.chance(0.7) { job.override = "the client asked" }
-  job
-}
-
-fn form_for(job: Job, step: Step) -> Form {
-  var filled = Form.new(Frozen.of(curve_file.parse(job.curve_name, job.curve_file())), step)
-  filled.apply(:name_sample(job.sample))
-  for entry in job.entries {
-    filled.apply(:add(Measurement {
-      code: entry.code,
-      age: entry.age,
-      uncertainty: entry.sigma,
-      exclusion: entry.excluded_for.map(reason => Remark(reason)),
-    }))
-  }
-
-  filled.apply(:set_override(job.override.map(reason => Remark(reason))))
-  filled
-}
-
 test "from a curve's file and measurements to a certificate, it agrees with the model" (seed: u64) {
   (step, years) = each((Step.one, 1), (Step.five, 5), (Step.ten, 10))
-  job = Job { ..drawn_job(seed), step: years }
+  job = Job { ..drawn.job(seed), step: years }
   filled = form_for(job, step)
   if job.has_result() {
     job.expect_certificate(text_of(filled))
@@ -151,41 +119,11 @@ test "from a curve's file and measurements to a certificate, it agrees with the 
   }
 }
 
-test "a certificate is current whatever its day, and fits the limit from any rounding" (
-  seed: u64,
-  issued: Date,
-) {
-  filled = form_for(drawn_job(seed), each(Step.all))
-  page = lines(filled, issued) catch _ {
-    expect not drawn_job(seed).has_result()
-    return
-  }
-
-  expect is_current(page, filled) and may_be_rounded_to(page, filled.step)
-  expect_room_for(page, filled)
-}
-
-fn expect_room_for(page: [Text], filled: Form) {
-  for step in Step.all {
-    expect "\u{feff}{page.join("\r\n")}\r\n".size < bytes_to_read(filled.rounded_to(step))
-  }
-}
-
-test "a certificate fits the limit though every other year is a range, and rounding joins them" {
-  var spikes = ""
-  for years_ago in 100_000..101_000 { spikes.add("{years_ago},{5000 * (years_ago % 2)},10\n") }
-  var filled = form_with([(5000, 30)]).rounded_to(:one)
-  filled.apply(:choose_curve(Frozen.of(curve_file.parse("spikes", spikes))))
-  page = lines(filled, last_year)
-  expect page.size > 1000
-  expect_room_for(page, filled)
-}
-
 // Otherwise the tests above could pass without having tried them.
 test "the drawn jobs have every kind of result" {
   var texts = List<Text>()
   for seed in 0..100 {
-    texts.push(text_of(form_for(drawn_job(u64(seed)), :five)) catch _ { "refused" })
+    texts.push(text_of(form_for(drawn.job(u64(seed)), :five)) catch _ { "refused" })
   }
 
   kinds = [
@@ -210,36 +148,4 @@ test "an age that's exactly three standard deviations from an end is incomplete"
 test "on a straight curve, a range reaches as far on each side" {
   text = text_on("33770,33792,20\n31770,31748,20", 32_770, 106)
   expect text.contains("30927–30715 cal BC")
-}
-
-const last_year = Date.of(2026, 1, 8) else panic("that's a date")
-
-test "a certificate isn't current once anything on the form has changed" {
-  var filled = form_with([(2490, 20), (2510, 20)])
-  page = lines(filled, last_year)
-  first = filled.measurements[0]
-  filled.apply(
-    each(
-      Change.name_sample("HEARTH 3"),
-      Change.add(Measurement { ..first, code: "Lab-3", exclusion: "lost" }),
-      Change.add(Measurement { ..first, code: "Lab-3", age: 2900 }),
-      Change.correct(0, Measurement { ..first, code: "Lab-0" }),
-      Change.correct(0, Measurement { ..first, age: 2491 }),
-      Change.correct(0, Measurement { ..first, exclusion: "rootlets" }),
-      Change.remove(0),
-      Change.choose_curve(Frozen.of(curve_file.parse("zigzag.14c", fixtures.zigzag_file + "#"))),
-      Change.round_to(:ten),
-    )
-  )
-  expect not is_current(page, filled)
-}
-
-test "a certificate isn't current if it's cut short, or a line is lost or edited" {
-  filled = form_with([(2490, 20), (2510, 20)])
-  page = lines(filled, last_year)
-  for at, line in page {
-    expect not is_current(page[..at], filled)
-    expect not is_current(page[..at] + page[at + 1..], filled)
-    expect not is_current(page[..at] + ["{line}0"] + page[at + 1..], filled)
-  }
 }

@@ -1,9 +1,12 @@
 // Opening a sheet whose samples already have certificates in the folder.
 import io
 import system { FakeDisk }
-import ./fixtures
+import ./curve_file
+import ./drawn
+import ./fixtures { form_for, form_with }
 import ./folder { expect_file, file_names, newly_written }
 import ./keyboard { Desk, escape, listed, opened, opening }
+import ./measurement { Measurement }
 
 with Fs, Disk, FileInfo, FileControl = FakeDisk.new()
 
@@ -21,6 +24,8 @@ const rows_picked_up: List<Text> = [
 const both_ready: List<Text> = ["Pit 2 READY", "Ditch 1 READY"]
 const both_certified: List<Text> = ["Pit 2 CERTIFIED", "Ditch 1 CERTIFIED"]
 const pit_changed: List<Text> = ["Pit 2 CHECK CHANGED", "Ditch 1 READY"]
+
+const last_year = Date.of(2026, 1, 8) else panic("that's a date")
 
 fn certify_and_quit(sheet: Str = fixtures.shared_stem_sheet, rounding_keys: Str = "") {
   run_as_written()
@@ -45,6 +50,68 @@ fn expect_differing(edit desk: Desk, name: Str) {
   }
 
   _ = desk.press("{escape}s")
+}
+
+fn expect_room_for(page: [Text], filled: Form) {
+  for step in Step.all {
+    expect "\u{feff}{page.join("\r\n")}\r\n".size < bytes_to_read(filled.rounded_to(step))
+  }
+}
+
+// Whether one page fits a form, and how much of it has to be read.
+
+test "a certificate is current whatever its day, and fits the limit from any rounding" (
+  seed: u64,
+  issued: Date,
+) {
+  filled = form_for(drawn.job(seed), each(Step.all))
+  page = certificate.lines(filled, issued) catch _ {
+    expect not drawn.job(seed).has_result()
+    return
+  }
+
+  expect is_current(page, filled) and may_be_rounded_to(page, filled.step)
+  expect_room_for(page, filled)
+}
+
+test "a certificate fits the limit though every other year is a range, and rounding joins them" {
+  var spikes = ""
+  for years_ago in 100_000..101_000 { spikes.add("{years_ago},{5000 * (years_ago % 2)},10\n") }
+  var filled = form_with([(5000, 30)]).rounded_to(:one)
+  filled.apply(:choose_curve(Frozen.of(curve_file.parse("spikes", spikes))))
+  page = certificate.lines(filled, last_year)
+  expect page.size > 1000
+  expect_room_for(page, filled)
+}
+
+test "a certificate isn't current once anything on the form has changed" {
+  var filled = form_with([(2490, 20), (2510, 20)])
+  page = certificate.lines(filled, last_year)
+  first = filled.measurements[0]
+  filled.apply(
+    each(
+      Change.name_sample("HEARTH 3"),
+      Change.add(Measurement { ..first, code: "Lab-3", exclusion: "lost" }),
+      Change.add(Measurement { ..first, code: "Lab-3", age: 2900 }),
+      Change.correct(0, Measurement { ..first, code: "Lab-0" }),
+      Change.correct(0, Measurement { ..first, age: 2491 }),
+      Change.correct(0, Measurement { ..first, exclusion: "rootlets" }),
+      Change.remove(0),
+      Change.choose_curve(Frozen.of(curve_file.parse("zigzag.14c", fixtures.zigzag_file + "#"))),
+      Change.round_to(:ten),
+    )
+  )
+  expect not is_current(page, filled)
+}
+
+test "a certificate isn't current if it's cut short, or a line is lost or edited" {
+  filled = form_with([(2490, 20), (2510, 20)])
+  page = certificate.lines(filled, last_year)
+  for at, line in page {
+    expect not is_current(page[..at], filled)
+    expect not is_current(page[..at] + page[at + 1..], filled)
+    expect not is_current(page[..at] + ["{line}0"] + page[at + 1..], filled)
+  }
 }
 
 // Which files are a sample's certificates.

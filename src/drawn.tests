@@ -1,6 +1,6 @@
 // Curves and measurements for the model, drawn so that each kind of result is common.
 import random { Rng }
-import ./model { Entry, Knot }
+import ./model { Entry, Job, Knot }
 
 // It starts a few centuries BC, and has slopes, reversals and plateaus.
 pub fn knots(edit rng: Rng) -> List<Knot> {
@@ -49,4 +49,18 @@ pub fn csv(edit rng: Rng, rows: [List<Text>]) -> Text {
   }
 
   text
+}
+
+pub fn job(seed: u64) -> Job {
+  var rng = random.new(seed)
+  var drawn = Job { sample: "Hearth 3", curve_name: "drawn.14c", knots: knots(edit rng) }
+  age = true_age(edit rng, drawn.knots)
+  for number in 1..=rng.between(1, model.max_entries) {
+    var repeat = entry(edit rng, "Lab-{number}", age)
+    if rng.chance(0.25) { repeat.excluded_for = "reason {number}" }
+    drawn.entries.push(repeat)
+  }
+
+  if rng.chance(0.7) { drawn.override = "the client asked" }
+  drawn
 }

@@ -1,10 +1,12 @@
 // The curves, forms, sheets and characters that several modules' tests start from.
 import time { Date }
 import unicode
+import ./calendar { Step }
 import ./curve { Curve }
 import ./curve_file
 import ./form { Form }
-import ./measurement { Age, Measurement, Uncertainty }
+import ./measurement { Age, Measurement, Remark, Uncertainty }
+import ./model { Job }
 
 // The day on which tests issue their certificates.
 pub const today = Date.of(2027, 1, 8) else panic("that's a date")
@@ -27,6 +29,23 @@ pub fn form_with(values: [(Age, Uncertainty)]) -> Form {
     filled.apply(:add(Measurement { code: "Lab-{at + 1}", age, uncertainty }))
   }
 
+  filled
+}
+
+// The form that has a model's job entered on it.
+pub fn form_for(job: Job, step: Step) -> Form {
+  var filled = Form.new(Frozen.of(curve_file.parse(job.curve_name, job.curve_file())), step)
+  filled.apply(:name_sample(job.sample))
+  for entry in job.entries {
+    filled.apply(:add(Measurement {
+      code: entry.code,
+      age: entry.age,
+      uncertainty: entry.sigma,
+      exclusion: entry.excluded_for.map(reason => Remark(reason)),
+    }))
+  }
+
+  filled.apply(:set_override(job.override.map(reason => Remark(reason))))
   filled
 }
 

@@ -1,6 +1,6 @@
 // The samples of one run. They share their rounding, and nothing else.
 import time { Date }
-import ./archive { Filed }
+import ./archive
 import ./calendar { Step }
 import ./certificate
 import ./curve { Curve }
@@ -83,69 +83,11 @@ pub fn Run.certify(edit self, at: Size, today: Date) {
   @samples[at].certify(today)
 }
 
-// Each of the sample's certificates is a file that was read, and that fits it.
-pub spec fn is_picked_up(member: Sample) -> Bool {
-  every step, found in member.certificates {
-    any archive.read(_, _) returned some(file) {
-      file.path == found.path and sample.fits(file, member.form, step)
-    }
-  }
-}
-
-// The forms are unchanged, and any sample that has become certified has its certificate on file.
-spec fn only_picks_up(earlier: Run, later: Run) -> Bool {
-  later.samples.size == earlier.samples.size and every at, member in later.samples {
-    identical(member.form, earlier.samples[at].form)
-      and (identical(member, earlier.samples[at]) or is_picked_up(member))
-  }
-}
-
-// Gives each sample the certificates in the folder that have its stem, and its name inside. Samples
-// that share a stem are taken together, so that no file is read twice.
+// This is for a sheet that has just opened. coming_back.stet says what each sample picks up.
 pub fn Run.pick_up_certificates(edit self) {
-  claim only_picks_up(old self, self)
+  claim sample.only_picks_up(old @samples, @samples)
 
-  names_by_stem = archive.names_by_stem()
-  for stem, sharing in @positions_by_stem() {
-    invariant only_picks_up(old self, self)
-
-    names = names_by_stem.get(stem) else continue
-    limits = sharing.map(at => certificate.bytes_to_read(@samples[at].form))
-    max_bytes = limits.max() else panic("a stem has a sample")
-    by_sample = read_by_sample(names, max_bytes)
-    for at in sharing {
-      name = @samples[at].form.sample else panic("a sample with a stem has a name")
-      @samples[at].pick_up(by_sample.get(measurement.visible_spelling(name)) else continue)
-    }
-  }
-}
-
-// Returns the certificates among these files, in the same order, under the name inside each.
-fn read_by_sample(names: [Text], max_bytes: Size) -> Map<Text, List<Filed>> {
-  claim every _, files in result {
-    every file in files {
-      any archive.read(_, _) returned some(found) { found == file }
-    }
-  }
-
-  var by_sample = Map<Text, List<Filed>>()
-  for name in names {
-    file = archive.read(name, max_bytes) else continue
-    spelling = certificate.sample_named(file.page) else continue
-    by_sample.get_or_insert(spelling, []).push(file)
-  }
-
-  by_sample
-}
-
-fn Run.positions_by_stem(self) -> Map<Text, List<Size>> {
-  var found = Map<Text, List<Size>>()
-  for at, member in @samples {
-    name = member.form.sample else continue
-    found.get_or_insert(archive.file_stem(name), []).push(at)
-  }
-
-  found
+  sample.pick_up_certificates(edit @samples)
 }
 
 // It has a name and a whole result, hasn't failed the test, has no certificate yet, and has none

@@ -1,9 +1,13 @@
 // One sample: its form, its certificates, and whether the latest of them differs.
+part coming_back
+
 import time { Date }
 import ./archive { Filed }
 import ./calendar { Step }
 import ./certificate
 import ./form { Change, Form }
+import ./measurement
+import ./ranges { Level }
 
 // A certificate that has been written, and the form that it was written for.
 pub data Certified { path: Text, form: ProofOnly<Form> }
@@ -21,7 +25,7 @@ pub type Sample {
     @certificates.is_empty()
       or identical(@certificates, old @certificates)
       or archive.save returned _
-      or certificate.is_current returned true
+      or is_current returned true
   }
   // Only a write that succeeds clears the warning.
   claim every method {
@@ -107,75 +111,6 @@ pub fn Sample.certify(edit self, today: Date) {
   // With no ranges to round, the certificate is the same at every rounding.
   for step in Step.all {
     if step == @form.step or not @form.has_ranges() { @certificates[step] = written }
-  }
-}
-
-// Whether this file is the certificate that the form would get at this rounding, on some day.
-pub spec fn fits(file: Filed, filled: Form, step: Step) -> Bool {
-  opaque
-  rounded = filled.rounded_to(step)
-  rounded.step == step and any issued: Date { certificate.is_for(file.page, rounded, issued) }
-}
-
-// Returns the position of the first file that's the form's certificate at this rounding.
-fn find_fitting(files: [Filed], filled: Form, step: Step) -> Size? {
-  claim if result is some(at) { at < files.size and fits(files[at], filled, step) }
-  claim every at, file in files {
-    if at < (result else files.size) { not fits(file, filled, step) }
-  }
-
-  if not files.any(file => certificate.may_be_rounded_to(file.page, step)) { return none }
-  rounded = filled.rounded_to(step)
-  files.find_where(file => certificate.is_current(file.page, rounded))
-}
-
-// At this rounding the sample has the first of these files that fits, or none if none does.
-pub spec fn has_first_fitting(member: Sample, files: [Filed], step: Step) -> Bool {
-  found = member.certificates.get(step)
-    else return every file in files { not fits(file, member.form, step) }
-  any at, file in files {
-    file.path == found.path
-      and fits(file, member.form, step)
-      and every later in 0..at { not fits(files[later], member.form, step) }
-  }
-}
-
-// Takes these files, the latest first, as all the certificates that the sample has had.
-pub fn Sample.pick_up(edit self, files: [Filed]) {
-  require @certificates.is_empty() and @differing is none
-
-  claim identical(@form, old @form)
-  claim every step: Step { has_first_fitting(self, files, step) }
-  claim if files.first() is some(latest) and every step: Step { not fits(latest, @form, step) } {
-    @differing == latest.path
-  } else {
-    @differing is none
-  }
-
-  @differing = files.first()?.path
-  for done, step in Step.all {
-    invariant every other: Step {
-      if Int(other) < done {
-        has_first_fitting(self, files, other)
-      } else {
-        not @certificates.has(other)
-      }
-    }
-
-    invariant if files.first() is some(latest)
-        and every other in Step.all[..done] { not fits(latest, @form, other) } {
-      @differing == latest.path
-    } else {
-      @differing is none
-    }
-
-    at = find_fitting(files, @form, step) else continue
-    @certificates[step] = Certified {
-      path: files[at].path,
-      form: proof_only(@form.rounded_to(step)),
-    }
-
-    if at == 0 { @differing = none }
   }
 }
 
