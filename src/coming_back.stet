@@ -15,7 +15,7 @@ const max_caution_bytes = 1024
 pub spec fn is_picked_up(member: Sample) -> Bool {
   every step, found in member.certificates {
     any archive.read(_, _) returned some(file) {
-      file.path == found.path and fits(file, member.form, step)
+      file.path == found.path and fits_at_rounding(file, member.form, step)
     }
   }
 }
@@ -37,6 +37,9 @@ pub fn pick_up_certificates(edit samples: List<Sample>) {
     invariant only_picks_up(old samples, samples)
 
     names = names_by_stem.get(stem) else continue
+
+    // Whose a file is can't be told until it has been read, so it's read as far as any of these
+    // samples needs. Otherwise a long certificate could be cut short, and seem to differ.
     limits = sharing.map(at => bytes_to_read(samples[at].form))
     max_bytes = limits.max() else panic("a stem has a sample")
     by_sample = read_by_sample(names, max_bytes)
@@ -96,8 +99,8 @@ fn sample_named(page: [Text]) -> Text? {
   measurement.visible_spelling(try field(page, "Sample: "))
 }
 
-// Whether this file is the certificate that the form would get at this rounding, on some day.
-spec fn fits(file: Filed, filled: Form, step: Step) -> Bool {
+// Whether this file would fit the form, on some day, once the form had been given this rounding.
+spec fn fits_at_rounding(file: Filed, filled: Form, step: Step) -> Bool {
   opaque
   rounded = filled.rounded_to(step)
   rounded.step == step and any issued: Date { certificate.is_for(file.page, rounded, issued) }
@@ -106,11 +109,11 @@ spec fn fits(file: Filed, filled: Form, step: Step) -> Bool {
 // At this rounding the sample has the first of these files that fits, or none if none does.
 spec fn has_first_fitting(member: Sample, files: [Filed], step: Step) -> Bool {
   found = member.certificates.get(step)
-    else return every file in files { not fits(file, member.form, step) }
+    else return every file in files { not fits_at_rounding(file, member.form, step) }
   any at, file in files {
     file.path == found.path
-      and fits(file, member.form, step)
-      and every later in 0..at { not fits(files[later], member.form, step) }
+      and fits_at_rounding(file, member.form, step)
+      and every later in 0..at { not fits_at_rounding(files[later], member.form, step) }
   }
 }
 
@@ -120,13 +123,14 @@ fn Sample.pick_up(edit self, files: [Filed]) {
 
   claim identical(@form, old @form)
   claim every step: Step { has_first_fitting(self, files, step) }
-  claim if files.first() is some(latest) and every step: Step { not fits(latest, @form, step) } {
+  claim if files.first() is some(latest)
+      and every step: Step { not fits_at_rounding(latest, @form, step) } {
     @differing == latest.path
   } else {
     @differing is none
   }
 
-  @differing = files.first()?.path
+  var latest_fits = false
   for done, step in Step.all {
     invariant every other: Step {
       if Int(other) < done {
@@ -136,12 +140,9 @@ fn Sample.pick_up(edit self, files: [Filed]) {
       }
     }
 
-    invariant if files.first() is some(latest)
-        and every other in Step.all[..done] { not fits(latest, @form, other) } {
-      @differing == latest.path
-    } else {
-      @differing is none
-    }
+    invariant latest_fits
+      == (files.first() is some(latest)
+        and any other in Step.all[..done] { fits_at_rounding(latest, @form, other) })
 
     at = find_fitting(files, @form, step) else continue
     @certificates[step] = Certified {
@@ -149,23 +150,29 @@ fn Sample.pick_up(edit self, files: [Filed]) {
       form: proof_only(@form.rounded_to(step)),
     }
 
-    if at == 0 { @differing = none }
+    if at == 0 { latest_fits = true }
   }
+
+  // The latest may have been written at any rounding, so all have to be tried first.
+  if not latest_fits { @differing = files.first()?.path }
 }
 
 // Returns the position of the first file that's the form's certificate at this rounding.
 fn find_fitting(files: [Filed], filled: Form, step: Step) -> Size? {
-  claim if result is some(at) { at < files.size and fits(files[at], filled, step) }
+  claim if result is some(at) {
+    at < files.size and fits_at_rounding(files[at], filled, step)
+  }
+
   claim every at, file in files {
-    if at < (result else files.size) { not fits(file, filled, step) }
+    if at < (result else files.size) { not fits_at_rounding(file, filled, step) }
   }
 
   if not files.any(file => may_be_rounded_to(file.page, step)) { return none }
   rounded = filled.rounded_to(step)
-  files.find_where(file => is_current(file.page, rounded))
+  files.find_where(file => fits_on_some_day(file.page, rounded))
 }
 
-// This is much quicker than working out a form's certificate at that rounding.
+// Rules out most pages that can't fit at this rounding, without the cost of working out a result.
 fn may_be_rounded_to(page: [Text], step: Step) -> Bool {
   claim every filled: Form {
     every issued: Date {
@@ -176,9 +183,9 @@ fn may_be_rounded_to(page: [Text], step: Step) -> Bool {
   page.has("  {certificate.rounding_line(step)}") or page.has("  {certificate.no_range}")
 }
 
-// Whether this page is the certificate that the form would get now, apart from its day of issue.
+// Whether this page is the form's certificate at its present rounding, apart from its day of issue.
 // The sample's name isn't enough, since its entries may have changed since the page was written.
-fn is_current(page: [Text], filled: Form) -> Bool {
+fn fits_on_some_day(page: [Text], filled: Form) -> Bool {
   claim result == any issued: Date { certificate.is_for(page, filled, issued) }
 
   day = field(page, "Issued: ") else return false

@@ -60,7 +60,7 @@ fn expect_room_for(page: [Text], filled: Form) {
 
 // Whether one page fits a form, and how much of it has to be read.
 
-test "a certificate is current whatever its day, and fits the limit from any rounding" (
+test "a certificate fits whatever its day, and is within the limit from any rounding" (
   seed: u64,
   issued: Date,
 ) {
@@ -70,11 +70,11 @@ test "a certificate is current whatever its day, and fits the limit from any rou
     return
   }
 
-  expect is_current(page, filled) and may_be_rounded_to(page, filled.step)
+  expect fits_on_some_day(page, filled) and may_be_rounded_to(page, filled.step)
   expect_room_for(page, filled)
 }
 
-test "a certificate fits the limit though every other year is a range, and rounding joins them" {
+test "a certificate is within the limit though every other year is a range, and rounding joins them" {
   var spikes = ""
   for years_ago in 100_000..101_000 { spikes.add("{years_ago},{5000 * (years_ago % 2)},10\n") }
   var filled = form_with([(5000, 30)]).rounded_to(:one)
@@ -84,7 +84,7 @@ test "a certificate fits the limit though every other year is a range, and round
   expect_room_for(page, filled)
 }
 
-test "a certificate isn't current once anything on the form has changed" {
+test "a certificate doesn't fit once anything on the form has changed" {
   var filled = form_with([(2490, 20), (2510, 20)])
   page = certificate.lines(filled, last_year)
   first = filled.measurements[0]
@@ -101,16 +101,16 @@ test "a certificate isn't current once anything on the form has changed" {
       Change.round_to(:ten),
     )
   )
-  expect not is_current(page, filled)
+  expect not fits_on_some_day(page, filled)
 }
 
-test "a certificate isn't current if it's cut short, or a line is lost or edited" {
+test "a certificate doesn't fit if it's cut short, or a line is lost or edited" {
   filled = form_with([(2490, 20), (2510, 20)])
   page = certificate.lines(filled, last_year)
   for at, line in page {
-    expect not is_current(page[..at], filled)
-    expect not is_current(page[..at] + page[at + 1..], filled)
-    expect not is_current(page[..at] + ["{line}0"] + page[at + 1..], filled)
+    expect not fits_on_some_day(page[..at], filled)
+    expect not fits_on_some_day(page[..at] + page[at + 1..], filled)
+    expect not fits_on_some_day(page[..at] + ["{line}0"] + page[at + 1..], filled)
   }
 }
 

@@ -19,21 +19,22 @@ pub type Sample {
   // The path of its latest certificate when the sheet opened, if that wasn't for its entries.
   pub readonly differing: Text? = none,
 }
-  claim every step, written in @certificates { serves(written.form, @form, step) }
+  claim every step, written in @certificates { gets_same_certificate(written.form, @form, step) }
   // Only a write that succeeds, or finding its certificate, makes a sample certified.
   claim every method {
     @certificates.is_empty()
       or identical(@certificates, old @certificates)
       or archive.save returned _
-      or is_current returned true
+      or fits_on_some_day returned true
   }
   // Only a write that succeeds clears the warning.
   claim every method {
     @differing == old @differing or archive.save returned _ or old @differing is none
   }
 
-// A certificate for the earlier form is for the entries as they stand, at this rounding.
-spec fn serves(earlier: Form, filled: Form, step: Step) -> Bool {
+// Whether the form, at this rounding, would get the certificate that the earlier form got. This
+// compares their entries, where the `fits` functions in coming_back.stet compare a page's text.
+spec fn gets_same_certificate(earlier: Form, filled: Form, step: Step) -> Bool {
   (form.are_alike(earlier, filled) or form.is_applied(filled, :round_to(earlier.step), earlier))
     and (earlier.step == step or not earlier.has_ranges())
 }
