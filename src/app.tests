@@ -30,18 +30,18 @@ type History {
   // Those found or written for a sample since its entries last changed.
   certificates: List<Issued> = [],
   // The latest when the sheet opened, if that differed and none has been written since.
-  differing: Text? = none,
+  changed_by: Text? = none,
 }
 
 // Returns the path of the certificate that makes this job certified.
 fn History.path_for(self, job: Job) -> Text? {
-  if @differing is not none { return none }
+  if @changed_by is not none { return none }
   @certificates.last_where(written => written.job.has_same_certificate(job))?.path
 }
 
 fn History.expect_form(self, job: Job, screen: Str) {
   expect word_after(screen, "Certificate written to ") == @path_for(job)
-  expect word_after(screen, "CHANGED") == @differing
+  expect word_after(screen, "CHANGED") == @changed_by
 }
 
 fn word_after(screen: Str, start: Str) -> Text? {
@@ -165,7 +165,7 @@ fn Technician.certify(edit self, edit desk: Desk) {
   expect text.contains("*** MADE-UP") == @job.curve_name.starts_with("MADE-UP")
   expect desk.roomy_screen().contains("Certificate written to {path}")
   expect not text.contains("CHANGED")
-  @history.differing = none
+  @history.changed_by = none
   @history.certificates.push(Issued { path, job: @job })
   @folder.push(Issued { path, job: @job })
 }
@@ -209,7 +209,7 @@ type Listed { job: Job, history: History = History {} }
 
 fn Listed.is_certified(self) -> Bool { @history.path_for(@job) is not none }
 
-fn Listed.is_changed(self) -> Bool { @history.differing is not none }
+fn Listed.is_changed(self) -> Bool { @history.changed_by is not none }
 
 fn expect_list(edit desk: Desk, batch: [Listed]) {
   expect listed(desk.roomy_screen())
@@ -313,7 +313,7 @@ test "whatever is done to a sheet's samples, each is as it would be alone" (seed
 fn Technician.found_history(self, job: Job) -> History {
   own = @folder.filter(written => written.job.sample == job.sample)
   is_changed = own.last() is some(latest) and not latest.job.has_same_entries(job)
-  History { certificates: own, differing: if is_changed { own.last()?.path } else { none } }
+  History { certificates: own, changed_by: if is_changed { own.last()?.path } else { none } }
 }
 
 // Opens the sheet afresh, checks each sample at every rounding, and stops at any of them.

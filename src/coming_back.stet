@@ -119,15 +119,15 @@ spec fn has_first_fitting(member: Sample, files: [Filed], step: Step) -> Bool {
 
 // Takes these files, the latest first, as all the certificates that the sample has had.
 fn Sample.pick_up(edit self, files: [Filed]) {
-  require @certificates.is_empty() and @differing is none
+  require @certificates.is_empty() and @changed_by is none
 
   claim identical(@form, old @form)
   claim every step: Step { has_first_fitting(self, files, step) }
   claim if files.first() is some(latest)
       and every step: Step { not fits_at_rounding(latest, @form, step) } {
-    @differing == latest.path
+    @changed_by == latest.path
   } else {
-    @differing is none
+    @changed_by is none
   }
 
   var latest_fits = false
@@ -154,7 +154,7 @@ fn Sample.pick_up(edit self, files: [Filed]) {
   }
 
   // The latest may have been written at any rounding, so all have to be tried first.
-  if not latest_fits { @differing = files.first()?.path }
+  if not latest_fits { @changed_by = files.first()?.path }
 }
 
 // Returns the position of the first file that's the form's certificate at this rounding.

@@ -44,7 +44,7 @@ fn expect_named(edit desk: Desk, row: Size, name: Str) {
 }
 
 // Checks the first row's form and its preview, from the list.
-fn expect_differing(edit desk: Desk, name: Str) {
+fn expect_changed_by(edit desk: Desk, name: Str) {
   for keys in [opening(0), "w"] {
     expect desk.press(keys).contains("CHANGED  certificates/{name} differs")
   }
@@ -297,7 +297,7 @@ test "coming back doesn't undo a typed exclusion" {
 
   desk = opened(fixtures.plain_sheet)
   expect listed(desk.press("")) == pit_changed
-  expect_differing(edit desk, "Pit.txt")
+  expect_changed_by(edit desk, "Pit.txt")
   expect desk.press("w").contains("Write 1 certificate, and leave 1 uncertified sample?")
   _ = desk.press(escape)
   expect newly_written(edit desk) == ["Ditch.txt"]
@@ -316,7 +316,7 @@ test "an older certificate that fits doesn't hide the latest, and the preview se
 
   desk = opened(fixtures.plain_sheet)
   expect listed(desk.press("")) == ["Pit 2 CHECK CHANGED", "Ditch 1 CERTIFIED"]
-  expect_differing(edit desk, "Pit.2.txt")
+  expect_changed_by(edit desk, "Pit.2.txt")
   expect desk.press("q").contains("1 sample has uncertified measurements")
 
   expect not desk.press("n\rw\r").contains("CHANGED")
@@ -363,7 +363,7 @@ test "a certificate that fills a gap in the numbers isn't the latest, so CHANGED
   for name in ["Pit.txt", "Pit.3.txt"] {
     desk = opened(fixtures.plain_sheet)
     expect listed(desk.press("")) == ["Pit 2 CHECK CHANGED", "Ditch 1 CERTIFIED"]
-    expect_differing(edit desk, "Pit.2.txt")
+    expect_changed_by(edit desk, "Pit.2.txt")
     expect newly_written(edit desk, "\rw\r") == [Text(name)]
     expect listed(desk.press("s")) == both_certified
   }
@@ -414,5 +414,5 @@ test "a sample stays CHANGED through a new name, an unused preview and a write t
   Fs.free_bytes = 0
   expect desk.press("\rn 3\rw{escape}w\r").contains("Not written")
   expect listed(desk.press("{escape}s"))[0] == "Pit 3 2 CHECK CHANGED"
-  expect_differing(edit desk, "Pit.txt")
+  expect_changed_by(edit desk, "Pit.txt")
 }

@@ -99,7 +99,7 @@ fn preview(edit state: App, failure: Text?, today: Date) {
     })
 
     ui.separator()
-    if state.sample().differing is some(path) {
+    if state.sample().changed_by is some(path) {
       ui.text(wording.changed(path), style: styles.alarm)
     }
 

@@ -29,7 +29,7 @@ pub fn Run.new(forms: [Form]) -> Run {
   claim every at, member in result.samples {
     identical(member.form, forms[at])
       and member.certificates.is_empty()
-      and member.differing is none
+      and member.changed_by is none
   }
 
   Run { samples: forms.map(filled => Sample.new(filled)), step: forms[0].step }
@@ -90,8 +90,8 @@ pub fn Run.pick_up_certificates(edit self) {
   sample.pick_up_certificates(edit @samples)
 }
 
-// It has a name and a whole result, hasn't failed the test, has no certificate yet, and has none
-// that differs.
+// It has a name and a whole result, hasn't failed the test, has no certificate yet, and isn't
+// CHANGED.
 spec fn is_routine(member: Sample) -> Bool {
   member.form.sample is not none
     and member.form.outcome.agreement is :single(_) | :passed(_, _)
@@ -99,7 +99,7 @@ spec fn is_routine(member: Sample) -> Bool {
     and not found.may_be_older
     and not found.may_be_younger
     and member.certified() is none
-    and member.differing is none
+    and member.changed_by is none
 }
 
 // The routine samples before `end` have been certified, and nothing else has changed.

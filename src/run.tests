@@ -72,7 +72,7 @@ test "whatever the disk does, a sample is picked up only by its own certificate"
   var later = run_with([[900], [1001], [1100]])
   simulate(() => later.pick_up_certificates())
   expect Fs.files == files and later.samples[1].certified() is none
-  expect later.samples[0].differing is none and later.samples[2].differing is none
+  expect later.samples[0].changed_by is none and later.samples[2].changed_by is none
   for at, member in later.samples {
     path = member.certified()?.path else continue
     expect path == "certificates/S{at}.txt" and Fs.files[path].contains("Sample: S{at}\n")

@@ -1,4 +1,4 @@
-// One sample: its form, its certificates, and whether the latest of them differs.
+// One sample: its form, its certificates, and whether it's CHANGED.
 part coming_back
 
 import time { Date }
@@ -16,8 +16,8 @@ pub type Sample {
   pub readonly form: Form,
   // For each rounding, the latest that has been found or written since the entries last changed.
   pub readonly certificates: Map<Step, Certified> = Map(),
-  // The path of its latest certificate when the sheet opened, if that wasn't for its entries.
-  pub readonly differing: Text? = none,
+  // If it's CHANGED, the path of the latest certificate, which didn't fit when the sheet opened.
+  pub readonly changed_by: Text? = none,
 }
   claim every step, written in @certificates { gets_same_certificate(written.form, @form, step) }
   // Only a write that succeeds, or finding its certificate, makes a sample certified.
@@ -27,9 +27,9 @@ pub type Sample {
       or archive.save returned _
       or fits_on_some_day returned true
   }
-  // Only a write that succeeds clears the warning.
+  // Only a write that succeeds clears CHANGED.
   claim every method {
-    @differing == old @differing or archive.save returned _ or old @differing is none
+    @changed_by == old @changed_by or archive.save returned _ or old @changed_by is none
   }
 
 // Whether the form, at this rounding, would get the certificate that the earlier form got. This
@@ -51,20 +51,20 @@ pub table State | title: Str {
 pub fn Sample.new(take filled: Form) -> Sample {
   claim identical(result.form, old filled)
     and result.certificates.is_empty()
-    and result.differing is none
+    and result.changed_by is none
 
   Sample { form: filled }
 }
 
-// Returns its certificate at the current rounding. None counts while a later one differs.
+// Returns its certificate at the current rounding. None counts while it's CHANGED.
 pub fn Sample.certified(self) -> read Certified? {
-  if @differing is none { @certificates.get(@form.step) } else { none }
+  if @changed_by is none { @certificates.get(@form.step) } else { none }
 }
 
 // A change that leaves the entries as they were doesn't call for a second certificate.
 pub spec fn is_applied(earlier: Sample, change: Change, later: Sample) -> Bool {
   form.is_applied(earlier.form, change, later.form)
-    and later.differing == earlier.differing
+    and later.changed_by == earlier.changed_by
     and if form.are_alike(later.form, earlier.form) {
       identical(later.certificates, earlier.certificates)
     } else {
@@ -107,7 +107,7 @@ pub fn Sample.certify(edit self, today: Date) {
 
   name = @form.sample else panic("a certificate's sample has a name")
   written = Certified { path: archive.save(name, page), form: proof_only(@form) }
-  @differing = none
+  @changed_by = none
 
   // With no ranges to round, the certificate is the same at every rounding.
   for step in Step.all {
@@ -122,7 +122,7 @@ pub fn Sample.state(self) -> State {
   if found is :failed(_) { return :disagree }
   if @form.sample is none { return :unnamed }
   if @certified() is not none { return :certified }
-  if @differing is not none { return :check }
+  if @changed_by is not none { return :check }
   if @form.is_incomplete() or found is :overridden(_, _, _) { :check } else { :ready }
 }
 

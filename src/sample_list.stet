@@ -73,7 +73,7 @@ fn cell(member: Sample, column: Size, width: Size) {
 
 fn warnings(member: Sample, width: Size) -> Text {
   var marks = wording.warnings(member.form), needed = width_for_one_line
-  if member.differing is not none {
+  if member.changed_by is not none {
     marks.push("CHANGED")
     needed += ", CHANGED".size
   }

@@ -52,7 +52,7 @@ fn show_form(edit state: App, today: Date) {
     ui.text("Certificate written to {path}", style: styles.good)
   }
 
-  if state.sample().differing is some(path) { ui.text(wording.changed(path), style: styles.alarm) }
+  if state.sample().changed_by is some(path) { ui.text(wording.changed(path), style: styles.alarm) }
 
   keys(edit state, today)
 }
