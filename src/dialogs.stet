@@ -4,7 +4,7 @@ import extra/term_ui as ui
 import ./app { App }
 import ./prompt { Prompt }
 import ./styles
-import ./wording
+import ./warnings
 
 const width = ui.Length.fixed(64)
 
@@ -99,10 +99,7 @@ fn preview(edit state: App, failure: Text?, today: Date) {
     })
 
     ui.separator()
-    if state.sample().changed_by is some(path) {
-      ui.text(wording.changed(path), style: styles.alarm)
-    }
-
+    warnings.changed_line(state.sample())
     if failure is some(why) { ui.text(why, style: styles.alarm) }
     if ui.is_pressed(:enter, help: "write it") { state.write_certificate(today) }
     if ui.is_pressed(:escape, help: "back") { state.dialog = none }

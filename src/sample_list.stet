@@ -4,7 +4,7 @@ import extra/tui { Style }
 import ./app { App, Notice }
 import ./sample { Sample, State }
 import ./styles
-import ./wording
+import ./warnings
 
 const sample_columns = [
   ui.TableColumn { title: "Sample", width: :fill },
@@ -13,8 +13,8 @@ const sample_columns = [
   ui.TableColumn { title: "Warnings", width: :fit },
 ]
 
-// On a narrower screen each warning has a line of its own, so that none is cut off.
-const width_for_one_line = 70
+// This much of a row is kept for the start of the name, the count and the state.
+const width_before_warnings = 32
 
 pub fn show(edit state: App) {
   count = state.run.samples.size
@@ -67,18 +67,8 @@ fn cell(member: Sample, column: Size, width: Size) {
       align: :right,
     )
     2 => ui.label(member.state().title, style: state_style(member.state()))
-    else => ui.text(warnings(member, width), style: styles.alarm)
+    else => warnings.in_list(member, room: width - width_before_warnings)
   }
-}
-
-fn warnings(member: Sample, width: Size) -> Text {
-  var marks = wording.warnings(member.form), needed = width_for_one_line
-  if member.changed_by is not none {
-    marks.push("CHANGED")
-    needed += ", CHANGED".size
-  }
-
-  marks.join(if width < needed { "\n" } else { ", " })
 }
 
 table state_style(state: State) -> Style {

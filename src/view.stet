@@ -12,6 +12,7 @@ import ./plot
 import ./ranges { Level }
 import ./sample_list
 import ./styles
+import ./warnings
 import ./wording
 
 const measurement_columns = [
@@ -32,7 +33,7 @@ pub fn show(edit state: App, today: Date) {
   // A dialog lists its own keys.
   if state.dialog is none { ui.key_help() } else { ui.label("") }
   dialogs.show(edit state, today)
-  if state.dialog is not none and not state.is_listing { warnings_over_dialog(state.form()) }
+  if state.dialog is not none and not state.is_listing { warnings.over_dialog(state.sample()) }
 }
 
 fn show_form(edit state: App, today: Date) {
@@ -52,17 +53,8 @@ fn show_form(edit state: App, today: Date) {
     ui.text("Certificate written to {path}", style: styles.good)
   }
 
-  if state.sample().changed_by is some(path) { ui.text(wording.changed(path), style: styles.alarm) }
-
+  warnings.changed_line(state.sample())
   keys(edit state, today)
-}
-
-// A dialog can cover the warnings and not the dates, and the certificate's own warnings scroll
-// away. So they're repeated on the last row, which is drawn over any dialog.
-fn warnings_over_dialog(filled: Form) {
-  marks = wording.warnings(filled)
-  if marks.is_empty() { return }
-  ui.overlay(:bottom_left, () => ui.label(" {marks.join(", ")} ", style: styles.banner))
 }
 
 // Each setting is shown beside the key that changes it.
@@ -131,10 +123,16 @@ fn measurement_cell(filled: Form, row: Size, column: Size) {
     1 => "{entry.age}"
     2 => "{entry.uncertainty}"
     _ if is_excluded => "excluded"
-    else => if filled.deviation(row) is some(sigmas) { wording.deviation(sigmas) } else { "" }
+    else => if filled.deviation(row) is some(sigmas) { deviation_text(sigmas) } else { "" }
   }
 
   ui.label(content, style: Style { dim: is_excluded }, align: measurement_columns[column].align)
+}
+
+fn deviation_text(sigmas: F64) -> Text {
+  size = sigmas.abs().to_fixed(1)
+  sign = if size == "0.0" { "" } else if sigmas < 0.0 { "-" } else { "+" }
+  "{sign}{size}σ"
 }
 
 fn range_panel(filled: Form) {

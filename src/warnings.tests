@@ -1,4 +1,3 @@
-// Whatever is on the screen, the warnings are too.
 import system { FakeDisk }
 import ./fixtures
 import ./keyboard { Desk, down, escape, listed, opened, page_down, screen_after, two_repeats, up }

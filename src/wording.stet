@@ -3,7 +3,6 @@ import ./agreement { Agreement, Estimate, Test }
 import ./calendar
 import ./calibration { Calibration }
 import ./curve { Curve }
-import ./form { Form }
 import ./ranges { Distribution, Range }
 
 pub fn age(estimate: Estimate) -> Text {
@@ -30,12 +29,6 @@ pub fn statistic(outcome: Test) -> Text {
   }
 
   panic("different floats above 1 differ within 17 places")
-}
-
-pub fn deviation(sigmas: F64) -> Text {
-  size = sigmas.abs().to_fixed(1)
-  sign = if size == "0.0" { "" } else if sigmas < 0.0 { "-" } else { "+" }
-  "{sign}{size}σ"
 }
 
 pub spec fn range_words(span: Range, reference: Curve) -> [u8] {
@@ -84,18 +77,6 @@ pub fn overrun(found: Calibration, reference: Curve) -> Text? {
     (false, false) => none
   }
 }
-
-// A result's warnings in brief.
-pub fn warnings(filled: Form) -> List<Text> {
-  var marks = List<Text>()
-  if filled.is_incomplete() { marks.push("INCOMPLETE") }
-  if filled.outcome.agreement is :failed(_) | :overridden(_, _, _) { marks.push("FAILED TEST") }
-  if filled.curve.origin is :made_up { marks.push("MADE-UP CURVE") }
-  marks
-}
-
-// This is only for the screen. It stays true whatever is typed after the sheet opens.
-pub fn changed(path: Str) -> Text { "CHANGED  {path} differs from what the sheet gives" }
 
 // Rounding first keeps a small negative age from being written as -0.
 fn one_place(years: F64) -> Text { years.round_to(1).to_fixed(1).trim_suffix(".0") }
