@@ -1,6 +1,7 @@
 // Ward and Wilson's (1978) test of whether repeats agree, and the one age that they combine into.
 import ./chi_square
-import ./measurement { Measurement, Remark }
+import ./measurement { Measurement }
+import ./phrase { Phrase }
 
 // A radiocarbon age and its standard deviation.
 pub data Estimate { age: F64, sigma: F64 }
@@ -19,7 +20,7 @@ pub type Agreement =
   | passed(Test, Estimate)
   | failed(Test)
   // They failed, and were averaged anyway for this reason.
-  | overridden(Test, Estimate, Remark)
+  | overridden(Test, Estimate, Phrase)
 
 pub fn Agreement.estimate(self) -> Estimate? {
   match self {
@@ -36,7 +37,7 @@ pub fn Agreement.outcome(self) -> Test? {
   }
 }
 
-pub fn assess(repeats: [Measurement], override: Remark?) -> Agreement {
+pub fn assess(repeats: [Measurement], override: Phrase?) -> Agreement {
   claim (result is :no_measurements) == (repeats.size == 0)
   claim (result is :single(_)) == (repeats.size == 1)
   claim if repeats.size >= 2 { (result is :passed(_, _)) == test_repeats(repeats).passes() }

@@ -5,7 +5,8 @@ import ./certificate
 import ./curve { Curve }
 import ./form { Change, Form }
 import ./made_up
-import ./measurement { Measurement, Remark }
+import ./measurement { Measurement }
+import ./phrase { Phrase }
 import ./prompt { Prompt, Purpose }
 import ./run { Run }
 import ./sample { Sample }
@@ -156,7 +157,7 @@ pub fn App.submit(edit self, today: Date) -> Size? {
   none
 }
 
-fn App.add_sample(edit self, name: Remark) {
+fn App.add_sample(edit self, name: Phrase) {
   @run.add_sample(name, @curves[0])
   @select_sample(@run.samples.size - 1)
   @show_form()

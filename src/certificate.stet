@@ -7,7 +7,8 @@ import ./calendar { Step }
 import ./calibration { Dates }
 import ./curve { Curve }
 import ./form { Form }
-import ./measurement { Measurement, Remark }
+import ./measurement { Measurement }
+import ./phrase { Phrase }
 import ./ranges { Distribution, Level, Range }
 import ./wording
 
@@ -142,7 +143,7 @@ fn exclusion_lines(measurements: [Measurement]) -> List<Text> {
   body
 }
 
-fn exclusion_line(entry: Measurement, reason: Remark) -> Text {
+fn exclusion_line(entry: Measurement, reason: Phrase) -> Text {
   "  {measurement_text(entry)}. Reason: {reason}"
 }
 

@@ -45,7 +45,7 @@ pub fn pick_up_certificates(edit samples: List<Sample>) {
     by_sample = read_by_sample(names, max_bytes)
     for at in sharing {
       name = samples[at].form.sample else panic("a sample with a stem has a name")
-      samples[at].pick_up(by_sample.get(measurement.visible_spelling(name)) else continue)
+      samples[at].pick_up(by_sample.get(phrase.visible_spelling(name)) else continue)
     }
   }
 }
@@ -96,7 +96,7 @@ fn read_by_sample(names: [Text], max_bytes: Size) -> Map<Text, List<Filed>> {
 // Returns the visible spelling of the sample's name, if this is a certificate, even an edited one.
 fn sample_named(page: [Text]) -> Text? {
   if not page.has(certificate.first_line) and field(page, "Issued: ") is none { return none }
-  measurement.visible_spelling(try field(page, "Sample: "))
+  phrase.visible_spelling(try field(page, "Sample: "))
 }
 
 // Whether this file would fit the form, on some day, once the form had been given this rounding.

@@ -5,7 +5,7 @@ import codec
 import sha256
 import ./calendar { Year }
 import ./curve { Curve, Point }
-import ./measurement
+import ./phrase
 
 pub table Problem | message: LogLine {
   too_few_columns | "expected a year in cal BP, a radiocarbon age and an uncertainty"
@@ -44,7 +44,7 @@ pub fn parse(name: Str, contents: [u8]) -> Curve {
 // A published curve begins with a comment that cites its source.
 fn heading(lines: [Str]) -> Text? {
   comment = try (try lines.first()).strip_prefix("#")
-  measurement.parse_remark(comment.trim_chars("#"))
+  phrase.parse(comment.trim_chars("#"))
 }
 
 // Returns the rows with the oldest first. They aren't sorted, since a year that's out of place is

@@ -5,8 +5,9 @@ import ./calendar { Step }
 import ./curve { Curve }
 import ./curve_file
 import ./form { Form }
-import ./measurement { Age, Measurement, Remark, Uncertainty }
+import ./measurement { Age, Measurement, Uncertainty }
 import ./model { Job }
+import ./phrase { Phrase }
 
 // The day on which tests issue their certificates.
 pub const today = Date.of(2027, 1, 8) else panic("that's a date")
@@ -41,11 +42,11 @@ pub fn form_for(job: Job, step: Step) -> Form {
       code: entry.code,
       age: entry.age,
       uncertainty: entry.sigma,
-      exclusion: entry.excluded_for.map(reason => Remark(reason)),
+      exclusion: entry.excluded_for.map(reason => Phrase(reason)),
     }))
   }
 
-  filled.apply(:set_override(job.override.map(reason => Remark(reason))))
+  filled.apply(:set_override(job.override.map(reason => Phrase(reason))))
   filled
 }
 

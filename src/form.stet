@@ -3,17 +3,18 @@ import ./agreement { Agreement }
 import ./calendar { Step }
 import ./calibration { Calibration }
 import ./curve { Curve }
-import ./measurement { Measurement, Remark }
+import ./measurement { Measurement }
+import ./phrase { Phrase }
 
 pub type Outcome { pub readonly agreement: Agreement, pub readonly calibration: Calibration? }
   claim (@calibration is none) == (@agreement.estimate() is none)
 
 // The screen copies its state at every key, so the large parts are Frozen.
 pub type Form {
-  pub readonly sample: Remark? = none,
+  pub readonly sample: Phrase? = none,
   pub readonly measurements: List<Measurement> = [],
   // The reason for averaging these measurements even though they disagree.
-  pub readonly override: Remark? = none,
+  pub readonly override: Phrase? = none,
   pub readonly curve: Frozen<Curve>,
   pub readonly step: Step,
   pub readonly outcome: Frozen<Outcome>,
@@ -22,13 +23,13 @@ pub type Form {
   claim identical(@outcome.value, evaluate(included(@measurements), @override, @curve.value, @step))
 
 pub type Change =
-  | name_sample(Remark)
+  | name_sample(Phrase)
   | add(Measurement)
   // This works out the result once, where adding each in turn would do it every time.
   | add_all(List<Measurement>)
   | correct(at: Size, Measurement)
   | remove(at: Size)
-  | set_override(Remark?)
+  | set_override(Phrase?)
   | choose_curve(Frozen<Curve>)
   | round_to(Step)
 
@@ -125,8 +126,8 @@ pub spec fn are_alike(one: Form, other: Form) -> Bool {
 
 // Returns the position of the measurement whose code looks like this one, in any case.
 pub fn Form.find_code(self, code: Str) -> Size? {
-  key = measurement.visible_key(code)
-  @measurements.find_where(entry => measurement.visible_key(entry.code) == key)
+  key = phrase.visible_key(code)
+  @measurements.find_where(entry => phrase.visible_key(entry.code) == key)
 }
 
 // Returns a measurement's deviation in the agreement test, or none if it wasn't tested.
@@ -175,7 +176,7 @@ fn included(measurements: [Measurement]) -> List<Measurement> {
   measurements.filter(entry => entry.exclusion is none)
 }
 
-fn evaluate(repeats: [Measurement], override: Remark?, curve: Curve, step: Step) -> Outcome {
+fn evaluate(repeats: [Measurement], override: Phrase?, curve: Curve, step: Step) -> Outcome {
   claim identical(result.agreement, agreement.assess(repeats, override))
   claim if result.calibration is some(found) and result.agreement.estimate() is some(age) {
     found == calibration.calibrate(age, curve, step)

@@ -11,7 +11,7 @@ import ./app { App }
 import ./archive
 import ./curve { Curve }
 import ./curve_file
-import ./measurement
+import ./phrase
 import ./sample { Sample }
 import ./sheet
 import ./view
@@ -39,7 +39,7 @@ const single_keys = ui.Options { uses_alt: false }
 
 fn load_curve(file: cli.File) -> Curve {
   base_name = file.text().cut_last('/').1 else file.text()
-  name = measurement.parse_remark(base_name) else "a file with a blank name"
+  name = phrase.parse(base_name) else "a file with a blank name"
   curve_file.parse(name, io.read(file.path()))
 }
 

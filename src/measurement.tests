@@ -4,9 +4,3 @@ test "ages and uncertainties are whole years within their limits" {
   expect parse_uncertainty("1") == 1
   expect parse_uncertainty(each("", "0", "-30", "100001")) is none
 }
-
-test "a remark is one line, and isn't blank" {
-  expect parse_remark("  root\n\tintrusion\x1b ") == "root intrusion"
-  expect parse_remark("root\u{202e}lets\u{2028}in\x07 sand") == "rootlets in sand"
-  expect parse_remark(each("", "  ", "\n", "\u{a0}", "\u{200b}", "\u{200b} \u{200b}")) is none
-}

@@ -3,7 +3,8 @@ import ./calendar { Year }
 import ./curve { Curve }
 import ./form { Change, Form }
 import ./made_up { Recipe }
-import ./measurement { Measurement, Remark, Uncertainty }
+import ./measurement { Measurement, Uncertainty }
+import ./phrase { Phrase }
 import ./run { Taken }
 
 pub type Purpose =
@@ -97,7 +98,7 @@ fn recipe_fields(recipe: Recipe) -> List<Field> {
 // Whether this is the measurement in the fields. If the code is blank, the form may supply one.
 spec fn is_typed(entry: Measurement, fields: [Field]) -> Bool {
   fields.size >= 3
-    and (if measurement.parse_remark(fields[0].value) is some(code) { entry.code == code })
+    and (if phrase.parse(fields[0].value) is some(code) { entry.code == code })
     and fields[1].value.trim().to_int() == entry.age
     and fields[2].value.trim().to_int() == entry.uncertainty
 }
@@ -106,7 +107,7 @@ spec fn is_typed(entry: Measurement, fields: [Field]) -> Bool {
 pub fn Prompt.change(self, filled: Form) -> Change {
   // The change is the one that was asked for, with the values that were typed.
   claim if succeeds {
-    remark = measurement.parse_remark(@fields[0].value)
+    typed = phrase.parse(@fields[0].value)
     match @purpose {
       :add => result is :add(entry) and is_typed(entry, @fields) and entry.exclusion is none
       :correct(at) => result is :correct(row, entry)
@@ -115,18 +116,18 @@ pub fn Prompt.change(self, filled: Form) -> Change {
         and entry.exclusion == filled.measurements[at].exclusion
       :exclude(at) => result is :correct(row, entry)
         and row == at
-        and remark is not none
-        and entry == Measurement { ..filled.measurements[at], exclusion: remark }
-      :override => result is :set_override(some(reason)) and reason == remark
-      :name_sample(_) | :new_sample => result is :name_sample(name) and name == remark
+        and typed is not none
+        and entry == Measurement { ..filled.measurements[at], exclusion: typed }
+      :override => result is :set_override(some(reason)) and reason == typed
+      :name_sample(_) | :new_sample => result is :name_sample(name) and name == typed
       :make_curve =>
-        result is :choose_curve(made) and made.name == remark and made.origin is :made_up
+        result is :choose_curve(made) and made.name == typed and made.origin is :made_up
     }
   }
 
   // Among several samples, a code is only ever one that was typed.
   claim if succeeds and @taken.is_shared and @purpose is :add | :correct(_) {
-    measurement.parse_remark(@fields[0].value) is not none
+    not phrase.looks_blank(@fields[0].value)
   }
 
   match @purpose {
@@ -135,21 +136,21 @@ pub fn Prompt.change(self, filled: Form) -> Change {
       exclusion = filled.measurements[at].exclusion
       :correct(at, Measurement { ..@measurement(filled, at), exclusion })
     }
-    :exclude(at) => :correct(at, Measurement { ..filled.measurements[at], exclusion: @remark() })
-    :override => :set_override(@remark())
+    :exclude(at) =>
+      :correct(at, Measurement { ..filled.measurements[at], exclusion: @first_phrase() })
+    :override => :set_override(@first_phrase())
     :name_sample(_) | :new_sample => :name_sample(@sample_name())
     :make_curve => :choose_curve(Frozen.of(@curve()))
   }
 }
 
-fn Prompt.remark(self) -> Remark {
-  measurement.parse_remark(@fields[0].value)
-    else fail Mistake { field: 0, message: "This can't be blank." }
+fn Prompt.first_phrase(self) -> Phrase {
+  phrase.parse(@fields[0].value) else fail Mistake { field: 0, message: "This can't be blank." }
 }
 
-fn Prompt.sample_name(self) -> Remark {
-  name = @remark()
-  if @taken.names.has(measurement.visible_key(name)) {
+fn Prompt.sample_name(self) -> Phrase {
+  name = @first_phrase()
+  if @taken.names.has(phrase.visible_key(name)) {
     fail Mistake { field: 0, message: "{name} is already in the run." }
   }
 
@@ -157,7 +158,7 @@ fn Prompt.sample_name(self) -> Remark {
 }
 
 fn Prompt.measurement(self, filled: Form, replacing: Size?) -> Measurement {
-  code = measurement.parse_remark(@fields[0].value)
+  code = phrase.parse(@fields[0].value)
     else spare_code(filled, @taken)
     else fail Mistake { field: 0, message: "A code can't be blank in a run of several samples." }
 
@@ -166,7 +167,7 @@ fn Prompt.measurement(self, filled: Form, replacing: Size?) -> Measurement {
     fail Mistake { field: 0, message: "{code} is already on the form." }
   }
 
-  if @taken.codes.get(measurement.visible_key(code)) is some(holder) {
+  if @taken.codes.get(phrase.visible_key(code)) is some(holder) {
     fail Mistake { field: 0, message: "{code} is already in the run, under {holder}." }
   }
 
@@ -181,7 +182,7 @@ fn Prompt.uncertainty(self, field: Size) -> Uncertainty {
 }
 
 fn Prompt.curve(self) -> Curve {
-  name = @remark()
+  name = @first_phrase()
   (first_year, last_year) = (@year(1), @year(2))
   if last_year <= first_year {
     fail Mistake { field: 2, message: "The youngest year must come after the oldest." }
@@ -209,7 +210,7 @@ fn Prompt.year(self, field: Size) -> Year {
 
 // The code for a measurement that's given none. Among several samples there isn't one, since it
 // would depend on the others' codes, and it goes on the certificate.
-fn spare_code(filled: Form, taken: Taken) -> Remark? {
+fn spare_code(filled: Form, taken: Taken) -> Phrase? {
   if taken.is_shared { return none }
   var number = filled.measurements.size + 1
   while filled.find_code("M{number}") is not none { number += 1 }

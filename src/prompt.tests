@@ -42,7 +42,7 @@ test "a mistake in a recipe is put down to its own field" {
   expect asked.change(filled) fails Mistake { field, .. } and field == at
 }
 
-test "no invisible character makes a remark, or a new lab code or name" {
+test "no invisible character makes a reason, or a new lab code or name" {
   filled = form_with([(2400, 20), (2600, 20)])
   for hidden in fixtures.invisible_characters() {
     for purpose in [Purpose.override, Purpose.exclude(0), Purpose.name_sample(false)] {

@@ -5,7 +5,7 @@ import ./calendar { Step }
 import ./certificate
 import ./curve { Curve }
 import ./form { Change, Form }
-import ./measurement { Remark }
+import ./phrase { Phrase }
 import ./sample { Sample }
 
 pub type Run { pub readonly samples: List<Sample>, pub readonly step: Step }
@@ -60,7 +60,7 @@ pub fn Run.apply(edit self, at: Size, take change: Change) {
   for edit member in @samples { member.apply(:round_to(step)) }
 }
 
-pub spec fn is_added(earlier: Run, name: Remark, reference: Frozen<Curve>, later: Run) -> Bool {
+pub spec fn is_added(earlier: Run, name: Phrase, reference: Frozen<Curve>, later: Run) -> Bool {
   later.samples.size == earlier.samples.size + 1
     and (every at, member in earlier.samples { identical(later.samples[at], member) })
     and later.samples.last() is some(added)
@@ -69,7 +69,7 @@ pub spec fn is_added(earlier: Run, name: Remark, reference: Frozen<Curve>, later
     and identical(added.form.curve, reference)
 }
 
-pub fn Run.add_sample(edit self, name: Remark, reference: Frozen<Curve>) {
+pub fn Run.add_sample(edit self, name: Phrase, reference: Frozen<Curve>) {
   claim is_added(old self, name, reference, self)
 
   var blank = Form.new(reference, @step)
@@ -164,10 +164,9 @@ pub fn Run.taken(self, apart_from: Size?) -> Taken {
   var found = Taken { is_shared: @samples.size > 1 }
   for at, member in @samples {
     if at == apart_from { continue }
-    if member.form.sample is some(name) { found.names.add(measurement.visible_key(name)) }
+    if member.form.sample is some(name) { found.names.add(phrase.visible_key(name)) }
     for entry in member.form.measurements {
-      found.codes[measurement.visible_key(entry.code)] =
-        member.form.sample else "the unnamed sample"
+      found.codes[phrase.visible_key(entry.code)] = member.form.sample else "the unnamed sample"
     }
   }
 

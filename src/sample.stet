@@ -6,7 +6,7 @@ import ./archive { Filed }
 import ./calendar { Step }
 import ./certificate
 import ./form { Change, Form }
-import ./measurement
+import ./phrase
 import ./ranges { Level }
 
 // A certificate that has been written, and the form that it was written for.

@@ -2,7 +2,8 @@
 import csv
 import ./curve { Curve }
 import ./form { Form }
-import ./measurement { Measurement, Remark }
+import ./measurement { Measurement }
+import ./phrase { Phrase }
 
 pub table Column | is_required: Bool {
   sample         | true
@@ -58,7 +59,7 @@ pub Error is Shown {
 }
 
 // The curve is a position among those on offer, or none if the row doesn't name one.
-pub data Row { sample: Remark, entry: Measurement, curve: Size? }
+pub data Row { sample: Phrase, entry: Measurement, curve: Size? }
 
 pub data Sheet {
   rows: List<Row>,
@@ -86,10 +87,10 @@ pub fn parse(contents: [u8], curve_names: [Text]) -> Sheet {
   fail Error { line, problem: :not_csv(:invalid_utf8) }
 }
 
-spec fn key_of(row: Row) -> [u8] { measurement.visible_key(row.sample) }
+spec fn key_of(row: Row) -> [u8] { phrase.visible_key(row.sample) }
 
 spec fn is_named_by(filled: Form, row: Row) -> Bool {
-  filled.sample is some(name) and measurement.visible_key(name) == key_of(row)
+  filled.sample is some(name) and phrase.visible_key(name) == key_of(row)
 }
 
 // The form has these rows and no others, under their first spelling, and on their curve.
@@ -122,7 +123,7 @@ pub fn Sheet.forms(self, curves: [Frozen<Curve>]) -> List<Form> {
     }
   }
 
-  groups = @rows.group_by(row => measurement.visible_key(row.sample)).values()
+  groups = @rows.group_by(row => phrase.visible_key(row.sample)).values()
   var forms = List<Form>()
   for at, rows in groups {
     invariant forms.size == at
@@ -175,14 +176,14 @@ fn next_filled_row(edit reader: csv.Reader, text: Str) -> Bool {
 
     if not has_row { return false }
     if reader.row.any(is_opened_by_ditto) { fail Error { line: reader.line, problem: :ditto_mark } }
-    if reader.row.any(cell => measurement.parse_remark(cell) is not none) { return true }
+    if reader.row.any(cell => not phrase.looks_blank(cell)) { return true }
   }
 }
 
 // To CSV, a quote that's typed alone in a cell opens one that takes in the rows below.
 fn is_opened_by_ditto(cell: Str) -> Bool {
   (first_line, some(_)) = cell.cut('\n') else return false
-  measurement.parse_remark(first_line.cut(',').0) is none
+  phrase.looks_blank(first_line.cut(',').0)
 }
 
 // This is for the first line of a row that isn't valid CSV, as when a ditto mark has no partner.
@@ -194,8 +195,8 @@ fn leaves_ditto_open(line: Str) -> Bool {
 fn Header.parse(cells: [Text]) -> Header {
   var positions = Map<Column, Size>(), ignored = List<Text>()
   for at, cell in cells {
-    heading = measurement.parse_remark(cell) else "column {at + 1}"
-    if Column.from_name(measurement.visible_key(heading)) is some(column) {
+    heading = phrase.parse(cell) else "column {at + 1}"
+    if Column.from_name(phrase.visible_key(heading)) is some(column) {
       if positions.has(column) { fail Problem.repeated_column(column) }
       positions[column] = at
     } else {
@@ -209,8 +210,7 @@ fn Header.parse(cells: [Text]) -> Header {
 
   // Ignoring such a column would average in the very rows that it marks.
   if not positions.has(:excluded)
-      and ignored.first_where(other => measurement.visible_key(other).contains("exclu"))
-        is some(near) {
+      and ignored.first_where(other => phrase.visible_key(other).contains("exclu")) is some(near) {
     fail Problem.nearly_excluded(near)
   }
 
@@ -225,8 +225,8 @@ fn Header.cell(self, cells: [Text], column: Column) -> Text {
 fn Header.parse_row(self, cells: [Text], curve_names: [Text]) -> Row {
   if cells.size != @width { fail Problem.cell_count(cells.size, @width) }
 
-  sample = measurement.parse_remark(@cell(cells, :sample)) else fail Problem.blank(:sample)
-  code = measurement.parse_remark(@cell(cells, :code)) else fail Problem.blank(:code)
+  sample = phrase.parse(@cell(cells, :sample)) else fail Problem.blank(:sample)
+  code = phrase.parse(@cell(cells, :code)) else fail Problem.blank(:code)
   age = measurement.parse_age(@cell(cells, :age)) else fail Problem.bad_age
   uncertainty =
     measurement.parse_uncertainty(@cell(cells, :uncertainty)) else fail Problem.bad_uncertainty
@@ -238,14 +238,14 @@ fn Header.parse_row(self, cells: [Text], curve_names: [Text]) -> Row {
 // These mean that the row isn't excluded, so taking one as a reason would do the opposite.
 const denials = ["no", "n", "none", "n/a", "false", "0", "-"]
 
-fn parse_exclusion(cell: Str) -> Remark? {
-  reason = try measurement.parse_remark(cell)
-  if denials.has(measurement.visible_key(reason)) { fail Problem.not_a_reason(reason) }
+fn parse_exclusion(cell: Str) -> Phrase? {
+  reason = try phrase.parse(cell)
+  if denials.has(phrase.visible_key(reason)) { fail Problem.not_a_reason(reason) }
   reason
 }
 
 fn find_curve(cell: Str, curve_names: [Text]) -> Size? {
-  name = try measurement.parse_remark(cell)
+  name = try phrase.parse(cell)
   at = curve_names.find(name) else fail Problem.unknown_curve(name)
   if curve_names[at + 1..].has(name) { fail Problem.ambiguous_curve(name) }
   at
@@ -253,11 +253,11 @@ fn find_curve(cell: Str, curve_names: [Text]) -> Size? {
 
 // Fails if the row clashes with an earlier one.
 fn Seen.add(edit self, row: Row, line: Size) {
-  code_key = measurement.visible_key(row.entry.code)
+  code_key = phrase.visible_key(row.entry.code)
   if @code_lines.get(code_key) is some(first) { fail Problem.repeated_code(row.entry.code, first) }
   @code_lines[code_key] = line
 
   curve = row.curve else return
-  first = @curves.get_or_insert(measurement.visible_key(row.sample), NamedCurve { curve, line })
+  first = @curves.get_or_insert(phrase.visible_key(row.sample), NamedCurve { curve, line })
   if first.curve != curve { fail Problem.second_curve(first.line) }
 }
