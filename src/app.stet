@@ -118,42 +118,40 @@ pub fn App.apply(edit self, take change: Change) {
 
 pub fn App.ask(edit self, purpose: Purpose) {
   claim @dialog is some(:prompt(opened)) and opened.purpose == purpose
-  claim @dialog is some(:prompt(opened)) and opened.taken.is_shared == (@run.samples.size > 1)
+  claim @dialog is some(:prompt(opened)) and opened.run_size == @run.samples.size
 
   taken = @run.taken(apart_from: if purpose is :new_sample { none } else { @current })
-  @dialog = :prompt(Prompt.new(purpose, @form(), taken))
+  @dialog = :prompt(Prompt.new(purpose, @form(), taken, @run.samples.size))
 }
 
 // Applies the open prompt and closes it, or else returns the field that has a mistake.
 pub fn App.submit(edit self, today: Date) -> Size? {
   claim if result is none {
-    old @dialog is some(:prompt(asked)) and asked.change(old @form()) returns _
+    old @dialog is some(:prompt(asked)) and asked.answer(old @form()) returns _
   }
 
   claim if result is not none { identical(@run, old @run) and @current == old @current }
-  claim if old @dialog is some(:prompt(asked)) and asked.change(old @form()) returns typed {
-    result is none
-      and if asked.purpose is :new_sample {
-        typed is :name_sample(name) and run.is_added(old @run, name, @curves[0], @run)
-      } else {
-        form.is_applied(old @form(), typed, @form()) and run.keeps_others(old @run, @current, @run)
-      }
+  claim if old @dialog is some(:prompt(asked)) and asked.answer(old @form()) returns typed {
+    result is none and match typed {
+      :change(change) =>
+        form.is_applied(old @form(), change, @form()) and run.keeps_others(old @run, @current, @run)
+      :new_sample(name) => run.is_added(old @run, name, @curves[0], @run)
+    }
   }
 
   some(:prompt(open)) = edit @dialog else panic("a prompt is open")
-  change = open.change(@run.samples[@current].form) catch mistake {
+  answer = open.answer(@run.samples[@current].form) catch mistake {
     open.mistake = mistake
     return mistake.field
   }
 
   purpose = open.purpose
-  if purpose is :new_sample and change is :name_sample(name) {
-    @add_sample(name)
-  } else {
-    @apply(change)
+  match take answer {
+    :change(change) => @apply(change)
+    :new_sample(name) => @add_sample(name)
   }
 
-  if purpose is :name_sample(true) { @preview_certificate(today) }
+  if purpose is :name_to_certify { @preview_certificate(today) }
   none
 }
 
@@ -199,7 +197,7 @@ pub fn App.preview_certificate(edit self, today: Date) {
   claim if certificate.refusal(@form()) is none { @draft?.issued == today }
 
   page = certificate.lines(@form(), today) catch refusal {
-    if refusal is :unnamed { return @ask(:name_sample(true)) }
+    if refusal is :unnamed { return @ask(:name_to_certify) }
     @dialog = :message("No certificate yet", refusal.message)
     return
   }

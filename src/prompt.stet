@@ -1,4 +1,4 @@
-// A dialog of labeled fields, and turning what's typed in it into a change to the form.
+// A dialog of labeled fields, and turning what's typed in it into a change or a new sample.
 import ./calendar { Year }
 import ./curve { Curve }
 import ./form { Change, Form }
@@ -13,8 +13,13 @@ pub type Purpose =
   | exclude(at: Size)
   | override
   | make_curve
-  | name_sample(then_certify: Bool)
+  | name_sample
+  // A certificate needs a name, so this asks for one on the way to the preview.
+  | name_to_certify
   | new_sample
+
+// What a prompt that's accepted asks for.
+pub type Answer = change(Change) | new_sample(name: Phrase)
 
 pub data Field { label: Text, value: Text = "", hint: Text = "" }
 
@@ -26,53 +31,45 @@ pub data Prompt {
   fields: List<Field>,
   // What the run's other samples have, which can't be entered again.
   taken: Taken,
+  // How many samples the run has, even with no name or codes yet.
+  run_size: Size,
   mistake: Mistake? = none,
 }
 
-const reason_field = Field { label: "Reason", hint: "goes on the certificate" }
+pub fn Prompt.new(purpose: Purpose, filled: Form, take taken: Taken, run_size: Size) -> Prompt {
+  Prompt {
+    purpose,
+    title: title_for(purpose, filled),
+    fields: fields_for(purpose, filled, run_size),
+    taken,
+    run_size,
+  }
+}
 
-pub fn Prompt.new(purpose: Purpose, filled: Form, take taken: Taken = Taken {}) -> Prompt {
+fn title_for(purpose: Purpose, filled: Form) -> Text {
   match purpose {
-    :add => {
-      fields = measurement_fields("", "", "", spare_code(filled, taken) else "")
-      Prompt { purpose, title: "Add a measurement", fields, taken }
-    }
+    :add => "Add a measurement"
+    :correct(at) => "Correct {filled.measurements[at].code}"
+    :exclude(at) => "Exclude {filled.measurements[at].code}"
+    :override => "Average repeats that disagree"
+    :make_curve => "Make up a curve"
+    :name_sample | :name_to_certify => "Name the sample"
+    :new_sample => "Name a new sample"
+  }
+}
+
+fn fields_for(purpose: Purpose, filled: Form, run_size: Size) -> List<Field> {
+  match purpose {
+    :add => measurement_fields("", "", "", spare_code(filled, run_size) else "")
     :correct(at) => {
       entry = filled.measurements[at]
-      spare = spare_code(filled, taken) else ""
-      fields = measurement_fields(entry.code, "{entry.age}", "{entry.uncertainty}", spare)
-      Prompt { purpose, title: "Correct {entry.code}", fields, taken }
+      spare = spare_code(filled, run_size) else ""
+      measurement_fields(entry.code, "{entry.age}", "{entry.uncertainty}", spare)
     }
-    :exclude(at) => Prompt {
-      purpose,
-      title: "Exclude {filled.measurements[at].code}",
-      fields: [reason_field],
-      taken,
-    }
-    :override => Prompt {
-      purpose,
-      title: "Average repeats that disagree",
-      fields: [reason_field],
-      taken,
-    }
-    :make_curve => Prompt {
-      purpose,
-      title: "Make up a curve",
-      fields: recipe_fields(made_up.wiggly),
-      taken,
-    }
-    :name_sample(_) => Prompt {
-      purpose,
-      title: "Name the sample",
-      fields: [Field { label: "Sample", value: filled.sample else "" }],
-      taken,
-    }
-    :new_sample => Prompt {
-      purpose,
-      title: "Name a new sample",
-      fields: [Field { label: "Sample" }],
-      taken,
-    }
+    :exclude(_) | :override => [Field { label: "Reason", hint: "goes on the certificate" }]
+    :make_curve => recipe_fields(made_up.wiggly)
+    :name_sample | :name_to_certify => [Field { label: "Sample", value: filled.sample else "" }]
+    :new_sample => [Field { label: "Sample" }]
   }
 }
 
@@ -104,43 +101,46 @@ spec fn is_typed(entry: Measurement, fields: [Field]) -> Bool {
 }
 
 // Fails with the first field that's wrong.
-pub fn Prompt.change(self, filled: Form) -> Change {
-  // The change is the one that was asked for, with the values that were typed.
+pub fn Prompt.answer(self, filled: Form) -> Answer {
+  // The answer is the one that was asked for, with the values that were typed.
   claim if succeeds {
     typed = phrase.parse(@fields[0].value)
     match @purpose {
-      :add => result is :add(entry) and is_typed(entry, @fields) and entry.exclusion is none
-      :correct(at) => result is :correct(row, entry)
+      :add =>
+        result is :change(:add(entry)) and is_typed(entry, @fields) and entry.exclusion is none
+      :correct(at) => result is :change(:correct(row, entry))
         and row == at
         and is_typed(entry, @fields)
         and entry.exclusion == filled.measurements[at].exclusion
-      :exclude(at) => result is :correct(row, entry)
+      :exclude(at) => result is :change(:correct(row, entry))
         and row == at
         and typed is not none
         and entry == Measurement { ..filled.measurements[at], exclusion: typed }
-      :override => result is :set_override(some(reason)) and reason == typed
-      :name_sample(_) | :new_sample => result is :name_sample(name) and name == typed
+      :override => result is :change(:set_override(some(reason))) and reason == typed
       :make_curve =>
-        result is :choose_curve(made) and made.name == typed and made.origin is :made_up
+        result is :change(:choose_curve(made)) and made.name == typed and made.origin is :made_up
+      :name_sample | :name_to_certify => result is :change(:name_sample(name)) and name == typed
+      :new_sample => result is :new_sample(name) and name == typed
     }
   }
 
   // Among several samples, a code is only ever one that was typed.
-  claim if succeeds and @taken.is_shared and @purpose is :add | :correct(_) {
+  claim if succeeds and @run_size > 1 and @purpose is :add | :correct(_) {
     not phrase.looks_blank(@fields[0].value)
   }
 
   match @purpose {
-    :add => :add(@measurement(filled, none))
+    :add => :change(:add(@measurement(filled, none)))
     :correct(at) => {
       exclusion = filled.measurements[at].exclusion
-      :correct(at, Measurement { ..@measurement(filled, at), exclusion })
+      :change(:correct(at, Measurement { ..@measurement(filled, at), exclusion }))
     }
     :exclude(at) =>
-      :correct(at, Measurement { ..filled.measurements[at], exclusion: @first_phrase() })
-    :override => :set_override(@first_phrase())
-    :name_sample(_) | :new_sample => :name_sample(@sample_name())
-    :make_curve => :choose_curve(Frozen.of(@curve()))
+      :change(:correct(at, Measurement { ..filled.measurements[at], exclusion: @first_phrase() }))
+    :override => :change(:set_override(@first_phrase()))
+    :make_curve => :change(:choose_curve(Frozen.of(@curve())))
+    :name_sample | :name_to_certify => :change(:name_sample(@sample_name()))
+    :new_sample => :new_sample(@sample_name())
   }
 }
 
@@ -159,7 +159,7 @@ fn Prompt.sample_name(self) -> Phrase {
 
 fn Prompt.measurement(self, filled: Form, replacing: Size?) -> Measurement {
   code = phrase.parse(@fields[0].value)
-    else spare_code(filled, @taken)
+    else spare_code(filled, @run_size)
     else fail Mistake { field: 0, message: "A code can't be blank in a run of several samples." }
 
   // A measurement that was entered twice would make the result look more precise than it is.
@@ -210,8 +210,8 @@ fn Prompt.year(self, field: Size) -> Year {
 
 // The code for a measurement that's given none. Among several samples there isn't one, since it
 // would depend on the others' codes, and it goes on the certificate.
-fn spare_code(filled: Form, taken: Taken) -> Phrase? {
-  if taken.is_shared { return none }
+fn spare_code(filled: Form, run_size: Size) -> Phrase? {
+  if run_size > 1 { return none }
   var number = filled.measurements.size + 1
   while filled.find_code("M{number}") is not none { number += 1 }
   "M{number}"

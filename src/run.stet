@@ -16,8 +16,6 @@ pub data Taken {
   names: Set<Text> = Set(),
   // Each code has its sample's name, to show.
   codes: Map<Text, Text> = Map(),
-  // Whether the run has several samples, even if the others have no name or codes yet.
-  is_shared: Bool = false,
 }
 
 pub data Unwritten { at: Size, reason: Text }
@@ -159,9 +157,7 @@ pub fn Run.count_left(self) -> Size {
 }
 
 pub fn Run.taken(self, apart_from: Size?) -> Taken {
-  claim result.is_shared == (@samples.size > 1)
-
-  var found = Taken { is_shared: @samples.size > 1 }
+  var found = Taken {}
   for at, member in @samples {
     if at == apart_from { continue }
     if member.form.sample is some(name) { found.names.add(phrase.visible_key(name)) }

@@ -194,7 +194,7 @@ fn keys(edit state: App, today: Date) {
     state.apply(:set_override(none))
   }
 
-  if ui.is_pressed(:char('n')) { state.ask(:name_sample(false)) }
+  if ui.is_pressed(:char('n')) { state.ask(:name_sample) }
   if ui.is_pressed(:char('c')) { state.list_curves() }
   if ui.is_pressed(:char('r')) { state.change_rounding() }
   if ui.is_pressed(
