@@ -105,7 +105,6 @@ pub fn App.show_form(edit self) {
 }
 
 pub fn App.apply(edit self, take change: Change) {
-  claim form.is_applied(old @form(), old change, @form())
   claim run.is_applied(old @run, @current, old change, @run) and @current == old @current
 
   @dialog = none

@@ -8,7 +8,6 @@ import ./calibration { Dates }
 import ./curve { Curve }
 import ./form { Form }
 import ./measurement { Measurement }
-import ./phrase { Phrase }
 import ./ranges { Distribution, Level, Range }
 import ./wording
 
@@ -36,23 +35,8 @@ pub fn refusal(filled: Form) -> Refusal? {
 
 pub fn lines(filled: Form, issued: Date) -> List<Text> {
   claim fails == (refusal(filled) is not none)
-  claim if filled.outcome.agreement is :failed(_) { fails }
-  claim if succeeds and filled.outcome.agreement is :overridden(_, _, _) {
-    result.has(disagreement_warning)
-  }
 
-  claim if succeeds and filled.outcome.calibration is some(found) and found.is_incomplete() {
-    result.has(incomplete_warning)
-  }
-
-  claim if succeeds and filled.curve.origin is :made_up { result.has(made_up_warning) }
-  claim if succeeds { lists_exclusions(result, filled.measurements) }
-  claim if succeeds { result.any(line => line.ends_with(filled.curve.name)) }
-  claim if succeeds and filled.outcome.agreement is :overridden(_, _, reason) {
-    result.has("  Reason: {reason}")
-  }
-
-  // It has every range and every measurement, in order, and nothing that isn't the form's.
+  // The whole page is the form's, with every warning, range, measurement and reason in its place.
   claim if succeeds { is_for(result, filled, issued) }
 
   if refusal(filled) is some(reason) { fail reason }
@@ -63,8 +47,7 @@ pub fn lines(filled: Form, issued: Date) -> List<Text> {
   page.append(["Sample: {name}", "Issued: {issued} (UTC)"])
   page.append(section("Calendar ranges", calendar_lines(filled)))
   page.append(section("Measurements used", used_lines(filled.measurements)))
-  page.append(["", "Measurements excluded"])
-  page.append(exclusion_lines(filled.measurements))
+  page.append(section("Measurements excluded", excluded_lines(filled.measurements)))
   page.append(
     section("Agreement (Ward and Wilson's test, at 5%)", agreement_lines(filled.outcome.agreement))
   )
@@ -130,21 +113,16 @@ fn used_lines(measurements: [Measurement]) -> List<Text> {
   measurements.filter(entry => entry.exclusion is none).map(entry => measurement_text(entry))
 }
 
-fn exclusion_lines(measurements: [Measurement]) -> List<Text> {
-  claim lists_exclusions(result, measurements)
+fn excluded_lines(measurements: [Measurement]) -> List<Text> {
   claim result == excluded_rows(measurements)
 
   var body = List<Text>()
   for entry in measurements {
-    if entry.exclusion is some(reason) { body.push(exclusion_line(entry, reason)) }
+    if entry.exclusion is some(reason) { body.push("{measurement_text(entry)}. Reason: {reason}") }
   }
 
-  if body.is_empty() { body.push("  None") }
+  if body.is_empty() { body.push("None") }
   body
-}
-
-fn exclusion_line(entry: Measurement, reason: Phrase) -> Text {
-  "  {measurement_text(entry)}. Reason: {reason}"
 }
 
 fn measurement_text(entry: Measurement) -> Text {

@@ -2,12 +2,6 @@
 // on purpose, so that one slip can't change both.
 part of certificate
 
-spec fn lists_exclusions(page: [Text], measurements: [Measurement]) -> Bool {
-  every entry in measurements {
-    if entry.exclusion is some(reason) { page.has(excluded_row(entry, reason)) }
-  }
-}
-
 // Whether the form can be certified, and this page is its certificate.
 pub spec fn is_for(page: [Text], filled: Form, issued: Date) -> Bool {
   opaque
@@ -25,7 +19,7 @@ spec fn page_for(filled: Form, issued: Date) -> [[u8]] {
     + ["", "Measurements used"]
     + indented_rows(used_rows(filled.measurements))
     + ["", "Measurements excluded"]
-    + excluded_rows(filled.measurements)
+    + indented_rows(excluded_rows(filled.measurements))
     + ["", "Agreement (Ward and Wilson's test, at 5%)"]
     + indented_rows(agreement_rows(filled.outcome.agreement))
     + ["", "Curve"]
@@ -77,12 +71,12 @@ spec fn used_rows(measurements: [Measurement]) -> [[u8]] {
 
 spec fn excluded_rows(measurements: [Measurement]) -> [[u8]] {
   excluded = measurements.filter(entry => entry.exclusion is not none)
-  if excluded.is_empty() { return ["  None"] }
+  if excluded.is_empty() { return ["None"] }
   excluded.map(entry => excluded_row(entry, entry.exclusion else ""))
 }
 
 spec fn excluded_row(entry: Measurement, reason: [u8]) -> [u8] {
-  "  {entry.code}: {entry.age} ± {entry.uncertainty} BP. Reason: " + reason
+  "{entry.code}: {entry.age} ± {entry.uncertainty} BP. Reason: " + reason
 }
 
 spec fn agreement_rows(found: Agreement) -> [[u8]] {

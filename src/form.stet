@@ -167,10 +167,7 @@ pub proof fn only_entries_matter(one: Form, other: Form) {
 }
 
 fn included(measurements: [Measurement]) -> List<Measurement> {
-  claim every entry in result { entry.exclusion is none }
-  claim result.size == measurements.count(entry => entry.exclusion is none)
-
-  // None is dropped, counted twice or moved.
+  // None in use is dropped, counted twice or moved.
   claim result == in_use(measurements)
 
   measurements.filter(entry => entry.exclusion is none)
