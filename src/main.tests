@@ -6,6 +6,7 @@ import tasks
 import unix { FakeTerminal }
 import extra/tui
 import ./fixtures
+import ./folder
 import ./keyboard { down, escape, listed, up }
 
 with Env = FakeEnv.new(),
@@ -94,6 +95,28 @@ test "Esc leaves the preview, even if the next key arrives with it" {
   Stdin.after(2s, "\x1ba\r")
   Stdin.after(3s, "\x03")
   expect main() == 130 and Fs.files.is_empty()
+}
+
+test "README.md's first example needs no curve file, and gives the dates that it shows" {
+  run_as_written()
+  Fs.write_file(
+    "run.csv",
+    """
+      Sample,Code,Age,Uncertainty,Excluded
+      Pit,L-1,2650,30,
+      Pit,L-2,2600,30,
+      Pit,L-3,2900,30,rootlets
+      Ditch,L-4,1500,25,
+      """,
+  )
+  Env.arguments = ["--run", "run.csv"]
+  Stdin.after(1s, "w\rq")
+  expect main() == 0 and io.list_names("certificates") == ["Ditch.txt", "Pit.txt"]
+  folder.expect_file("Pit.txt", [
+    "*** MADE-UP CURVE: these are not real dates ***",
+    "95.4% probability:\n     42.5%  785–680 cal BC\n     54.9%  675–560 cal BC\n",
+    "Measurements excluded\n  L-3: 2900 ± 30 BP. Reason: rootlets\n",
+  ])
 }
 
 test "a sheet opens on its list, and its READY samples are issued on the day of Enter" {
