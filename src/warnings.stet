@@ -13,6 +13,13 @@ table Warning   | title: Str {
 // CHANGED is about a sample's certificates, and the rest are about its result.
 const about_result = Warning.all.filter(warning => warning is not :changed)
 
+const width_of_all = width_on_one_line(Warning.all)
+const width_about_result = width_on_one_line(about_result)
+
+fn width_on_one_line(listed: [Warning]) -> Size {
+  listed.map(warning => warning.title).join(", ").size
+}
+
 fn Warning.applies_to(self, member: Sample) -> Bool {
   match self {
     :incomplete => member.form.is_incomplete()
@@ -26,18 +33,19 @@ fn Warning.applies_to(self, member: Sample) -> Bool {
 // each has a line of its own, so that none is cut off.
 pub fn in_list(member: Sample, room: Int) {
   // Nothing that's typed can make a sample CHANGED, so the others need no room for that.
-  possible = if Warning.changed.applies_to(member) { Warning.all[..] } else { about_result[..] }
-  separator = if titles(possible, ", ").size <= room { ", " } else { "\n" }
-  found = possible.filter(warning => warning.applies_to(member))
-  ui.text(titles(found, separator), style: styles.alarm)
+  needed = if Warning.changed.applies_to(member) { width_of_all } else { width_about_result }
+  ui.text(
+    titles(member, Warning.all, if needed <= room { ", " } else { "\n" }),
+    style: styles.alarm,
+  )
 }
 
 // A dialog can cover the warnings and not the dates, and the certificate's own warnings scroll
 // away. So the result's are repeated on the last row, which is drawn over any dialog.
 pub fn over_dialog(member: Sample) {
-  found = about_result.filter(warning => warning.applies_to(member))
+  found = titles(member, about_result, ", ")
   if found.is_empty() { return }
-  ui.overlay(:bottom_left, () => ui.label(" {titles(found, ", ")} ", style: styles.banner))
+  ui.overlay(:bottom_left, () => ui.label(" {found} ", style: styles.banner))
 }
 
 // On a form and in its preview, CHANGED has a line that names the file. It's worded to stay true
@@ -48,6 +56,7 @@ pub fn changed_line(member: Sample) {
   ui.text("{Warning.changed.title}  {why}", style: styles.alarm)
 }
 
-fn titles(listed: [Warning], separator: Str) -> Text {
-  listed.map(warning => warning.title).join(separator)
+// Returns the titles of those among these that the sample has.
+fn titles(member: Sample, among: [Warning], separator: Str) -> Text {
+  among.filter(warning => warning.applies_to(member)).map(warning => warning.title).join(separator)
 }
