@@ -91,6 +91,7 @@ pub fn Run.pick_up_certificates(edit self) {
 // It has a name and a whole result, hasn't failed the test, has no certificate yet, and isn't
 // CHANGED.
 spec fn is_routine(member: Sample) -> Bool {
+  opaque  // The proof of certifying together is much quicker if it seldom looks inside.
   member.form.sample is not none
     and member.form.outcome.agreement is :single(_) | :passed(_, _)
     and member.form.outcome.calibration is some(found)
