@@ -60,8 +60,8 @@ Stet's compiler proves these rules for every input. It takes the calculated figu
 - A label names the right years, and never a year zero.
 - A result is marked incomplete if it has no ranges, or if a range reaches an end of the curve. Such
   a range says that it may go on.
-- A prompt that you accept puts what you typed in the right place on the form, and changes no other
-  row. One that's refused leaves the form alone.
+- A prompt puts the lab code, age, uncertainty, reason or sample name that you typed in its place on
+  the form, and changes no other row. One that's refused leaves the form alone.
 - A certificate is for the form as it stands. It has the sample, every range and no others, each
   measurement, any reason for an exclusion or an override, and the curve. It has a warning exactly
   when the result is marked incomplete, the test was overridden or the curve is marked MADE-UP.
@@ -72,7 +72,7 @@ Stet's compiler proves these rules for every input. It takes the calculated figu
 - Certifying together writes only for samples that are named, complete and uncertified, haven't
   failed the test and aren't CHANGED. It writes once for each of those, unless a write fails.
 - A sample counts as certified only once its certificate has been written or found. Given its files
-  as a sheet opens, it's marked CHANGED exactly when the latest no longer fits its entries.
+  as a sheet opens, it's CHANGED exactly when the latest no longer fits its entries.
 
 ## What's only tested
 - The floating-point arithmetic is only tested. That includes the agreement test's statistic and
@@ -135,7 +135,8 @@ first faulty line.
   any order or case. Others are ignored, and the list names them. Blank rows are skipped.
 - Rows whose sample names differ only in case, extra spaces or invisible characters make one sample.
 - `excluded` is blank, or a reason to exclude that row. A cell that says only `no`, `n`, `none`,
-  `n/a`, `false`, `0` or `-`, in any case, is a mistake, though you can type those on the form.
+  `n/a`, `false`, `0` or `-` is a mistake, whatever its case, spaces or invisible characters. A reason
+  that you type on the form can be any of those.
 - If there's no `excluded` column, a heading that contains "exclu", in any case, is a mistake.
 - `curve` is blank or a curve's exact name, which for a file is its name without the folder. A sample
   can name only one. If it names none, it gets the starting curve.
@@ -217,10 +218,9 @@ stay.
 
 - **Incomplete results.** Marking a result because its age is merely near an end of the curve, or
   past it, is only tested.
-- **Entries.** The proof covers a lab code, an age, an uncertainty, a reason and a sample's name, and
-  including a row again. It also shows that no code is supplied for a blank one in a run of several.
-  Which other entries are refused, such as a repeated code or name, is only tested, as are what looks
-  blank and tidying spaces.
+- **Entries.** It's proved that including a row again changes no other, and that no code is supplied
+  for a blank one in a run of several. Which other entries are refused, such as a repeated code or
+  name, is only tested, as are what looks blank and tidying spaces.
 - **A certificate's text.** Its percentages, statistic and combined age are only tested. So are its
   sentences on which years the curve covers and which end a result runs off, and that its date is
   today's.
